@@ -1,0 +1,18 @@
+# Notes
+
+## Open questions about the spec
+- **Does "low cost" mean the lowest?** The problem is NP-hard, so that can't be promised for every
+  project. The package looks for the lowest, within an effort that the caller sets, and every answer
+  comes with a cost that no plan can beat.
+- **Is a task's duration in whole days?** It's taken to be a whole number of any one unit, which the
+  code calls days. There are no calendars, no lags and no limit on how many tasks run at once.
+
+## Rules that must always hold
+1. My plan meets my deadline, and no task starts before those that it depends on have finished.
+2. The total that I'm told is exactly the sum of the costs of the ways that were chosen.
+3. I never pay to hurry a task if a cheaper way of doing it would still meet the deadline with
+   everything else unchanged.
+4. I'm told that a deadline can't be met only if no choice of ways meets it.
+5. I can have any point of the curve at its price, and more time never costs more on it.
+6. If I'm told that a plan is the cheapest, or that none costs less than some amount, that's true.
+7. The chains that I'm shown are exactly those that set the finish.
