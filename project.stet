@@ -1,0 +1,97 @@
+// The tasks that a caller gives, and the checks on them.
+part of sooner
+
+// The most that a project's days, or its costs, may add up to, taking each task's largest. It
+// leaves room in an Int for the solver's sums and differences.
+pub const max_total = 1_000_000_000_000_000_000
+
+// One way to do a task. Days and costs are whole numbers of any unit, such as hours and cents.
+pub data Way { name: Text = "", days: Int, cost: Int }
+
+// `after` names the tasks that must finish before this one starts.
+pub data Task { name: Text, ways: List<Way>, after: List<Text> = [] }
+
+pub type Problem =
+  | repeated_name(Text)
+  | no_ways(Text)
+  | negative_days(Text)
+  | unknown_task(Text, Text)  // A task, and the name in its `after` that no task has.
+  | cycle(List<Text>)         // Each of these waits for the next, and the last for the first.
+  | too_many_days
+  | too_costly
+
+Problem is Shown {
+  fn text(self) -> Text {
+    match self {
+      :repeated_name(name) => "two tasks are named '{name}'"
+      :no_ways(name) => "there's no way to do '{name}'"
+      :negative_days(name) => "a way to do '{name}' takes less than 0 days"
+      :unknown_task(name, missing) => "'{name}' comes after '{missing}', which isn't a task"
+      :cycle(names) => "these tasks wait for each other in a circle: {names.join(", ")}"
+      :too_many_days => "the tasks' days could add up to more than {max_total}"
+      :too_costly => "the tasks' costs could add up to more than {max_total}"
+    }
+  }
+}
+
+// Tasks that can all be done. They keep the order that they were given in, except that a task is
+// moved ahead of the first one that waits for it.
+pub type Project { pub readonly tasks: List<Task>, network: Network }
+
+pub fn Project.new(tasks: [Task]) -> Project fails Problem {
+  check_ways(tasks)
+  dependencies = graph.Graph.of(numbered_dependencies(tasks), (edges, needs) => {
+    for need in needs { edges.add(need) }
+  })
+
+  order = dependencies.reverse_toposort() catch cycle {
+    fail Problem.cycle(cycle.nodes.map(task => tasks[task].name))
+  }
+
+  sorted = order.map(task => tasks[task])
+  network = Network {
+    after: numbered_dependencies(sorted),
+    ways: sorted.map(task => task.ways.map(way => Row { days: way.days, cost: way.cost })),
+  }
+
+  Project { tasks: sorted, network }
+}
+
+fn check_ways(tasks: [Task]) fails Problem {
+  var total_days: i128 = 0, total_cost: i128 = 0
+  for task in tasks {
+    if task.ways.is_empty() { fail :no_ways(task.name) }
+    if task.ways.any(way => way.days < 0) { fail :negative_days(task.name) }
+    var days: i128 = 0, cost: i128 = 0
+    for way in task.ways {
+      days = max(days, i128(way.days))
+      cost = max(cost, i128(way.cost).abs())
+    }
+
+    total_days += days
+    total_cost += cost
+    if total_days > max_total { fail :too_many_days }
+    if total_cost > max_total { fail :too_costly }
+  }
+}
+
+// For each task, the positions of those that it comes after.
+fn numbered_dependencies(tasks: [Task]) -> List<List<Size>> fails Problem {
+  var positions = Map<Text, Size>()
+  for position, task in tasks {
+    if positions.has(task.name) { fail :repeated_name(task.name) }
+    positions[task.name] = position
+  }
+
+  var after = List<List<Size>>()
+  for task in tasks {
+    var needs = List<Size>()
+    for name in task.after {
+      needs.push(positions.get(name) else fail :unknown_task(task.name, name))
+    }
+
+    after.push(needs)
+  }
+
+  after
+}
