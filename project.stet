@@ -40,10 +40,7 @@ pub type Project { pub readonly tasks: List<Task>, network: Network }
 
 pub fn Project.new(tasks: [Task]) -> Project fails Problem {
   check_ways(tasks)
-  dependencies = graph.Graph.of(numbered_dependencies(tasks), (edges, needs) => {
-    for need in needs { edges.add(need) }
-  })
-
+  dependencies = links.as_graph(numbered_dependencies(tasks))
   order = dependencies.reverse_toposort() catch cycle {
     fail Problem.cycle(cycle.nodes.map(task => tasks[task].name))
   }

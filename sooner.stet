@@ -5,6 +5,5 @@ pub module
 
 part project
 
-import graph
-
+import ./solver/links
 import ./solver/network { Network, Row }

@@ -1,4 +1,5 @@
 // Dependencies by themselves, without the tasks' ways.
+import graph
 
 // For each node, the lower-numbered nodes that it comes after.
 pub type Links = List<List<Size>>
@@ -39,4 +40,11 @@ pub fn followers(after: Links) -> List<List<Size>> {
   }
 
   next
+}
+
+// The same links as a graph, with an edge from each node to those that it comes after.
+pub fn as_graph(after: Links) -> graph.Graph {
+  graph.Graph.of(after, (edges, needs) => {
+    for need in needs { edges.add(need) }
+  })
 }
