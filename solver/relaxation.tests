@@ -1,0 +1,43 @@
+import ./samples
+
+test "half of a speed-up costs half as much" {
+  network = Network { after: [[]], ways: [[Row { days: 2, cost: 17 }, Row { days: 6, cost: 10 }]] }
+  var relaxation = Relaxation(network)
+  relaxation.solve(all_ways(network), 6)
+  expect relaxation.lower_bound() == 10
+  relaxation.solve(all_ways(network), 4)
+  expect relaxation.days_for(0) == 4 and relaxation.saving_by_mixing(0, 0) == unit_count / 2
+
+  // No plan costs 13.5, since plans differ by multiples of 7.
+  expect relaxation.lower_bound() == 17
+}
+
+test "a way that lies above the line between two others isn't a corner" {
+  ways = [(1, 20), (2, 19), (3, 4), (5, 0)].map(((days, cost)) => Row { days, cost })
+  expect convex_hull(ways).map(corner => (corner.days, corner.from_flow))
+    == [(5, 0), (3, 2), (1, 8)]
+}
+
+test "no plan beats the bound, and no cheaper plan is ruled out" (seed: u32, is_huge: Bool) {
+  network = if is_huge {
+    samples.random_tangle(seed, 1 << 56, 1 << 56)
+  } else {
+    samples.random_tangle(seed)
+  }
+
+  var relaxation = Relaxation(network)
+  table = samples.true_table(network)
+  for best in table.rows {
+    relaxation.solve(all_ways(network), best.days)
+    expect table.cheapest().cost <= relaxation.lower_bound() <= best.cost
+    dearest = table.fastest().cost
+    if dearest == best.cost { continue }
+
+    ranges = relaxation.ranges_under(dearest)
+    for picks in samples.all_picks(network) {
+      outcome = samples.outcome(network, picks)
+      if outcome.days > best.days or outcome.cost >= dearest { continue }
+      for task, pick in picks { expect ranges[task].fastest <= pick <= ranges[task].slowest }
+    }
+  }
+}
