@@ -1,0 +1,40 @@
+// The best picks that a search has found so far, for every deadline.
+import ./network { Network, Row }
+import ./table { Table }
+
+// `picks[n]` achieves `rows[n]`, and the rows are in a table's order.
+pub type Frontier { rows: List<Row>, pub readonly picks: List<List<Size>> }
+
+// Starts with the fastest picks and the cheapest. Each task's ways have to be the rows of a table.
+pub fn Frontier.new(network: Network) -> Frontier {
+  var frontier = Frontier { rows: [], picks: [] }
+  frontier.offer(network, List<Size>.filled(network.ways.size, 0))
+  frontier.offer(network, network.ways.map(ways => Size(ways.size - 1)))
+  frontier
+}
+
+pub fn Frontier.shortest(self) -> Int { @rows[0].days }
+pub fn Frontier.longest(self) -> Int { @rows[@rows.size - 1].days }
+pub fn Frontier.to_table(self) -> Table { Table.of(@rows) }
+
+pub fn Frontier.best(self, deadline: Int) -> Row { @rows[@position(deadline)] }
+pub fn Frontier.best_picks(self, deadline: Int) -> [Size] { @picks[@position(deadline)] }
+
+fn Frontier.position(self, deadline: Int) -> Size {
+  table.position_within(@rows, deadline) else panic("only possible deadlines are searched")
+}
+
+// Keeps the picks unless others are as good, and drops those that they beat.
+pub fn Frontier.offer(edit self, network: Network, take picks: List<Size>) {
+  row = Row { days: network.length(network.days_of(picks)), cost: network.cost_of(picks) }
+  if table.position_within(@rows, row.days) is some(rival) and @rows[rival].cost <= row.cost {
+    return
+  }
+
+  first_beaten = @rows.partition_point(other => other.days < row.days)
+  past_beaten = @rows.partition_point(other => other.cost >= row.cost)
+  @rows.remove_range(first_beaten, past_beaten)
+  @picks.remove_range(first_beaten, past_beaten)
+  @rows.insert(first_beaten, row)
+  @picks.insert(first_beaten, picks)
+}
