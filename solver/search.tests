@@ -1,0 +1,46 @@
+import ./samples
+
+type Sizes = small | long_days | huge_costs | all_huge
+
+fn sample(seed: u32, sizes: Sizes) -> Network {
+  match sizes {
+    :small => samples.random_tangle(seed)
+    :long_days => samples.random_tangle(seed, most_days: 1 << 56)
+    :huge_costs => samples.random_tangle(seed, most_cost: 1 << 56)
+    :all_huge => samples.random_tangle(seed, 1 << 56, 1 << 56)
+  }
+}
+
+test "with enough effort, the search finds the true table" (seed: u32, sizes: Sizes) {
+  network = sample(seed, sizes)
+  traced = trace_tradeoffs(network, Int.max_value(), 20)
+  expect traced.found == samples.true_table(network)
+  expect traced.floor == traced.found
+  expect traced.picks.map(picks => samples.outcome(network, picks)) == traced.found.rows
+}
+
+test "so does a search that has to go depth first" (seed: u32, sizes: Sizes, has_room: Bool) {
+  network = sample(seed, sizes)
+  var search = Search { ..Search(network), most_waiting: Int(has_room) }
+  search.run(Int.max_value(), 20)
+  expect search.frontier.to_table() == samples.true_table(network)
+  expect search.floor() == search.frontier.to_table()
+}
+
+test "a search that's cut short has a true floor" (
+  seed: u32,
+  sizes: Sizes,
+  effort: u8,
+  coarse: u8,
+) {
+  network = sample(seed, sizes)
+  var search = Search { ..Search(network), most_waiting: Int(seed) % 3 }
+  search.run(Int(effort) * 16, Int(coarse) % 20 + 1)
+  floor = search.floor()
+  exact = samples.true_table(network)
+  expect floor.fastest().days == exact.fastest().days
+    and floor.cheapest().cost == exact.cheapest().cost
+  for row in exact.rows {
+    expect floor.within(row.days) is some(bound) and bound.cost <= row.cost
+  }
+}
