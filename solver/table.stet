@@ -59,17 +59,15 @@ pub fn side_by_side(a: Table, b: Table) -> Table {
 // there are too many, durations are rounded to a grid of `resolution` steps. The fastest and the
 // cheapest rows keep their days.
 pub fn in_turn(a: Table, b: Table, resolution: Int, rounding: Rounding) -> Table {
-  grain = day_grain(a.rows).gcd(day_grain(b.rows))
-  shortest = a.fastest().days + b.fastest().days
-  longest = a.cheapest().days + b.cheapest().days
-  if grain == 0 { return every_pair(a, b) }
-
-  step = grain * ((longest - shortest) / grain).ceil_div(resolution)
-  if step > grain and a.rows.size * b.rows.size / pairs_per_step <= resolution {
+  pair_count = a.rows.size * b.rows.size
+  if not fits_grid(a, b, resolution) and pair_count / pairs_per_step <= resolution {
     exact = every_pair(a, b)
     if exact.rows.size <= resolution { return exact }
   }
 
+  shortest = a.fastest().days + b.fastest().days
+  longest = a.cheapest().days + b.cheapest().days
+  step = shared_grain(a, b) * max(1, grain_count(a, b).ceil_div(resolution))
   var rows = List<Row>()
   for slot, cost in cheapest_sums(on_grid(a, step, rounding), on_grid(b, step, rounding)) {
     if cost == no_cost { continue }
@@ -85,11 +83,21 @@ const pairs_per_step = 16
 // Marks a slot of the grid that no pair of rows lands on.
 const no_cost = Int.max_value()
 
-// The largest number that divides every difference in days, or 0 if there's only one row.
-pub fn day_grain(rows: [Row]) -> Int {
+// Whether the grid has a step for every total of days, so that `in_turn` never has to round.
+pub fn fits_grid(a: Table, b: Table, resolution: Int) -> Bool { grain_count(a, b) <= resolution }
+
+// How many grains lie between the fastest pair of rows and the slowest.
+fn grain_count(a: Table, b: Table) -> Int {
+  span = a.cheapest().days - a.fastest().days + (b.cheapest().days - b.fastest().days)
+  span / shared_grain(a, b)
+}
+
+// The largest number that divides every difference in days within either table.
+fn shared_grain(a: Table, b: Table) -> Int {
   var grain = 0
-  for row in rows { grain = grain.gcd(row.days - rows[0].days) }
-  grain
+  for row in a.rows { grain = grain.gcd(row.days - a.fastest().days) }
+  for row in b.rows { grain = grain.gcd(row.days - b.fastest().days) }
+  max(grain, 1)
 }
 
 fn every_pair(a: Table, b: Table) -> Table {

@@ -1,0 +1,30 @@
+import ./links
+import ./samples
+
+fn sample(seed: u32, most_days: Int) -> Network {
+  network = samples.random_tangle(seed, most_days)
+  Network { after: links.essential(network.after), ways: network.ways }
+}
+
+test "the whole network's table is the true one, and each row leads back to picks" (seed: u32) {
+  network = sample(seed, 9)
+  breakdown = Breakdown(network, Int.max_value(), 100)
+  expect breakdown.found() == samples.true_table(network)
+  expect breakdown.floor() == breakdown.found()
+  for row in breakdown.found().rows {
+    expect samples.outcome(network, breakdown.picks(network, row.days)) == row
+  }
+}
+
+test "coarse tables still keep their promises" (seed: u32, effort: u8, resolution: u8) {
+  network = sample(seed, 100)
+  breakdown = Breakdown(network, Int(effort) * 16, Int(resolution) % 4 + 1)
+  for row in breakdown.found().rows {
+    outcome = samples.outcome(network, breakdown.picks(network, row.days))
+    expect outcome.days <= row.days and outcome.cost <= row.cost
+  }
+
+  for row in samples.true_table(network).rows {
+    expect breakdown.floor().within(row.days) is some(bound) and bound.cost <= row.cost
+  }
+}
