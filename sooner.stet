@@ -3,7 +3,8 @@
 
 pub module
 
-part project
+part project, tradeoffs
 
+import ./solver/breakdown { Breakdown }
 import ./solver/links
 import ./solver/network { Network, Row }

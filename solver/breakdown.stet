@@ -1,6 +1,6 @@
 // Builds a table for each piece of a network, from single tasks up to the whole, and turns a row of
 // the whole back into a way for each task.
-import ./network { Network }
+import ./network { Network, Row }
 import ./search
 import ./shape { Group, Shape }
 import ./table { Table }
@@ -19,12 +19,13 @@ type Tables {
 
 pub type Breakdown { shape: Shape, tables: List<Tables?> }
 
-// `network.after` has to hold only essential links, and at least one task.
+// `network.after` has to hold only essential links.
 pub fn Breakdown.new(network: Network, effort: Int, resolution: Int) -> Breakdown {
   shape = Shape.of(network.after)
   var breakdown = Breakdown { shape, tables: List.filled(shape.pieces.size, none) }
   for position in reverse shape.top_down() {
     breakdown.tables[position] = match shape.pieces[position] {
+      :nothing => Tables { found: Table.of([Row { days: 0, cost: 0 }]) }
       :task(task) => Tables { found: Table.of(network.ways[task]) }
       :chain(a, b) => in_turn(breakdown.of(a), breakdown.of(b), resolution)
       :branches(a, b) => side_by_side(breakdown.of(a), breakdown.of(b))
@@ -86,6 +87,7 @@ pub fn Breakdown.picks(self, network: Network, deadline: Int) -> List<Size> {
     tables = @of(position)
     row = table.position_within(tables.found.rows, days) else panic("a piece gets enough days")
     match @shape.pieces[position] {
+      :nothing => {}
       :task(task) => {
         picks[task] = network.ways[task].find(tables.found.rows[row])
           else panic("a task's rows come from its ways")

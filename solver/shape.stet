@@ -4,7 +4,7 @@
 import ./links { Links }
 
 // A task, or a group of pieces, which it names by their positions in a Shape.
-pub type Piece = task(Size) | chain(Size, Size) | branches(Size, Size) | tangle(Group)
+pub type Piece = nothing | task(Size) | chain(Size, Size) | branches(Size, Size) | tangle(Group)
 
 // Pieces, and the essential links among them by their positions in `members`.
 pub data Group { members: List<Size>, after: Links }
@@ -14,8 +14,9 @@ pub type Shape { pub readonly pieces: List<Piece>, pub readonly root: Size }
 
 type Joint = chain | branches
 
-// `after` has to hold only essential links, and at least one task.
+// `after` has to hold only essential links.
 pub fn Shape.of(after: Links) -> Shape {
+  if after.is_empty() { return Shape { pieces: [:nothing], root: 0 } }
   var shape = Shape { pieces: List.filled_by(after.size, task => Piece.task(task)), root: 0 }
   remainder = shape.collapse(Group { members: List.filled_by(after.size, task => task), after })
   shape.root = shape.divide(remainder)
@@ -27,7 +28,7 @@ pub fn Shape.top_down(self) -> List<Size> {
   var order: List<Size> = [@root], done = 0
   while done < order.size {
     match @pieces[order[done]] {
-      :task(_) => {}
+      :nothing | :task(_) => {}
       :chain(a, b) | :branches(a, b) => order.extend([a, b])
       :tangle(group) => order.extend(group.members)
     }
@@ -141,7 +142,7 @@ fn Shape.divide(edit self, take whole: Group) -> Size {
 // Returns the position that a group's piece will have once it has been divided.
 fn Shape.reserve(edit self, take group: Group, edit pending: List<(Size, Group)>) -> Size {
   if group.members is [only] { return only }
-  position = @add(:tangle(Group { members: [], after: [] }))
+  position = @add(:nothing)
   pending.push((position, group))
   position
 }

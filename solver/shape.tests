@@ -2,6 +2,7 @@ import random
 
 fn Shape.describe(self, position: Size) -> Text {
   match @pieces[position] {
+    :nothing => "nothing"
     :task(task) => "{task}"
     :chain(a, b) => "({@describe(a)} then {@describe(b)})"
     :branches(a, b) => "({@describe(a)} and {@describe(b)})"
@@ -14,6 +15,7 @@ fn described(after: Links) -> Text {
   shape.describe(shape.root)
 }
 
+expect described([]) == "nothing"
 expect described([[]]) == "0"
 expect described([[], [0], [0], [1, 2]]) == "((0 then (1 and 2)) then 3)"
 expect described([[], [], [0, 1], [0, 1]]) == "((0 and 1) then (2 and 3))"
@@ -35,6 +37,7 @@ test "tangles in turn or side by side are kept apart" {
 // Notes in `ancestors` what the piece says that its tasks wait for, and returns those tasks.
 fn Shape.read_back(self, position: Size, edit ancestors: List<Set<Size>>) -> List<Size> {
   group = match @pieces[position] {
+    :nothing => return []
     :task(task) => return [task]
     :chain(a, b) => Group { members: [a, b], after: [[], [0]] }
     :branches(a, b) => Group { members: [a, b], after: [[], []] }

@@ -1,0 +1,74 @@
+// A slow, plain model of a project, which calls nothing of the package's.
+import random
+
+import sooner { Task, Way }
+
+// When each task ends, by name, if task n is done in ways[n]. The tasks may be in any order.
+pub fn ends(tasks: [Task], ways: [Way]) -> Map<Text, Int> {
+  var found = Map<Text, Int>()
+  while found.size < tasks.size {
+    for index, task in tasks {
+      if found.has(task.name) or not task.after.all(name => found.has(name)) { continue }
+      start = task.after.filter_map(name => found.get(name)).max() else 0
+      found[task.name] = start + ways[index].days
+    }
+  }
+
+  found
+}
+
+pub fn finish(tasks: [Task], ways: [Way]) -> Int { ends(tasks, ways).values().max() else 0 }
+
+// The (days, cost) of every choice of ways that no other beats, from the cheapest to the soonest.
+pub fn curve(tasks: [Task]) -> List<(Int, Int)> {
+  var choices: List<List<Way>> = [[]]
+  for task in tasks {
+    choices = choices.flat_map(ways => task.ways.map(way => ways + [way]))
+  }
+
+  var points = List<(Int, Int)>()
+  outcomes = choices.map(ways => (ways.sum(way => way.cost), finish(tasks, ways)))
+  for (cost, days) in outcomes.sorted() {
+    if points.all(point => days < point.0) { points.push((days, cost)) }
+  }
+
+  points
+}
+
+// What the ways of a random project look like. Ties and tasks of no length are common in `tiny`.
+pub table Flavor | most_days: Int | most_cost: Int | unit: Int {
+  tiny           | 2              | 2              | 1
+  ordinary       | 12             | 100            | 1
+  weeks          | 6              | 9              | 7
+  huge           | 1 << 54        | 1 << 54        | 1
+}
+
+// Tasks in no order, with repeated and implied dependencies, pointless ways and rebates.
+pub fn random_tasks(seed: Int, count: Size, flavor: Flavor) -> List<Task> {
+  var rng = random.new(seed), tasks = List<Task>()
+  for index in 0..count {
+    var after = List<Text>(), ways = List<Way>()
+    for _ in 0..min(index, rng.between(1, 3)) {
+      if index > 1 or rng.chance(0.3) { after.push("t{index - 1 - rng.below(min(index, 8))}") }
+    }
+
+    for _ in 0..rng.between(1, 4) {
+      days = rng.between(0, flavor.most_days)
+      cost = rng.between(-1, flavor.most_cost)
+      ways.push(Way { days: days * flavor.unit, cost: cost * flavor.unit })
+    }
+
+    // Most tasks should have a real tradeoff, so pair their shortest days with their highest costs.
+    if rng.chance(0.8) {
+      costs = ways.map(way => way.cost).sorted().reversed()
+      ways.sort_by(way => way.days)
+      for at, cost in costs { ways[at].cost = cost }
+    }
+
+    rng.shuffle(edit ways)
+    tasks.push(Task { name: "t{index}", ways, after })
+  }
+
+  rng.shuffle(edit tasks)
+  tasks
+}

@@ -1,0 +1,52 @@
+// Solving a project, and its curve of cost against deadline.
+part of sooner
+
+pub type Effort = Int where it >= 0
+pub type Resolution = Int where it >= 1
+
+// Finding the very cheapest plans can take exponential time, and these keep it from doing so. They
+// never stop a possible deadline from being met, and what they cost shows in each `lower_bound`.
+pub data Limits {
+  // How many steps of branching each tangle may take. The default is about a second's worth.
+  effort: Effort = 200_000_000,
+
+  // How many different durations a chain or a tangle is sure to keep apart.
+  resolution: Resolution = 10_000,
+}
+
+// A solved project, which can give a plan for any deadline without searching again.
+pub type Tradeoffs { pub readonly project: Project, breakdown: Breakdown }
+
+// The project can be done within `days` for `cost`, and can't for less than `lower_bound`.
+// `days_saved` and `extra_cost` compare it with the point before, and are 0 for the first.
+pub data Point { days: Int, cost: Int, lower_bound: Int, days_saved: Int, extra_cost: Int }
+
+pub fn Project.solve(self, limits: Limits = Limits {}) -> Tradeoffs {
+  network = Network { after: links.essential(@network.after), ways: @network.ways }
+  Tradeoffs { project: self, breakdown: Breakdown(network, limits.effort, limits.resolution) }
+}
+
+// The points at which the cost changes, from the cheapest to the soonest possible finish.
+pub fn Tradeoffs.curve(self) -> List<Point> {
+  var points = List<Point>(), before = @breakdown.found().cheapest()
+  for row in reverse @breakdown.found().rows {
+    points.push(Point {
+      days: row.days,
+      cost: row.cost,
+      lower_bound: @lower_bound(row.days),
+      days_saved: before.days - row.days,
+      extra_cost: row.cost - before.cost,
+    })
+
+    before = row
+  }
+
+  points
+}
+
+// Whether the curve is known to give the least cost for every deadline.
+pub fn Tradeoffs.is_exact(self) -> Bool { @breakdown.floor() == @breakdown.found() }
+
+fn Tradeoffs.lower_bound(self, deadline: Int) -> Int {
+  @breakdown.floor().within(deadline)?.cost else panic("the floor covers every possible deadline")
+}
