@@ -3,8 +3,8 @@
 
 pub module
 
-part project, tradeoffs
+part project, tradeoffs, plan
 
 import ./solver/breakdown { Breakdown }
 import ./solver/links
-import ./solver/network { Network, Row }
+import ./solver/network { Network, Row, finish_of }

@@ -80,3 +80,14 @@ fn cheapest_within(ways: [Row], days: Int, current: Size) -> Size {
 
   best
 }
+
+// The least time that any picks take.
+pub fn Network.shortest_length(self) -> Int {
+  @length(List.filled_by(@ways.size, task => fewest_days(@ways[task])))
+}
+
+fn fewest_days(ways: [Row]) -> Int {
+  var fewest = ways[0].days
+  for way in ways { fewest = min(fewest, way.days) }
+  fewest
+}

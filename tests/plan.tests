@@ -1,0 +1,100 @@
+import sooner { Limits, Plan, Project, Task, TooSoon }
+
+import ./helpers { task }
+import ./model { Flavor }
+
+fn shed() -> Project {
+  Project([
+    task("roof", [(4, 40), (2, 90)], ["walls"]),
+    task("walls", [(6, 60), (5, 70)]),
+    task("garden", [(8, 10), (1, 11)]),
+  ])
+}
+
+test "only the tasks that set the finish are hurried" {
+  plan = shed().solve().plan(9)
+  expect plan.finish == 9 and plan.cost == 120 and plan.is_cheapest()
+  expect plan.choices.map(choice => (choice.start, choice.end, choice.slack))
+    == [(0, 5, 0), (5, 9, 0), (0, 8, 1)]
+  expect plan.choice("garden")?.way.cost == 10 and plan.choice("pond") is none
+}
+
+test "a deadline that can't be met is refused, with the soonest that can" {
+  tradeoffs = shed().solve()
+  expect tradeoffs.plan(7).cost == 171
+  expect tradeoffs.plan(6) fails TooSoon { deadline: 6, soonest: 7 }
+  expect tradeoffs.plan(Int.min_value()) fails TooSoon { soonest: 7, .. }
+  expect "{TooSoon { deadline: 6, soonest: 7 }}" == "can't finish by day 6: the soonest is day 7"
+}
+
+test "a distant deadline gets the cheapest ways" {
+  plan = shed().solve().plan(Int.max_value())
+  expect plan.finish == 10 and plan.cost == 110 and plan.is_cheapest()
+}
+
+test "a project with no tasks finishes on day 0" {
+  tradeoffs = Project([]).solve()
+  expect tradeoffs.plan(0).finish == 0 and tradeoffs.plan(0).choices.is_empty()
+  expect tradeoffs.plan(-1) fails TooSoon { soonest: 0, .. }
+}
+
+test "of two ways at one price, the faster is chosen" {
+  expect Project([task("a", [(5, 1), (3, 1), (4, 1)])]).solve().plan(9).finish == 3
+}
+
+// Checks a plan against the tasks as they were given, by the model alone.
+fn expect_sound(tasks: [Task], plan: Plan, deadline: Int) {
+  expect plan.choices.size == tasks.size
+  choices = tasks.map(given => plan.choice(given.name) else panic("no choice for {given.name}"))
+  ways = choices.map(choice => choice.way)
+  ends = model.ends(tasks, ways)
+  expect plan.finish == model.finish(tasks, ways) and plan.finish <= deadline
+  expect plan.cost == ways.sum(way => way.cost) and plan.lower_bound <= plan.cost
+  for index, choice in choices {
+    expect tasks[index].ways.has(choice.way)
+    expect ends.get(choice.task) == choice.end and choice.start == choice.end - choice.way.days
+
+    var changed = copy ways
+    changed[index].days += choice.slack + 1
+    expect model.finish(tasks, changed) == plan.finish + 1
+    for way in tasks[index].ways {
+      changed[index] = way
+      if way.cost < choice.way.cost { expect model.finish(tasks, changed) > deadline }
+    }
+  }
+}
+
+test "every deadline gets the cheapest plan that there is" (seed: u32, flavor: Flavor) {
+  tasks = model.random_tasks(seed, Int(seed) % 7, flavor)
+  tradeoffs = Project(tasks).solve()
+  truth = model.curve(tasks)
+  for deadline in truth.flat_map(((days, _)) => [days - 1, days, days + 1]) {
+    (days, cost) = truth.first_where(best => best.0 <= deadline) else {
+      expect tradeoffs.plan(deadline) fails TooSoon { .. }
+      continue
+    }
+
+    plan = tradeoffs.plan(deadline)
+    expect plan.finish == days and plan.cost == cost and plan.is_cheapest()
+    expect_sound(tasks, plan, deadline)
+  }
+}
+
+test "a plan is sound however tight the limits are" (seed: u32, flavor: Flavor, resolution: u8) {
+  tasks = model.random_tasks(seed, 16, flavor)
+  tradeoffs = Project(tasks).solve(Limits { effort: 0, resolution: Int(resolution) % 5 + 1 })
+  for point in tradeoffs.curve() {
+    deadline = point.days + max(0, point.days_saved - 1)
+    plan = tradeoffs.plan(deadline)
+    expect plan.cost <= point.cost
+    expect_sound(tasks, plan, deadline)
+  }
+}
+
+test "unless days were rounded, a plan costs just what the curve says" (seed: u32) {
+  tradeoffs = Project(model.random_tasks(seed, 40, :ordinary)).solve(Limits { effort: 0 })
+  for point in tradeoffs.curve() {
+    expect tradeoffs.plan(point.days).finish == point.days
+    expect tradeoffs.plan(point.days + max(0, point.days_saved - 1)).cost == point.cost
+  }
+}
