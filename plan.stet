@@ -13,6 +13,9 @@ pub type Plan {
 
   // No plan that meets the same deadline costs less than this.
   pub readonly lower_bound: Int,
+
+  // The dependencies that chains follow.
+  essential: Links,
 }
 
 // The deadline can't be met, even with every task done its fastest way.
@@ -35,10 +38,10 @@ pub fn Tradeoffs.plan(self, deadline: Int) -> Plan fails TooSoon {
 
   // Tables that were rounded can leave days unused.
   network.ease(edit picks, deadline)
-  @project.plan_of(picks, @lower_bound(deadline))
+  @project.plan_of(picks, @lower_bound(deadline), @essential)
 }
 
-fn Project.plan_of(self, picks: [Size], lower_bound: Int) -> Plan {
+fn Project.plan_of(self, picks: [Size], lower_bound: Int, essential: Links) -> Plan {
   days = @network.days_of(picks)
   starts = @network.earliest_starts(days)
   finish = finish_of(starts, days)
@@ -52,7 +55,7 @@ fn Project.plan_of(self, picks: [Size], lower_bound: Int) -> Plan {
     cost += way.cost
   }
 
-  Plan { choices, finish, cost, lower_bound }
+  Plan { choices, finish, cost, lower_bound, essential }
 }
 
 // The choice for the task with this name. To see them all, loop over `choices`, which is faster.

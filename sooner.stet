@@ -3,8 +3,8 @@
 
 pub module
 
-part project, tradeoffs, plan
+part project, tradeoffs, plan, chains
 
 import ./solver/breakdown { Breakdown }
-import ./solver/links
+import ./solver/links { Links }
 import ./solver/network { Network, Row, finish_of }

@@ -15,15 +15,17 @@ pub data Limits {
 }
 
 // A solved project, which can give a plan for any deadline without searching again.
-pub type Tradeoffs { pub readonly project: Project, breakdown: Breakdown }
+pub type Tradeoffs { pub readonly project: Project, essential: Links, breakdown: Breakdown }
 
 // The project can be done within `days` for `cost`, and can't for less than `lower_bound`.
 // `days_saved` and `extra_cost` compare it with the point before, and are 0 for the first.
 pub data Point { days: Int, cost: Int, lower_bound: Int, days_saved: Int, extra_cost: Int }
 
 pub fn Project.solve(self, limits: Limits = Limits {}) -> Tradeoffs {
-  network = Network { after: links.essential(@network.after), ways: @network.ways }
-  Tradeoffs { project: self, breakdown: Breakdown(network, limits.effort, limits.resolution) }
+  essential = links.essential(@network.after)
+  network = Network { after: essential, ways: @network.ways }
+  breakdown = Breakdown(network, limits.effort, limits.resolution)
+  Tradeoffs { project: self, essential, breakdown }
 }
 
 // The points at which the cost changes, from the cheapest to the soonest possible finish.

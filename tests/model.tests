@@ -72,3 +72,23 @@ pub fn random_tasks(seed: Int, count: Size, flavor: Flavor) -> List<Task> {
   rng.shuffle(edit tasks)
   tasks
 }
+
+// Every run of dependent tasks that takes the whole time, and that no other task could be added to.
+pub fn chains(tasks: [Task], ways: [Way]) -> List<List<Text>> {
+  var runs: List<(List<Text>, Int)> = [([], 0)], done = 0
+  while done < runs.size {
+    (names, days) = copy runs[done]
+    for index, task in tasks {
+      if names.last() is some(last) and not task.after.has(last) { continue }
+      runs.push((names + [task.name], days + ways[index].days))
+    }
+
+    done += 1
+  }
+
+  whole_time = finish(tasks, ways)
+  longest = Set.of(runs.filter(run => run.0.size > 0 and run.1 == whole_time).map(run => run.0))
+  longest.keys().filter(names => {
+    not longest.any(other => other.size > names.size and names.all(name => other.has(name)))
+  })
+}
