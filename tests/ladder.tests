@@ -1,0 +1,82 @@
+// Tangles that are too big to try every choice for, but narrow enough for a plain method of their
+// own. These make the search branch far deeper than the small ones do.
+import random
+
+import sooner { Project, Task, Way }
+
+// Two rails of tasks. Each task waits for the one before it on its rail, and may wait for the one
+// before it on the other rail too.
+type Rung { left: List<Way>, right: List<Way>, left_waits: Bool, right_waits: Bool }
+
+fn random_ways(edit rng: random.Rng) -> List<Way> {
+  var ways = List<Way>(), cost = 0
+  for days in reverse 1..6 {
+    cost += rng.between(1, 50)
+    if ways.is_empty() or rng.chance(0.5) { ways.push(Way { days, cost }) }
+  }
+
+  ways
+}
+
+fn tasks_of(rungs: [Rung]) -> List<Task> {
+  var tasks = List<Task>()
+  for n, rung in rungs {
+    var left = Task { name: "left {n}", ways: rung.left }
+    var right = Task { name: "right {n}", ways: rung.right }
+    if n > 0 {
+      left.after.push("left {n - 1}")
+      right.after.push("right {n - 1}")
+      if rung.left_waits { left.after.push("right {n - 1}") }
+      if rung.right_waits { right.after.push("left {n - 1}") }
+    }
+
+    tasks.append([left, right])
+  }
+
+  tasks
+}
+
+// Climbs the ladder, keeping the least cost for each pair of days that the rails can end on.
+fn plain_curve(rungs: [Rung]) -> List<(Int, Int)> {
+  var least = Map.of_pairs([((0, 0), 0)])
+  for rung in rungs {
+    var next = Map<(Int, Int), Int>()
+    for (left, right), cost in least {
+      left_start = if rung.left_waits { max(left, right) } else { left }
+      right_start = if rung.right_waits { max(left, right) } else { right }
+      for a in rung.left {
+        for b in rung.right {
+          total = cost + a.cost + b.cost
+          edit known = next.get_or_insert((left_start + a.days, right_start + b.days), total)
+          known = min(known, total)
+        }
+      }
+    }
+
+    least = next
+  }
+
+  var points = List<(Int, Int)>()
+  for (cost, days) in least.map((ends, cost) => (cost, max(ends.0, ends.1))).sorted() {
+    if points.all(point => days < point.0) { points.push((days, cost)) }
+  }
+
+  points
+}
+
+test "ladders of 40 tasks get their true curves" {
+  var rng = random.new(each(0..30))
+  rungs = List.filled_by(20, _ => {
+    side = rng.below(5)
+    Rung {
+      left: random_ways(edit rng),
+      right: random_ways(edit rng),
+      left_waits: side < 2,
+      right_waits: side > 2,
+    }
+  })
+
+  tradeoffs = Project(tasks_of(rungs)).solve()
+  expect tradeoffs.is_exact()
+  expect tradeoffs.curve().map(point => (point.days, point.cost)) == plain_curve(rungs)
+}
