@@ -1,0 +1,93 @@
+// Solves a generated project, and prints how long that took and how good the curve is. It takes a
+// layout, a number of tasks and, if the days should be finer, how many units make one.
+//
+//     bench tangle 1000
+import random
+
+import sooner { Point, Project, Task, Way }
+
+type Layout =
+  | chain
+  | parallel
+  | comb    // A chain with a loose task hanging from each link, so that branches nest deeply.
+  | phases  // Tangles of 20 tasks, one after another.
+  | tangle
+
+fn dependencies(layout: Layout, task: Int, count: Int, edit rng: random.Rng) -> List<Int> {
+  needs: List<Int> = match layout {
+    :chain => [task - 1]
+    :parallel => []
+    :comb => [task - 2 + task % 2]
+    :phases if task % 21 == 20 => List.filled_by(20, back => task - 1 - back)
+    :phases => List.filled_by(2, _ => max(task - 1 - rng.below(8), task - task % 21 - 1))
+    :tangle => List.filled_by(rng.between(2, 3), _ => task - 1 - rng.below(2 * count.isqrt()))
+  }
+
+  needs.filter(need => need >= 0)
+}
+
+// Two to five ways, where each day saved tends to cost more than the last.
+fn random_ways(units_per_day: Int, edit rng: random.Rng) -> List<Way> {
+  var days = rng.between(8, 30), cost = rng.between(100, 1000), rate = rng.between(5, 60)
+  var ways = List<Way>()
+  for _ in 0..rng.between(2, 5) {
+    if days <= 0 { break }
+    ways.push(Way { days: days * units_per_day + rng.below(units_per_day), cost })
+    saved = rng.between(1, 5)
+    days -= saved
+    cost += saved * rate + rng.below(60)
+    rate += rng.below(30)
+  }
+
+  ways
+}
+
+// How much of what the curve spends on hurrying might be needless, over all of its points.
+fn percent_in_doubt(curve: [Point]) -> F64 {
+  doubt = curve.sum(point => point.cost - point.lower_bound)
+  if doubt == 0 { return 0.0 }
+  100.0 * F64(doubt) / F64(curve.sum(point => point.cost - curve[0].cost))
+}
+
+fn usage() -> u8 {
+  Log.line("usage: bench chain|parallel|comb|phases|tangle TASKS [UNITS_PER_DAY]")
+  2
+}
+
+fn main() -> u8 {
+  args = Env.args()
+  if not 2 <= args.size <= 3 { return usage() }
+  layout = Layout.from_name(args[0]) else return usage()
+  count = args[1].to_int() else return usage()
+  units_per_day = if args.size == 3 { args[2].to_int() else return usage() } else { 1 }
+  if count < 1 or units_per_day < 1 { return usage() }
+
+  var rng = random.new(1)
+  tasks = List.filled_by(count, task => Task {
+    name: "task {task}",
+    ways: random_ways(units_per_day, edit rng),
+    after: dependencies(layout, task, count, edit rng).map(need => "task {need}"),
+  })
+
+  start = Clock.monotonic()
+  tradeoffs = Project(tasks).solve()
+  curve = tradeoffs.curve()
+  solved = Clock.monotonic()
+  point = curve[curve.size / 2]
+  plan = tradeoffs.plan(point.days)
+  planned = Clock.monotonic()
+  if plan.finish > point.days or plan.cost > point.cost or plan.chains().first() is none {
+    Log.line("the plan doesn't match the curve")
+    return 1
+  }
+
+  quality = if tradeoffs.is_exact() {
+    "exact"
+  } else {
+    "within {percent_in_doubt(curve).to_fixed(1)}%"
+  }
+
+  Console.print("{layout.name} of {count}: {curve.size} points, {quality}")
+  Console.print("solved in {(solved - start).ms()} ms, and planned in {(planned - solved).ms()} ms")
+  0
+}
