@@ -10,7 +10,8 @@ import ./table { Table }
 type Tables {
   found: Table,
 
-  // None if `found` is known to be the true table, and so is its own floor.
+  // None if `found` is known to be the true table, and so is its own floor. To save memory, it's
+  // also dropped once the piece that holds this one has its tables.
   lower: Table? = none,
 
   // For a tangle, which row of each member's table goes into each row of `found`.
@@ -30,6 +31,10 @@ pub fn Breakdown.new(network: Network, effort: Int, resolution: Int) -> Breakdow
       :chain(a, b) => in_turn(breakdown.of(a), breakdown.of(b), resolution)
       :branches(a, b) => side_by_side(breakdown.of(a), breakdown.of(b))
       :tangle(group) => breakdown.untangle(group, effort, resolution)
+    }
+
+    for member in shape.pieces[position].members() {
+      if edit breakdown.tables[member] is some(tables) { tables.lower = none }
     }
   }
 

@@ -23,16 +23,19 @@ pub fn Shape.of(after: Links) -> Shape {
   shape
 }
 
+pub fn Piece.members(self) -> List<Size> {
+  match self {
+    :nothing | :task(_) => []
+    :chain(a, b) | :branches(a, b) => [a, b]
+    :tangle(group) => group.members
+  }
+}
+
 // The positions of the pieces, each before those that it holds.
 pub fn Shape.top_down(self) -> List<Size> {
   var order: List<Size> = [@root], done = 0
   while done < order.size {
-    match @pieces[order[done]] {
-      :nothing | :task(_) => {}
-      :chain(a, b) | :branches(a, b) => order.extend([a, b])
-      :tangle(group) => order.extend(group.members)
-    }
-
+    order.append(@pieces[order[done]].members())
     done += 1
   }
 

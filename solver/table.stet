@@ -10,8 +10,8 @@ pub type Table { pub readonly rows: List<Row> }
 
 Table is Equal
 
-// Which way to move a duration that a table is too coarse to hold. Rounding up keeps every row
-// achievable, and rounding down keeps every row a lower bound.
+// What to do with rows that are too close for a table to keep apart. Rounding up keeps one of them,
+// so every row can be had. Rounding down takes the best of each, so every row is a lower bound.
 pub type Rounding = up | down
 
 // Keeps the rows that no other row beats.
@@ -56,8 +56,8 @@ pub fn side_by_side(a: Table, b: Table) -> Table {
 }
 
 // The table for doing one and then the other. A chain of n tasks can have 2^n tradeoffs, so where
-// there are too many, durations are rounded to a grid of `resolution` steps. The fastest and the
-// cheapest rows keep their days.
+// there are too many, it keeps one for each of `resolution` steps of a grid. The least days and the
+// least cost are never lost.
 pub fn in_turn(a: Table, b: Table, resolution: Int, rounding: Rounding) -> Table {
   pair_count = a.rows.size * b.rows.size
   if not fits_grid(a, b, resolution) and pair_count / pairs_per_step <= resolution {
@@ -65,23 +65,22 @@ pub fn in_turn(a: Table, b: Table, resolution: Int, rounding: Rounding) -> Table
     if exact.rows.size <= resolution { return exact }
   }
 
-  shortest = a.fastest().days + b.fastest().days
-  longest = a.cheapest().days + b.cheapest().days
   step = shared_grain(a, b) * max(1, grain_count(a, b).ceil_div(resolution))
-  var rows = List<Row>()
-  for slot, cost in cheapest_sums(on_grid(a, step, rounding), on_grid(b, step, rounding)) {
-    if cost == no_cost { continue }
-    rows.push(Row { days: min(shortest + slot * step, longest), cost })
+  first = on_grid(a, step, rounding)
+  second = on_grid(b, step, rounding)
+  var sums = List.filled(first[first.size - 1].0 + second[second.size - 1].0 + 1, no_row)
+  for (i, x) in first {
+    for (j, y) in second { absorb(edit sums[i + j], added(x, y), rounding) }
   }
 
-  Table.of(rows)
+  Table.of(sums.filter(row => row != no_row))
 }
 
 // How many pairs of rows are worth sorting, for each step of the grid, to avoid rounding.
 const pairs_per_step = 16
 
 // Marks a slot of the grid that no pair of rows lands on.
-const no_cost = Int.max_value()
+const no_row = Row { days: Int.max_value(), cost: Int.max_value() }
 
 // Whether the grid has a step for every total of days, so that `in_turn` never has to round.
 pub fn fits_grid(a: Table, b: Table, resolution: Int) -> Bool { grain_count(a, b) <= resolution }
@@ -100,36 +99,31 @@ fn shared_grain(a: Table, b: Table) -> Int {
   max(grain, 1)
 }
 
+fn added(x: Row, y: Row) -> Row { Row { days: x.days + y.days, cost: x.cost + y.cost } }
+
 fn every_pair(a: Table, b: Table) -> Table {
-  Table.of(a.rows.flat_map(x => b.rows.map(y => Row {
-    days: x.days + y.days,
-    cost: x.cost + y.cost,
-  })))
+  Table.of(a.rows.flat_map(x => b.rows.map(y => added(x, y))))
 }
 
-// The table with its days counted in steps past its fastest row.
-fn on_grid(source: Table, step: Int, rounding: Rounding) -> Table {
-  Table.of(source.rows.map(row => {
-    extra = row.days - source.fastest().days
-    steps = match rounding {
-      :up => extra.ceil_div(step)
-      :down => extra / step
-    }
-
-    Row { days: steps, cost: row.cost }
-  }))
-}
-
-// For each total of days, the least that a row of `a` and a row of `b` cost together.
-fn cheapest_sums(a: Table, b: Table) -> List<Int> {
-  var costs = List.filled(a.cheapest().days + b.cheapest().days + 1, no_cost)
-  for x in a.rows {
-    for y in b.rows {
-      costs[x.days + y.days] = min(costs[x.days + y.days], x.cost + y.cost)
-    }
+// One row for each slot of the grid that has any. Only the fastest row is in slot 0.
+fn on_grid(source: Table, step: Int, rounding: Rounding) -> List<(Int, Row)> {
+  var slots = List<(Int, Row)>()
+  for row in source.rows {
+    slot = (row.days - source.fastest().days).ceil_div(step)
+    if slots.last()?.0 != slot { slots.push((slot, no_row)) }
+    absorb(edit slots[slots.size - 1].1, row, rounding)
   }
 
-  costs
+  slots
+}
+
+// Makes one row stand for two that fall in the same slot. The row keeps real days, and not the
+// slot's, or the error would grow with every level of nesting.
+fn absorb(edit kept: Row, row: Row, rounding: Rounding) {
+  match rounding {
+    :up => if row.cost < kept.cost { kept = row }
+    :down => kept = Row { days: min(kept.days, row.days), cost: min(kept.cost, row.cost) }
+  }
 }
 
 // The cheapest row of each table such that doing them in turn takes at most `days`. Finding them

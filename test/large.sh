@@ -21,4 +21,5 @@ expect exact tangle 60
 expect 'within 0\.[0-9]%' chain 100000
 expect 'within 0\.[0-9]%' phases 10000
 expect 'within 0\.[0-9]%' chain 1000 86400
+expect 'within [01]\.[0-9]%' comb 1000 86400
 expect 'within [0-3]\.[0-9]%' tangle 3000
