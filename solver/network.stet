@@ -1,4 +1,5 @@
 // Numbered tasks and their dependencies, and the times that follow from a choice of ways.
+part network_lemmas
 
 // One way to do a task, or a group of tasks.
 pub data Row { days: Int, cost: Int }
@@ -8,6 +9,11 @@ pub data Row { days: Int, cost: Int }
 pub data Network { after: List<List<Size>>, ways: List<List<Row>> }
 
 pub fn Network.days_of(self, picks: [Size]) -> List<Int> {
+  claim result.size == picks.size
+  claim every task, pick in picks {
+    task < @ways.size and pick < @ways[task].size and result[task] == @ways[task][pick].days
+  }
+
   List.filled_by(picks.size, task => @ways[task][picks[task]].days)
 }
 
@@ -19,10 +25,37 @@ pub fn Network.cost_of(self, picks: [Size]) -> Int {
 
 // When each task starts if none waits longer than it has to. The project starts at 0.
 pub fn Network.earliest_starts(self, days: [Int]) -> List<Int> {
+  require days.size == @after.size
+
+  claim @never_idles(days, result)
+  claim every task in 0..result.size {
+    result[task] >= 0
+      and every need in @after[task] { need < task and result[need] + days[need] <= result[task] }
+  }
+
   var starts = List<Int>()
-  for needs in @after {
+  for task, needs in @after {
+    invariant starts.size == task
+    invariant every done in 0..task {
+      starts[done] >= 0
+        and every need in @after[done] { need < done and starts[need] + days[need] <= starts[done] }
+    }
+
+    invariant every done in 0..task {
+      starts[done] == 0
+        or any need in @after[done] { need < done and starts[need] + days[need] == starts[done] }
+    }
+
     var start = 0
-    for need in needs { start = max(start, starts[need] + days[need]) }
+    for at, need in needs {
+      invariant start >= 0
+      invariant every seen in needs[..at] { seen < task and starts[seen] + days[seen] <= start }
+      invariant start == 0
+        or any seen in needs { seen < task and starts[seen] + days[seen] == start }
+
+      start = max(start, starts[need] + days[need])
+    }
+
     starts.push(start)
   }
 
@@ -31,6 +64,11 @@ pub fn Network.earliest_starts(self, days: [Int]) -> List<Int> {
 
 // When the last task ends.
 pub fn finish_of(starts: [Int], days: [Int]) -> Int {
+  require starts.size == days.size
+
+  claim result >= 0 and every task in 0..starts.size { starts[task] + days[task] <= result }
+  claim result == 0 or any task in 0..starts.size { starts[task] + days[task] == result }
+
   var finish = 0
   for task, start in starts { finish = max(finish, start + days[task]) }
   finish
@@ -52,20 +90,56 @@ pub fn Network.latest_ends(self, days: [Int], deadline: Int) -> List<Int> {
 // Switches tasks to cheaper ways for as long as the deadline allows. The picks have to meet the
 // deadline to begin with.
 pub fn Network.ease(self, edit picks: List<Size>, deadline: Int) {
-  while @ease_once(edit picks, deadline) {}
+  claim @has_picks(picks) and @is_unhurried(picks, deadline)
+
+  loop {
+    if not @ease_once(edit picks, deadline) { return }
+  }
 }
 
 // Works back from the deadline, giving each task its cheapest way that fits between the tasks
 // before it and those after it. Returns whether anything changed.
 fn Network.ease_once(self, edit picks: List<Size>, deadline: Int) -> Bool {
-  starts = @earliest_starts(@days_of(picks))
+  require picks.size == @ways.size
+
+  claim if not result { @has_picks(picks) and @is_unhurried(picks, deadline) }
+
+  days = @days_of(picks)
+  starts = @earliest_starts(days)
   var ends = List.filled(picks.size, deadline), has_changed = false
   for task in reverse 0..picks.size {
+    invariant picks.size == days.size and ends.size == days.size
+    invariant if not has_changed { picks == old picks }
+    invariant if not has_changed {
+      every each_task in 0..days.size { @ends_last_moment(days, ends, deadline, each_task, task) }
+    }
+
+    invariant if not has_changed {
+      every done in task..days.size {
+        every way in @ways[done] {
+          if way.cost < @ways[done][picks[done]].cost { way.days > ends[done] - starts[done] }
+        }
+      }
+    }
+
     pick = cheapest_within(@ways[task], ends[task] - starts[task], picks[task])
     if pick != picks[task] { has_changed = true }
     picks[task] = pick
     latest_start = ends[task] - @ways[task][pick].days
-    for need in @after[task] { ends[need] = min(ends[need], latest_start) }
+    spec before = ends
+    for need in @after[task] {
+      invariant ends.size == days.size
+      invariant every other in 0..days.size {
+        ends[other] == before[other]
+          or (other < task and @after[task].has(other) and ends[other] == latest_start)
+      }
+
+      ends[need] = min(ends[need], latest_start)
+    }
+  }
+
+  prove if not has_changed { @is_unhurried(picks, deadline) } by {
+    unhurried_if_none_fits(self, picks, days, starts, ends, deadline)
   }
 
   has_changed
@@ -73,6 +147,13 @@ fn Network.ease_once(self, edit picks: List<Size>, deadline: Int) -> Bool {
 
 // The cheapest way that takes at most `days`, or `current` if none of those is cheaper than it.
 fn cheapest_within(ways: [Row], days: Int, current: Size) -> Size {
+  require current < ways.size
+
+  claim result < ways.size
+  claim every way in ways {
+    if way.days <= days { ways[result].cost <= way.cost }
+  }
+
   var best = current
   for index, way in ways {
     if way.days <= days and way.cost < ways[best].cost { best = index }
@@ -83,11 +164,85 @@ fn cheapest_within(ways: [Row], days: Int, current: Size) -> Size {
 
 // The least time that any picks take.
 pub fn Network.shortest_length(self) -> Int {
-  @length(List.filled_by(@ways.size, task => fewest_days(@ways[task])))
+  claim every days: List<Int>, starts: List<Int>, deadline: Int {
+    if @is_schedule(days, starts, deadline) and @can_take(days) { result <= deadline }
+  }
+
+  fastest = List.filled_by(@ways.size, task => fewest_days(@ways[task]))
+  earliest = @earliest_starts(fastest)
+  finish = finish_of(earliest, fastest)
+  prove every days: List<Int>, starts: List<Int>, deadline: Int {
+    if @is_schedule(days, starts, deadline) and @can_take(days) { finish <= deadline }
+  } by {
+    if @is_schedule(days, starts, deadline) and @can_take(days) {
+      none_starts_sooner(self, fastest, earliest, days, starts, deadline, days.size)
+    }
+  }
+
+  finish
 }
 
 fn fewest_days(ways: [Row]) -> Int {
+  claim every way in ways { result <= way.days }
+
   var fewest = ways[0].days
   for way in ways { fewest = min(fewest, way.days) }
   fewest
+}
+
+// The claims above are written in terms of these definitions.
+
+// Every task has its ways, and waits only for tasks with lower numbers.
+pub spec fn Network.is_ordered(self) -> Bool {
+  @ways.size == @after.size and every task, needs in @after {
+    every need in needs { need < task }
+  }
+}
+
+// If the tasks take these days and start at these times, none starts too soon or ends too late.
+pub spec fn Network.is_schedule(self, days: [Int], starts: [Int], deadline: Int) -> Bool {
+  days.size == @after.size
+    and starts.size == @after.size
+    and deadline >= 0
+    and every task in 0..starts.size {
+      starts[task] >= 0 and starts[task] + days[task] <= deadline and every need in @after[task] {
+        need < starts.size and starts[need] + days[need] <= starts[task]
+      }
+    }
+}
+
+// Each task starts at 0, or just as a task that it waits for ends.
+pub spec fn Network.never_idles(self, days: [Int], starts: [Int]) -> Bool {
+  days.size == @after.size and starts.size == @after.size and every task in 0..starts.size {
+    starts[task] == 0
+      or any need in @after[task] { need < task and starts[need] + days[need] == starts[task] }
+  }
+}
+
+// No task could be switched to a cheaper way, by itself, with any schedule meeting the deadline.
+pub spec fn Network.is_unhurried(self, picks: [Size], deadline: Int) -> Bool {
+  every task in 0..picks.size {
+    every way in @ways[task] {
+      every starts: List<Int> {
+        if way.cost < @ways[task][picks[task]].cost {
+          not @is_schedule(@picked_days(picks).with_item_at(task, way.days), starts, deadline)
+        }
+      }
+    }
+  }
+}
+
+pub spec fn Network.picked_days(self, picks: [Size]) -> [Int] {
+  range_list(0, picks.size).map(task => @ways[task][picks[task]].days)
+}
+
+pub spec fn Network.has_picks(self, picks: [Size]) -> Bool {
+  picks.size == @ways.size and every task, pick in picks { pick < @ways[task].size }
+}
+
+// Each task has a way that takes its days.
+pub spec fn Network.can_take(self, days: [Int]) -> Bool {
+  days.size == @ways.size and every task in 0..days.size {
+    any way in @ways[task] { way.days == days[task] }
+  }
 }

@@ -1,0 +1,117 @@
+// Why earliest starts and latest ends say all that there is to know about every schedule.
+part of network
+
+// A task ends at the deadline, or just as a task that waits for it, numbered `from` or more,
+// starts.
+spec fn Network.ends_last_moment(
+  self,
+  days: [Int],
+  ends: [Int],
+  deadline: Int,
+  task: Int,
+  from: Int,
+) -> Bool {
+  ends[task] == deadline or any later in from..ends.size {
+    later > task and @after[later].has(task) and ends[later] - days[later] == ends[task]
+  }
+}
+
+// Up to the first task that takes fewer days, no schedule starts a task sooner than one that never
+// idles.
+proof fn none_starts_sooner(
+  network: Network,
+  days: [Int],
+  earliest: [Int],
+  other_days: [Int],
+  starts: [Int],
+  deadline: Int,
+  count: Int,
+) {
+  require network.never_idles(days, earliest), network.is_schedule(other_days, starts, deadline)
+  require 0 <= count <= days.size, every task in 0..count - 1 { days[task] <= other_days[task] }
+  claim every task in 0..count { earliest[task] <= starts[task] }
+  decreases count
+
+  if count > 0 {
+    none_starts_sooner(network, days, earliest, other_days, starts, deadline, count - 1)
+  }
+}
+
+// Past the last task that takes fewer days, no schedule ends a task later than these ends do.
+proof fn none_ends_later(
+  network: Network,
+  days: [Int],
+  ends: [Int],
+  other_days: [Int],
+  starts: [Int],
+  deadline: Int,
+  from: Int,
+) {
+  require network.is_schedule(other_days, starts, deadline),
+    days.size == starts.size,
+    ends.size == starts.size
+  require every task in 0..days.size { network.ends_last_moment(days, ends, deadline, task, 0) }
+  require 0 <= from <= days.size,
+    every task in from + 1..days.size { days[task] <= other_days[task] }
+  claim every task in from..days.size { starts[task] + other_days[task] <= ends[task] }
+  decreases days.size - from
+
+  if from < days.size {
+    none_ends_later(network, days, ends, other_days, starts, deadline, from + 1)
+  }
+}
+
+// In any schedule, a task lies between its earliest start and its latest end, since neither depends
+// on the task's own days. So a way that doesn't fit between them can't be taken.
+proof fn unhurried_if_none_fits(
+  network: Network,
+  picks: [Size],
+  days: [Int],
+  earliest: [Int],
+  ends: [Int],
+  deadline: Int,
+) {
+  require network.has_picks(picks), days == network.picked_days(picks), ends.size == days.size
+  require network.never_idles(days, earliest)
+  require every task in 0..days.size { network.ends_last_moment(days, ends, deadline, task, 0) }
+  require every task in 0..days.size {
+    every way in network.ways[task] {
+      if way.cost < network.ways[task][picks[task]].cost { way.days > ends[task] - earliest[task] }
+    }
+  }
+
+  claim network.is_unhurried(picks, deadline)
+
+  prove every task in 0..days.size {
+    every taken: Int, starts: List<Int> {
+      if network.is_schedule(days.with_item_at(task, taken), starts, deadline) {
+        taken <= ends[task] - earliest[task]
+      }
+    }
+  } by {
+    fits_between(network, days, earliest, ends, deadline, task, taken, starts)
+  }
+}
+
+proof fn fits_between(
+  network: Network,
+  days: [Int],
+  earliest: [Int],
+  ends: [Int],
+  deadline: Int,
+  task: Int,
+  taken: Int,
+  starts: [Int],
+) {
+  require 0 <= task < days.size, ends.size == days.size, network.never_idles(days, earliest)
+  require every other in 0..days.size { network.ends_last_moment(days, ends, deadline, other, 0) }
+  claim if network.is_schedule(days.with_item_at(task, taken), starts, deadline) {
+    taken <= ends[task] - earliest[task]
+  }
+
+  changed = days.with_item_at(task, taken)
+  if network.is_schedule(changed, starts, deadline) {
+    none_starts_sooner(network, days, earliest, changed, starts, deadline, task + 1)
+    none_ends_later(network, days, ends, changed, starts, deadline, task)
+  }
+}
