@@ -29,25 +29,66 @@ TooSoon is Shown {
 
 // A plan that starts on day 0 and finishes by the deadline, for no more than the curve says.
 pub fn Tradeoffs.plan(self, deadline: Int) -> Plan fails TooSoon {
+  spec tasks = @project.tasks
+
+  claim if succeeds { result.covers(tasks) and result.finish <= deadline }
+  claim if succeeds {
+    meets_deadline(tasks, result.days(), result.starts(), result.finish)
+  }
+
+  claim if succeeds { result.cost == result.choices.sum(choice => choice.way.cost) }
+  claim if succeeds { result.hurries_nothing_needlessly(tasks, deadline) }
+  claim if fails {
+    every days: List<Int>, starts: List<Int> {
+      if are_offered(tasks, days) { not meets_deadline(tasks, days, starts, deadline) }
+    }
+  }
+
   network = @project.network
+  prove every days: List<Int>, starts: List<Int> {
+    meets_deadline(tasks, days, starts, deadline) == network.is_schedule(days, starts, deadline)
+  } by {
+    schedules_agree(network, tasks, days, starts, deadline)
+  }
+
+  prove every days: List<Int> {
+    if are_offered(tasks, days) { network.can_take(days) }
+  }
+
   soonest = network.shortest_length()
   if deadline < soonest { fail TooSoon { deadline, soonest } }
 
+  // Tables that were rounded can leave days unused, which easing takes up.
   var picks = @breakdown.picks(network, deadline)
-  if network.length(network.days_of(picks)) > deadline { panic("the tables' picks are too slow") }
-
-  // Tables that were rounded can leave days unused.
   network.ease(edit picks, deadline)
-  @project.plan_of(picks, @lower_bound(deadline), @essential)
+  plan = @project.plan_of(picks, @lower_bound(deadline), @essential)
+  if plan.finish > deadline { panic("the tables gave picks that miss the deadline") }
+  proof stays_unhurried(network, tasks, picks, plan, deadline)
+  plan
 }
 
 fn Project.plan_of(self, picks: [Size], lower_bound: Int, essential: Links) -> Plan {
+  proved require @network.has_picks(picks)
+
+  claim result.covers(@tasks)
+    and every n in 0..picks.size { result.choices[n].way == @tasks[n].ways[picks[n]] }
+  claim meets_deadline(@tasks, result.days(), result.starts(), result.finish)
+  claim result.cost == result.choices.sum(choice => choice.way.cost)
+
   days = @network.days_of(picks)
   starts = @network.earliest_starts(days)
   finish = finish_of(starts, days)
   latest_ends = @network.latest_ends(days, finish)
   var choices = List<Choice>(), cost = 0
   for index, task in @tasks {
+    invariant choices.size == index and cost == choices.sum(choice => choice.way.cost)
+    invariant every n in 0..index {
+      choices[n].task == @tasks[n].name
+        and choices[n].way == @tasks[n].ways[picks[n]]
+        and choices[n].start == starts[n]
+        and choices[n].end == starts[n] + days[n]
+    }
+
     way = task.ways[picks[index]]
     start = starts[index]
     end = start + way.days
@@ -55,6 +96,10 @@ fn Project.plan_of(self, picks: [Size], lower_bound: Int, essential: Links) -> P
     cost += way.cost
   }
 
+  prove choices.map(choice => choice.way.days) == days
+    and choices.map(choice => choice.start) == starts
+  prove @network.is_schedule(days, starts, finish)
+  proof schedules_agree(@network, @tasks, days, starts, finish)
   Plan { choices, finish, cost, lower_bound, essential }
 }
 

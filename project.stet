@@ -37,6 +37,7 @@ Problem is Shown {
 // Tasks that can all be done. They keep the order that they were given in, except that a task is
 // moved ahead of the first one that waits for it.
 pub type Project { pub readonly tasks: List<Task>, network: Network }
+  claim mirrors(@network, @tasks)
 
 pub fn Project.new(tasks: [Task]) -> Project fails Problem {
   check_ways(tasks)
@@ -74,16 +75,26 @@ fn check_ways(tasks: [Task]) fails Problem {
 
 // For each task, the positions of those that it comes after.
 fn numbered_dependencies(tasks: [Task]) -> List<List<Size>> fails Problem {
+  claim if succeeds { has_same_links(result, tasks) }
+
   var positions = Map<Text, Size>()
   for position, task in tasks {
+    invariant every n in 0..position { positions.get(tasks[n].name) == n }
+    invariant every name, n in positions { n < position and tasks[n].name == name }
+
     if positions.has(task.name) { fail :repeated_name(task.name) }
     positions[task.name] = position
   }
 
   var after = List<List<Size>>()
-  for task in tasks {
+  for position, task in tasks {
+    invariant after.size == position
+      and every n in 0..position { names_match(after[n], tasks[n].after, tasks) }
+
     var needs = List<Size>()
-    for name in task.after {
+    for at, name in task.after {
+      invariant names_match(needs, task.after[..at], tasks)
+
       needs.push(positions.get(name) else fail :unknown_task(task.name, name))
     }
 

@@ -3,7 +3,7 @@
 
 pub module
 
-part project, tradeoffs, plan, chains
+part project, tradeoffs, plan, chains, rules
 
 import ./solver/breakdown { Breakdown }
 import ./solver/links { Links }

@@ -1,0 +1,132 @@
+// The terms that the package's claims use. They speak only of tasks as the caller wrote them.
+part of sooner
+
+// If task n takes days[n] and starts on starts[n], nothing starts before day 0 or before a task
+// that it comes after has ended, and everything has ended by the deadline.
+pub spec fn meets_deadline(tasks: [Task], days: [Int], starts: [Int], deadline: Int) -> Bool {
+  days.size == tasks.size
+    and starts.size == tasks.size
+    and deadline >= 0
+    and every n in 0..tasks.size {
+      starts[n] >= 0 and starts[n] + days[n] <= deadline and every other in 0..tasks.size {
+        if tasks[n].after.has(tasks[other].name) { starts[other] + days[other] <= starts[n] }
+      }
+    }
+}
+
+// Each task has a way that takes its days.
+pub spec fn are_offered(tasks: [Task], days: [Int]) -> Bool {
+  days.size == tasks.size and every n in 0..tasks.size {
+    any way in tasks[n].ways { way.days == days[n] }
+  }
+}
+
+// There's one choice for each task, and it's one of that task's own ways.
+pub spec fn Plan.covers(self, tasks: [Task]) -> Bool {
+  @choices.size == tasks.size and every n, choice in @choices {
+    choice.task == tasks[n].name
+      and tasks[n].ways.has(choice.way)
+      and choice.end == choice.start + choice.way.days
+  }
+}
+
+pub spec fn Plan.days(self) -> [Int] { @choices.map(choice => choice.way.days) }
+pub spec fn Plan.starts(self) -> [Int] { @choices.map(choice => choice.start) }
+
+// If any one task is switched to a cheaper way, then no start days at all meet the deadline.
+pub spec fn Plan.hurries_nothing_needlessly(self, tasks: [Task], deadline: Int) -> Bool {
+  @choices.size == tasks.size and every n in 0..tasks.size {
+    every way in tasks[n].ways {
+      every starts: List<Int> {
+        if way.cost < @choices[n].way.cost {
+          not meets_deadline(tasks, @days().with_item_at(n, way.days), starts, deadline)
+        }
+      }
+    }
+  }
+}
+
+// The network has the same ways as the tasks, and its links are their names turned into positions.
+spec fn mirrors(network: Network, tasks: [Task]) -> Bool {
+  network.ways.size == tasks.size
+    and has_same_links(network.after, tasks)
+    and every n in 0..tasks.size {
+      network.ways[n].size == tasks[n].ways.size and every k in 0..tasks[n].ways.size {
+        network.ways[n][k].days == tasks[n].ways[k].days
+          and network.ways[n][k].cost == tasks[n].ways[k].cost
+      }
+    }
+}
+
+spec fn has_same_links(after: [List<Size>], tasks: [Task]) -> Bool {
+  after.size == tasks.size
+    and (every n in 0..tasks.size {
+      every other in 0..tasks.size {
+        if tasks[n].name == tasks[other].name { n == other }
+      }
+    })
+    and every n in 0..tasks.size { names_match(after[n], tasks[n].after, tasks) }
+}
+
+spec fn names_match(needs: [Size], names: [Text], tasks: [Task]) -> Bool {
+  needs.size == names.size
+    and every k in 0..needs.size { needs[k] < tasks.size and tasks[needs[k]].name == names[k] }
+}
+
+proof fn schedules_agree(
+  network: Network,
+  tasks: [Task],
+  days: [Int],
+  starts: [Int],
+  deadline: Int,
+) {
+  require has_same_links(network.after, tasks)
+  claim meets_deadline(tasks, days, starts, deadline) == network.is_schedule(days, starts, deadline)
+
+  prove every n in 0..tasks.size {
+    every other in 0..tasks.size {
+      tasks[n].after.has(tasks[other].name) == network.after[n].has(other)
+    }
+  }
+
+  prove every n in 0..tasks.size {
+    every need in network.after[n] { need < tasks.size and tasks[n].after.has(tasks[need].name) }
+  }
+}
+
+proof fn stays_unhurried(
+  network: Network,
+  tasks: [Task],
+  picks: [Size],
+  plan: Plan,
+  deadline: Int,
+) {
+  require mirrors(network, tasks), network.has_picks(picks), network.is_unhurried(picks, deadline)
+  require plan.choices.size == tasks.size,
+    every n in 0..picks.size { plan.choices[n].way == tasks[n].ways[picks[n]] }
+  claim plan.hurries_nothing_needlessly(tasks, deadline)
+
+  prove plan.days() == network.picked_days(picks)
+  prove every n in 0..tasks.size {
+    every k in 0..tasks[n].ways.size {
+      every starts: List<Int> {
+        if tasks[n].ways[k].cost < plan.choices[n].way.cost {
+          not meets_deadline(
+            tasks,
+            plan.days().with_item_at(n, tasks[n].ways[k].days),
+            starts,
+            deadline,
+          )
+        }
+      }
+    }
+  } by {
+    schedules_agree(
+      network,
+      tasks,
+      plan.days().with_item_at(n, network.ways[n][k].days),
+      starts,
+      deadline,
+    )
+  }
+}
