@@ -40,6 +40,14 @@ pub type Project { pub readonly tasks: List<Task>, network: Network }
   claim mirrors(@network, @tasks)
 
 pub fn Project.new(tasks: [Task]) -> Project fails Problem {
+  claim if succeeds {
+    result.tasks.size == tasks.size and result.tasks.all(task => tasks.has(task))
+  }
+
+  claim if succeeds {
+    every n in 0..tasks.size { result.tasks.has(tasks[n]) }
+  }
+
   check_ways(tasks)
   dependencies = links.as_graph(numbered_dependencies(tasks))
   order = dependencies.reverse_toposort() catch cycle {

@@ -30,6 +30,14 @@ pub fn Project.solve(self, limits: Limits = Limits {}) -> Tradeoffs {
 
 // The points at which the cost changes, from the cheapest to the soonest possible finish.
 pub fn Tradeoffs.curve(self) -> List<Point> {
+  claim result.size > 0
+  claim every n in 1..result.size {
+    result[n].days_saved == result[n - 1].days - result[n].days
+      and result[n].days_saved > 0
+      and result[n].extra_cost == result[n].cost - result[n - 1].cost
+      and result[n].extra_cost > 0
+  }
+
   var points = List<Point>(), before = @breakdown.found().cheapest()
   for row in reverse @breakdown.found().rows {
     points.push(Point {
