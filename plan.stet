@@ -47,12 +47,6 @@ pub fn Tradeoffs.plan(self, deadline: Int) -> Plan fails TooSoon {
   network = @project.network
   prove every days: List<Int>, starts: List<Int> {
     meets_deadline(tasks, days, starts, deadline) == network.is_schedule(days, starts, deadline)
-  } by {
-    schedules_agree(network, tasks, days, starts, deadline)
-  }
-
-  prove every days: List<Int> {
-    if are_offered(tasks, days) { network.can_take(days) }
   }
 
   soonest = network.shortest_length()

@@ -82,16 +82,6 @@ proof fn schedules_agree(
 ) {
   require has_same_links(network.after, tasks)
   claim meets_deadline(tasks, days, starts, deadline) == network.is_schedule(days, starts, deadline)
-
-  prove every n in 0..tasks.size {
-    every other in 0..tasks.size {
-      tasks[n].after.has(tasks[other].name) == network.after[n].has(other)
-    }
-  }
-
-  prove every n in 0..tasks.size {
-    every need in network.after[n] { need < tasks.size and tasks[n].after.has(tasks[need].name) }
-  }
 }
 
 proof fn stays_unhurried(
@@ -105,28 +95,4 @@ proof fn stays_unhurried(
   require plan.choices.size == tasks.size,
     every n in 0..picks.size { plan.choices[n].way == tasks[n].ways[picks[n]] }
   claim plan.hurries_nothing_needlessly(tasks, deadline)
-
-  prove plan.days() == network.picked_days(picks)
-  prove every n in 0..tasks.size {
-    every k in 0..tasks[n].ways.size {
-      every starts: List<Int> {
-        if tasks[n].ways[k].cost < plan.choices[n].way.cost {
-          not meets_deadline(
-            tasks,
-            plan.days().with_item_at(n, tasks[n].ways[k].days),
-            starts,
-            deadline,
-          )
-        }
-      }
-    }
-  } by {
-    schedules_agree(
-      network,
-      tasks,
-      plan.days().with_item_at(n, network.ways[n][k].days),
-      starts,
-      deadline,
-    )
-  }
 }

@@ -34,27 +34,9 @@ pub fn Network.earliest_starts(self, days: [Int]) -> List<Int> {
   }
 
   var starts = List<Int>()
-  for task, needs in @after {
-    invariant starts.size == task
-    invariant every done in 0..task {
-      starts[done] >= 0
-        and every need in @after[done] { need < done and starts[need] + days[need] <= starts[done] }
-    }
-
-    invariant every done in 0..task {
-      starts[done] == 0
-        or any need in @after[done] { need < done and starts[need] + days[need] == starts[done] }
-    }
-
+  for needs in @after {
     var start = 0
-    for at, need in needs {
-      invariant start >= 0
-      invariant every seen in needs[..at] { seen < task and starts[seen] + days[seen] <= start }
-      invariant start == 0
-        or any seen in needs { seen < task and starts[seen] + days[seen] == start }
-
-      start = max(start, starts[need] + days[need])
-    }
+    for need in needs { start = max(start, starts[need] + days[need]) }
 
     starts.push(start)
   }
@@ -108,7 +90,6 @@ fn Network.ease_once(self, edit picks: List<Size>, deadline: Int) -> Bool {
   starts = @earliest_starts(days)
   var ends = List.filled(picks.size, deadline), has_changed = false
   for task in reverse 0..picks.size {
-    invariant picks.size == days.size and ends.size == days.size
     invariant if not has_changed { picks == old picks }
     invariant if not has_changed {
       every each_task in 0..days.size { @ends_last_moment(days, ends, deadline, each_task, task) }
@@ -128,7 +109,6 @@ fn Network.ease_once(self, edit picks: List<Size>, deadline: Int) -> Bool {
     latest_start = ends[task] - @ways[task][pick].days
     spec before = ends
     for need in @after[task] {
-      invariant ends.size == days.size
       invariant every other in 0..days.size {
         ends[other] == before[other]
           or (other < task and @after[task].has(other) and ends[other] == latest_start)
