@@ -20,6 +20,9 @@ pub fn Frontier.to_table(self) -> Table { Table.of(@rows) }
 pub fn Frontier.best(self, deadline: Int) -> Row { @rows[@position(deadline)] }
 pub fn Frontier.best_picks(self, deadline: Int) -> [Size] { @picks[@position(deadline)] }
 
+// The first deadline after this one that has a cheaper plan. There has to be one.
+pub fn Frontier.next_days(self, deadline: Int) -> Int { @rows[@position(deadline) + 1].days }
+
 fn Frontier.position(self, deadline: Int) -> Size {
   table.position_within(@rows, deadline) else panic("only possible deadlines are searched")
 }

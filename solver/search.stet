@@ -81,9 +81,17 @@ fn Search.run(edit self, effort: Int, resolution: Int) {
     divisor = max(1, divisor / 4)
   }
 
-  // Picks that were found for one deadline may have room to spare at a later one.
-  for deadline in @frontier.shortest()..@frontier.longest() by survey_stride {
-    @offer_eased(@frontier.best_picks(deadline), deadline)
+  @use_spare_days(survey_stride)
+}
+
+// Eases each plan for the last deadline that it serves, so that a plan for any deadline costs what
+// the curve says, and not less.
+fn Search.use_spare_days(edit self, stride: Int) {
+  var days = @frontier.shortest()
+  while days < @frontier.longest() {
+    next = @frontier.next_days(days)
+    if next - stride >= days { @offer_eased(@frontier.best_picks(days), next - stride) }
+    if @frontier.next_days(days) == next { days = max(next, days + stride) }
   }
 }
 

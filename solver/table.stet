@@ -60,6 +60,7 @@ pub fn side_by_side(a: Table, b: Table) -> Table {
 // least cost are never lost.
 pub fn in_turn(a: Table, b: Table, resolution: Int, rounding: Rounding) -> Table {
   pair_count = a.rows.size * b.rows.size
+  if pair_count <= min(grain_count(a, b), resolution) { return every_pair(a, b) }
   if not fits_grid(a, b, resolution) and pair_count / pairs_per_step <= resolution {
     exact = every_pair(a, b)
     if exact.rows.size <= resolution { return exact }

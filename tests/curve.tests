@@ -64,3 +64,10 @@ test "a chain with 2^50 tradeoffs gets a close curve, which doesn't claim to be 
     expect point.cost - point.lower_bound < (1 << 50) / 20
   }
 }
+
+test "the widest limits don't make a few long tasks slow" (seed: u32) {
+  tasks = model.random_tasks(seed, 6, :huge)
+  tradeoffs = Project(tasks).solve(Limits { effort: Int.max_value(), resolution: Int.max_value() })
+  expect tradeoffs.is_exact()
+  expect tradeoffs.curve().map(point => (point.days, point.cost)) == model.curve(tasks)
+}

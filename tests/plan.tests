@@ -1,3 +1,5 @@
+import random
+
 import sooner { Limits, Plan, Project, Task, TooSoon }
 
 import ./helpers { task }
@@ -96,5 +98,25 @@ test "unless days were rounded, a plan costs just what the curve says" (seed: u3
   for point in tradeoffs.curve() {
     expect tradeoffs.plan(point.days).finish == point.days
     expect tradeoffs.plan(point.days + max(0, point.days_saved - 1)).cost == point.cost
+  }
+}
+
+test "tasks of wildly different sizes get sound plans" (seed: u32) {
+  var tasks = model.random_tasks(seed, 24, :ordinary), rng = random.new(seed)
+  for edit given in tasks {
+    days_shift = rng.below(3) * 25
+    cost_shift = rng.below(3) * 24
+    for edit way in given.ways {
+      way.days *= 1 << days_shift
+      way.cost *= 1 << cost_shift
+    }
+  }
+
+  tradeoffs = Project(tasks).solve(Limits { effort: 50_000, resolution: 30 })
+  curve = tradeoffs.curve()
+  for point in [curve[0], curve[curve.size / 2], curve[curve.size - 1]] {
+    plan = tradeoffs.plan(point.days)
+    expect plan.cost <= point.cost
+    expect_sound(tasks, plan, point.days)
   }
 }
