@@ -16,3 +16,18 @@
 5. I can have any point of the curve at its price, and more time never costs more on it.
 6. If I'm told that a plan is the cheapest, or that none costs less than some amount, that's true.
 7. The chains that I'm shown are exactly those that set the finish.
+
+## Other rules
+- A way may take 0 days, and may have a negative cost, such as a rebate. Negative days are refused.
+- A project is refused if its tasks' longest days, or their largest costs ignoring sign, add up to
+  more than 10^18.
+- Names are compared exactly, and each task needs its own. A repeated dependency is harmless.
+- A project with no tasks finishes on day 0 for nothing. A negative deadline is always too soon.
+- Choices are listed in the order that the tasks were given, except that a task is moved ahead of the
+  first one that waits for it.
+- Of two ways at one price the faster is chosen, and of two equal ways the first.
+- Slack and chains are measured against the plan's finish, which may be before the deadline.
+- A chain is listed once, with every task that's on it, even those that take 0 days.
+- A plan costs just what the curve says for its deadline. Where `resolution` made a table coarser, it
+  may cost less.
+- The same tasks and limits give the same answers on every machine.

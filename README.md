@@ -2,3 +2,109 @@
 
 Chooses a speed for each of many dependent tasks so that a deadline is met at low cost, and traces
 what each further day saved would cost.
+
+Add it to your project with `stet add PATH/TO/THIS/FOLDER plans/sooner`, and then:
+
+```stet
+import plans/sooner { Project, Task, Way }
+
+fn main() {
+  tradeoffs = Project([
+    Task { name: "walls", ways: [Way { days: 6, cost: 60 }, Way { days: 5, cost: 70 }] },
+    Task {
+      name: "roof",
+      ways: [Way { days: 4, cost: 40 }, Way { days: 2, cost: 90 }],
+      after: ["walls"],
+    },
+    Task { name: "garden", ways: [Way { days: 8, cost: 10 }, Way { days: 1, cost: 11 }] },
+  ]).solve()
+
+  plan = tradeoffs.plan(9)
+  Console.print("done on day {plan.finish} for {plan.cost}, and at best {plan.lower_bound}")
+  for choice in plan.choices { Console.print("{choice.task} takes {choice.way.days} days") }
+  if plan.chains().first() is some(chain) { Console.print("set by {chain.join(" > ")}") }
+  for point in tradeoffs.curve() { Console.print("{point.days} days cost {point.cost}") }
+}
+```
+```text
+done on day 9 for 120, and at best 120
+walls takes 5 days
+roof takes 4 days
+garden takes 8 days
+set by walls > roof
+10 days cost 110
+9 days cost 120
+8 days cost 160
+7 days cost 171
+```
+
+demo/main.stet is a fuller example. `stet build demo/main.stet -o tmp/demo && tmp/demo` runs it.
+
+## The calls
+
+| Call | What it does |
+|-|-|
+| `Project(tasks)` | Checks the tasks, which may be in any order. It fails with a `Problem`, such as an unknown name or a circle of dependencies. |
+| `project.solve()` | Does the searching, once for all deadlines. It can take `Limits`. |
+| `tradeoffs.plan(deadline)` | Gives a `Plan`, or fails with `TooSoon`, which has the soonest possible finish. |
+| `tradeoffs.curve()` | Lists the points at which the cost changes, from the cheapest to the soonest. Each has the `days_saved` and `extra_cost` against the one before. |
+| `tradeoffs.is_exact()`, `plan.is_cheapest()` | Say whether it's known that nothing cheaper exists. If not, `lower_bound` says how much cheaper it could be. |
+| `plan.choices`, `plan.choice(name)` | Each task's way, start, end and slack. |
+| `plan.chains()` | Yields the chains that set the finish, one at a time, since there can be exponentially many. The tasks on them are those with no slack. |
+
+Days and costs are whole numbers in any unit, such as hours and cents. Any number of tasks can run
+at once, and each starts as soon as those in its `after` have ended.
+
+## How it works, and how large it goes
+
+Chains and parallel branches collapse into tables of days against cost. What's left is split into
+tangles that can be solved apart, and each is searched by branch and bound, with bounds from a
+minimum-cost flow. The problem is NP-hard, so `solve` has two limits that you can raise, as in
+`project.solve(Limits { effort: 2_000_000_000 })`:
+
+- `effort` is how many steps of branching each tangle gets. The default is about a second's worth.
+  A tangle's first answer doesn't count against it, and takes time that grows a little faster than
+  the square of its size.
+- `resolution` is how many durations a chain or a tangle is sure to keep apart, 10,000 by default.
+  It only matters if hurrying can save more units of time than that.
+
+These are generated projects from bench/main.stet, with two to five ways for each task, on one core
+and with the default limits. The doubt is how much of the money spent on hurrying might be needless,
+over the whole curve.
+
+| Layout | Tasks | Time | Memory | Doubt |
+|-|-:|-:|-:|-:|
+| One chain | 1,000 | 0.04 s | | none |
+| One chain | 100,000 | 9 s | 270 MB | 0.2% |
+| All in parallel | 100,000 | 0.2 s | 110 MB | none |
+| Tangles of 20, in turn | 10,000 | 0.7 s | 24 MB | 0.1% |
+| One tangle | 80 | 0.1 s | | none |
+| One tangle | 100 | 1 s | | 0.8% |
+| One tangle | 1,000 | 1 s | | 2.6% |
+| One tangle | 10,000 | 11 s | 160 MB | 3.3% |
+| One tangle | 25,000 | 110 s | 620 MB | 3.3% |
+| Branches nested 1,000 deep | 2,000 | 0.3 s | 170 MB | none |
+| Branches nested 5,000 deep | 10,000 | 7 s | 1.8 GB | 29% |
+
+The last one can save far more than 10,000 days, and rounding adds up at each level of nesting.
+
+## What's proved
+
+The claims are on `Project.new`, `Tradeoffs.plan` and `Tradeoffs.curve`, in the terms that rules.stet
+defines. They cover every call that returns, whatever the limits.
+
+- A project holds exactly the tasks that it was given, and a plan picks one of each task's own ways.
+- In a plan, no task starts before those that it depends on have ended, and all end by its finish.
+- A plan's cost is exactly the sum of its ways' costs.
+- If any one task of a plan is switched to a cheaper way, no schedule meets the deadline.
+- A deadline is refused only if no choice of ways can meet it.
+- Along the curve, each point is sooner and dearer than the last, by just the amounts that it gives.
+
+**Checked on every call:** a plan's finish is within the deadline. The search isn't proved, so `plan`
+tests this, and would panic before it returned a late plan.
+
+**Only tested:** that the search never panics, that each point of the curve can be had at its price,
+that lower bounds, `is_exact` and `is_cheapest` are true, and the slacks, the chains, the `soonest`
+of a `TooSoon` and the reasons for refusing a project. Most of these are compared with trying every
+choice on small random projects, and the curve also with a separate plain method on tangles of 40
+tasks.
