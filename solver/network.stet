@@ -125,7 +125,8 @@ fn Network.ease_once(self, edit picks: List<Size>, deadline: Int) -> Bool {
   has_changed
 }
 
-// The cheapest way that takes at most `days`, or `current` if none of those is cheaper than it.
+// The cheapest way that takes at most `days`, and the faster of two at one price. It's `current` if
+// none of those is better.
 fn cheapest_within(ways: [Row], days: Int, current: Size) -> Size {
   require current < ways.size
 
@@ -136,7 +137,9 @@ fn cheapest_within(ways: [Row], days: Int, current: Size) -> Size {
 
   var best = current
   for index, way in ways {
-    if way.days <= days and way.cost < ways[best].cost { best = index }
+    if way.days <= days and (way.cost, way.days) < (ways[best].cost, ways[best].days) {
+      best = index
+    }
   }
 
   best
@@ -171,13 +174,6 @@ fn fewest_days(ways: [Row]) -> Int {
 }
 
 // The claims above are written in terms of these definitions.
-
-// Every task has its ways, and waits only for tasks with lower numbers.
-pub spec fn Network.is_ordered(self) -> Bool {
-  @ways.size == @after.size and every task, needs in @after {
-    every need in needs { need < task }
-  }
-}
 
 // If the tasks take these days and start at these times, none starts too soon or ends too late.
 pub spec fn Network.is_schedule(self, days: [Int], starts: [Int], deadline: Int) -> Bool {

@@ -35,3 +35,10 @@ test "a way that is both cheaper and faster frees time for a later task" {
   network.ease(edit picks, 6)
   expect picks == [1, 1]
 }
+
+test "easing takes the faster of two ways at one price" {
+  network = Network { after: [[]], ways: [[way(1, 9), way(5, 2), way(3, 2)]] }
+  var picks: List<Size> = [0]
+  network.ease(edit picks, 6)
+  expect picks == [2]
+}
