@@ -2,7 +2,9 @@
 // own. These make the search branch far deeper than the small ones do.
 import random
 
-import sooner { Project, Task, Way }
+import sooner { Limits, Project, Task, Way }
+
+import ./bounds
 
 // Two rails of tasks. Each task waits for the one before it on its rail, and may wait for the one
 // before it on the other rail too.
@@ -64,9 +66,9 @@ fn plain_curve(rungs: [Rung]) -> List<(Int, Int)> {
   points
 }
 
-test "ladders of 40 tasks get their true curves" {
-  var rng = random.new(each(0..30))
-  rungs = List.filled_by(20, _ => {
+fn random_rungs(seed: Int, count: Size) -> List<Rung> {
+  var rng = random.new(seed)
+  List.filled_by(count, _ => {
     side = rng.below(5)
     Rung {
       left: random_ways(edit rng),
@@ -75,8 +77,26 @@ test "ladders of 40 tasks get their true curves" {
       right_waits: side > 2,
     }
   })
+}
 
+test "ladders of 40 tasks get their true curves" {
+  rungs = random_rungs(each(0..30), 20)
   tradeoffs = Project(tasks_of(rungs)).solve()
   expect tradeoffs.is_exact()
   expect tradeoffs.curve().map(point => (point.days, point.cost)) == plain_curve(rungs)
+}
+
+test "ladders of 60 tasks get true bounds for every deadline, wherever the search is cut short" {
+  set_time_limit(120s)
+  rungs = random_rungs(each(0..8), 30)
+  project = Project(tasks_of(rungs))
+  truth = bounds.every_deadline(plain_curve(rungs))
+  var dearer_count = 0
+  for effort in [0, 100_000, 400_000, 1_600_000] {
+    for resolution in [2, 9, 10_000] {
+      dearer_count += bounds.expect_honest(project.solve(Limits { effort, resolution }), truth)
+    }
+  }
+
+  expect dearer_count > 0
 }

@@ -2,6 +2,7 @@ import random
 
 import sooner { Limits, Plan, Project, Task, TooSoon }
 
+import ./bounds
 import ./helpers { task }
 import ./model { Flavor }
 
@@ -91,6 +92,12 @@ test "a plan is sound however tight the limits are" (seed: u32, flavor: Flavor, 
     expect plan.cost <= point.cost
     expect_sound(tasks, plan, deadline)
   }
+}
+
+test "under tight limits, a plan's own bound is true" (seed: u32, flavor: Flavor, resolution: u8) {
+  tasks = model.random_tasks(seed, 7, flavor)
+  limits = Limits { effort: Int(seed) % 3 * 500, resolution: Int(resolution) % 5 + 1 }
+  _ = bounds.expect_honest(Project(tasks).solve(limits), bounds.at_each_step(model.curve(tasks)))
 }
 
 test "unless days were rounded, a plan costs just what the curve says" (seed: u32) {
