@@ -38,18 +38,26 @@ pub fn Tradeoffs.plan(self, deadline: Int) -> Plan fails TooSoon {
 
   claim if succeeds { result.cost == result.choices.sum(choice => choice.way.cost) }
   claim if succeeds { result.hurries_nothing_needlessly(tasks, deadline) }
+  claim if succeeds {
+    result.finishes_with_last_task() and result.never_idles(tasks)
+  }
+
+  claim if succeeds { result.has_true_slacks(tasks) }
   claim if fails {
     every days: List<Int>, starts: List<Int> {
       if are_offered(tasks, days) { not meets_deadline(tasks, days, starts, deadline) }
     }
   }
 
-  network = @project.network
-  prove every days: List<Int>, starts: List<Int> {
-    meets_deadline(tasks, days, starts, deadline) == network.is_schedule(days, starts, deadline)
+  claim if fails refusal {
+    refusal.deadline == deadline
+      and deadline < refusal.soonest
+      and is_possible(tasks, refusal.soonest)
+      and not is_possible(tasks, refusal.soonest - 1)
   }
 
-  soonest = network.shortest_length()
+  network = @project.network
+  soonest = @project.soonest()
   if deadline < soonest { fail TooSoon { deadline, soonest } }
 
   // Tables that were rounded can leave days unused, which easing takes up.
@@ -61,6 +69,24 @@ pub fn Tradeoffs.plan(self, deadline: Int) -> Plan fails TooSoon {
   plan
 }
 
+fn Project.soonest(self) -> Int {
+  claim is_possible(@tasks, result)
+  claim every days: List<Int>, starts: List<Int>, deadline: Int {
+    if are_offered(@tasks, days) and meets_deadline(@tasks, days, starts, deadline) {
+      result <= deadline
+    }
+  }
+
+  prove every days: List<Int> { are_offered(@tasks, days) == @network.can_take(days) }
+  prove every days: List<Int>, starts: List<Int>, deadline: Int {
+    meets_deadline(@tasks, days, starts, deadline) == @network.is_schedule(days, starts, deadline)
+  } by {
+    schedules_agree(@network, @tasks, days, starts, deadline)
+  }
+
+  @network.shortest_length()
+}
+
 fn Project.plan_of(self, picks: [Size], lower_bound: Int, essential: Links) -> Plan {
   proved require @network.has_picks(picks)
 
@@ -68,6 +94,8 @@ fn Project.plan_of(self, picks: [Size], lower_bound: Int, essential: Links) -> P
     and every n in 0..picks.size { result.choices[n].way == @tasks[n].ways[picks[n]] }
   claim meets_deadline(@tasks, result.days(), result.starts(), result.finish)
   claim result.cost == result.choices.sum(choice => choice.way.cost)
+  claim result.finishes_with_last_task() and result.never_idles(@tasks)
+  claim result.has_true_slacks(@tasks)
 
   days = @network.days_of(picks)
   starts = @network.earliest_starts(days)
@@ -81,6 +109,7 @@ fn Project.plan_of(self, picks: [Size], lower_bound: Int, essential: Links) -> P
         and choices[n].way == @tasks[n].ways[picks[n]]
         and choices[n].start == starts[n]
         and choices[n].end == starts[n] + days[n]
+        and choices[n].slack == latest_ends[n] - choices[n].end
     }
 
     way = task.ways[picks[index]]
@@ -94,7 +123,9 @@ fn Project.plan_of(self, picks: [Size], lower_bound: Int, essential: Links) -> P
     and choices.map(choice => choice.start) == starts
   prove @network.is_schedule(days, starts, finish)
   proof schedules_agree(@network, @tasks, days, starts, finish)
-  Plan { choices, finish, cost, lower_bound, essential }
+  plan = Plan { choices, finish, cost, lower_bound, essential }
+  proof slacks_are_true(@network, @tasks, plan, latest_ends)
+  plan
 }
 
 // The choice for the task with this name. To see them all, loop over `choices`, which is faster.

@@ -21,6 +21,13 @@ pub spec fn are_offered(tasks: [Task], days: [Int]) -> Bool {
   }
 }
 
+// Some choice of ways, with some start days, meets the deadline.
+pub spec fn is_possible(tasks: [Task], deadline: Int) -> Bool {
+  any days: List<Int>, starts: List<Int> {
+    are_offered(tasks, days) and meets_deadline(tasks, days, starts, deadline)
+  }
+}
+
 // There's one choice for each task, and it's one of that task's own ways.
 pub spec fn Plan.covers(self, tasks: [Task]) -> Bool {
   @choices.size == tasks.size and every n, choice in @choices {
@@ -32,6 +39,32 @@ pub spec fn Plan.covers(self, tasks: [Task]) -> Bool {
 
 pub spec fn Plan.days(self) -> [Int] { @choices.map(choice => choice.way.days) }
 pub spec fn Plan.starts(self) -> [Int] { @choices.map(choice => choice.start) }
+
+// The finish is when the last task ends, or day 0 if there are no tasks.
+pub spec fn Plan.finishes_with_last_task(self) -> Bool {
+  (every choice in @choices { choice.end <= @finish })
+    and (@finish == 0 or any choice in @choices { choice.end == @finish })
+}
+
+// Each task starts on day 0, or just as one that it comes after ends.
+pub spec fn Plan.never_idles(self, tasks: [Task]) -> Bool {
+  @choices.size == tasks.size and every n in 0..tasks.size {
+    @choices[n].start == 0 or any other in 0..n {
+      tasks[n].after.has(tasks[other].name) and @choices[other].end == @choices[n].start
+    }
+  }
+}
+
+// The finish is kept if every task slips by all of its slack. With the same ways, it can't be kept
+// if any task slips further, and no task can start sooner.
+pub spec fn Plan.has_true_slacks(self, tasks: [Task]) -> Bool {
+  meets_deadline(tasks, @days(), @choices.map(choice => choice.start + choice.slack), @finish)
+    and every starts: List<Int> {
+      if meets_deadline(tasks, @days(), starts, @finish) {
+        every n, choice in @choices { choice.start <= starts[n] <= choice.start + choice.slack }
+      }
+    }
+}
 
 // If any one task is switched to a cheaper way, then no start days at all meet the deadline.
 pub spec fn Plan.hurries_nothing_needlessly(self, tasks: [Task], deadline: Int) -> Bool {
@@ -95,4 +128,28 @@ proof fn stays_unhurried(
   require plan.choices.size == tasks.size,
     every n in 0..picks.size { plan.choices[n].way == tasks[n].ways[picks[n]] }
   claim plan.hurries_nothing_needlessly(tasks, deadline)
+}
+
+proof fn slacks_are_true(network: Network, tasks: [Task], plan: Plan, ends: [Int]) {
+  require has_same_links(network.after, tasks), network.never_idles(plan.days(), plan.starts())
+  require network.is_schedule(plan.days(), plan.starts(), plan.finish)
+  require network.are_latest_ends(plan.days(), ends, plan.finish)
+  require every n, choice in plan.choices {
+    choice.start + choice.slack == ends[n] - choice.way.days
+  }
+
+  claim plan.has_true_slacks(tasks)
+
+  latest = plan.choices.map(choice => choice.start + choice.slack)
+  schedules_lie_between(network, plan.days(), plan.starts(), ends, plan.starts(), plan.finish)
+  prove network.is_schedule(plan.days(), latest, plan.finish)
+  schedules_agree(network, tasks, plan.days(), latest, plan.finish)
+  prove every starts: List<Int> {
+    if meets_deadline(tasks, plan.days(), starts, plan.finish) {
+      every n, choice in plan.choices { choice.start <= starts[n] <= choice.start + choice.slack }
+    }
+  } by {
+    schedules_agree(network, tasks, plan.days(), starts, plan.finish)
+    schedules_lie_between(network, plan.days(), plan.starts(), ends, starts, plan.finish)
+  }
 }

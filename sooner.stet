@@ -7,4 +7,4 @@ part project, tradeoffs, plan, chains, rules
 
 import ./solver/breakdown { Breakdown }
 import ./solver/links { Links }
-import ./solver/network { Network, Row, finish_of }
+import ./solver/network { Network, Row, finish_of, schedules_lie_between }

@@ -61,9 +61,41 @@ pub fn Network.length(self, days: [Int]) -> Int { finish_of(@earliest_starts(day
 
 // The latest that each task can end without the network missing the deadline.
 pub fn Network.latest_ends(self, days: [Int], deadline: Int) -> List<Int> {
+  claim result.size == days.size
+  claim if @is_ordered() and days.size == @after.size { @are_latest_ends(days, result, deadline) }
+
   var ends = List.filled(days.size, deadline)
   for task in reverse 0..days.size {
-    for need in @after[task] { ends[need] = min(ends[need], ends[task] - days[task]) }
+    invariant if @is_ordered() and days.size == @after.size {
+      every other in 0..days.size {
+        ends[other] <= deadline and @ends_last_moment(days, ends, deadline, other, task)
+      }
+    }
+
+    invariant if @is_ordered() and days.size == @after.size {
+      every done in task..days.size {
+        every need in @after[done] { ends[need] <= ends[done] - days[done] }
+      }
+    }
+
+    spec before = ends
+    for at, need in @after[task] {
+      invariant if @is_ordered() {
+        every other in 0..days.size {
+          ends[other] == before[other]
+            or (other < task
+              and @after[task].has(other)
+              and ends[other] == before[task] - days[task]
+              and ends[other] < before[other])
+        }
+      }
+
+      invariant if @is_ordered() {
+        every k in 0..at { ends[@after[task][k]] <= before[task] - days[task] }
+      }
+
+      ends[need] = min(ends[need], ends[task] - days[task])
+    }
   }
 
   ends
@@ -151,9 +183,14 @@ pub fn Network.shortest_length(self) -> Int {
     if @is_schedule(days, starts, deadline) and @can_take(days) { result <= deadline }
   }
 
+  claim any days: List<Int>, starts: List<Int> {
+    @can_take(days) and @is_schedule(days, starts, result)
+  }
+
   fastest = List.filled_by(@ways.size, task => fewest_days(@ways[task]))
   earliest = @earliest_starts(fastest)
   finish = finish_of(earliest, fastest)
+  prove @can_take(fastest) and @is_schedule(fastest, earliest, finish)
   prove every days: List<Int>, starts: List<Int>, deadline: Int {
     if @is_schedule(days, starts, deadline) and @can_take(days) { finish <= deadline }
   } by {
@@ -167,6 +204,7 @@ pub fn Network.shortest_length(self) -> Int {
 
 fn fewest_days(ways: [Row]) -> Int {
   claim every way in ways { result <= way.days }
+  claim any way in ways { way.days == result }
 
   var fewest = ways[0].days
   for way in ways { fewest = min(fewest, way.days) }
@@ -174,6 +212,22 @@ fn fewest_days(ways: [Row]) -> Int {
 }
 
 // The claims above are written in terms of these definitions.
+
+// Every task has a higher number than those that it waits for.
+pub spec fn Network.is_ordered(self) -> Bool {
+  every task in 0..@after.size {
+    every need in @after[task] { need < task }
+  }
+}
+
+// Each task ends in time for the deadline and for the tasks that wait for it, but only just.
+pub spec fn Network.are_latest_ends(self, days: [Int], ends: [Int], deadline: Int) -> Bool {
+  days.size == @after.size and ends.size == @after.size and every task in 0..ends.size {
+    ends[task] <= deadline
+      and @ends_last_moment(days, ends, deadline, task, 0)
+      and every need in @after[task] { need < task and ends[need] <= ends[task] - days[task] }
+  }
+}
 
 // If the tasks take these days and start at these times, none starts too soon or ends too late.
 pub spec fn Network.is_schedule(self, days: [Int], starts: [Int], deadline: Int) -> Bool {

@@ -115,3 +115,20 @@ proof fn fits_between(
     none_ends_later(network, days, ends, changed, starts, deadline, task)
   }
 }
+
+// In every schedule, each task lies between its earliest start and its latest end.
+pub proof fn schedules_lie_between(
+  network: Network,
+  days: [Int],
+  earliest: [Int],
+  ends: [Int],
+  starts: [Int],
+  deadline: Int,
+) {
+  require network.never_idles(days, earliest), network.are_latest_ends(days, ends, deadline)
+  require network.is_schedule(days, starts, deadline)
+  claim every task in 0..days.size { earliest[task] <= starts[task] <= ends[task] - days[task] }
+
+  none_starts_sooner(network, days, earliest, days, starts, deadline, days.size)
+  none_ends_later(network, days, ends, days, starts, deadline, 0)
+}
