@@ -3,7 +3,7 @@ part of sooner
 
 // The most that a project's days, or its costs, may add up to, taking each task's largest. It
 // leaves room in an Int for the solver's sums and differences.
-pub const max_total = 1_000_000_000_000_000_000
+pub const max_total = network.max_total
 
 // One way to do a task. Days and costs are whole numbers of any unit, such as hours and cents.
 pub data Way { name: Text = "", days: Int, cost: Int }
@@ -37,9 +37,18 @@ Problem is Shown {
 // Tasks that can all be done. They keep the order that they were given in, except that a task is
 // moved ahead of the first one that waits for it.
 pub type Project { pub readonly tasks: List<Task>, network: Network }
-  claim mirrors(@network, @tasks)
+  claim mirrors(@network, @tasks) and @network.is_valid()
 
 pub fn Project.new(tasks: [Task]) -> Project fails Problem {
+  claim never panics
+  claim terminates
+
+  // Tasks are refused exactly if they have a problem, and the one that's named is real.
+  claim if fails problem { has_problem(tasks, problem) }
+  claim if succeeds {
+    every problem: Problem { not has_problem(tasks, problem) }
+  }
+
   claim if succeeds {
     result.tasks.size == tasks.size and result.tasks.all(task => tasks.has(task))
   }
@@ -49,27 +58,55 @@ pub fn Project.new(tasks: [Task]) -> Project fails Problem {
   }
 
   check_ways(tasks)
-  dependencies = links.as_graph(numbered_dependencies(tasks))
-  order = dependencies.reverse_toposort() catch cycle {
-    fail Problem.cycle(cycle.nodes.map(task => tasks[task].name))
-  }
-
-  sorted = order.map(task => tasks[task])
+  sorted = in_order(tasks)
+  proof stay_usable(tasks, sorted)
+  proof has_no_problem(tasks, sorted)
   network = Network {
     after: numbered_dependencies(sorted),
     ways: sorted.map(task => task.ways.map(way => Row { days: way.days, cost: way.cost })),
   }
 
+  proof mirror_is_valid(network, sorted)
   Project { tasks: sorted, network }
 }
 
+fn in_order(tasks: [Task]) -> List<Task> fails Problem {
+  claim never panics
+  claim if fails problem { has_problem(tasks, problem) }
+  claim if succeeds {
+    is_permutation(result, tasks) and has_unique_names(tasks) and are_in_order(result)
+  }
+
+  after = numbered_dependencies(tasks)
+  positions = order.needs_first(after) catch cycle {
+    names = cycle.nodes.map(task => tasks[task].name)
+    proof cycle_is_real(tasks, after, cycle.nodes, names)
+    fail Problem.cycle(names)
+  }
+
+  sorted = positions.map(task => tasks[task])
+  proof positions_give_order(tasks, after, positions, sorted)
+  sorted
+}
+
 fn check_ways(tasks: [Task]) fails Problem {
+  claim never panics
+  claim if fails problem { has_problem(tasks, problem) }
+  claim if succeeds { has_usable_ways(tasks) }
+
   var total_days: i128 = 0, total_cost: i128 = 0
-  for task in tasks {
+  for done, task in tasks {
+    invariant has_usable_ways(tasks[..done])
+    invariant 0 <= total_days and total_days == tasks[..done].sum(each_task => most_days(each_task))
+    invariant 0 <= total_cost and total_cost == tasks[..done].sum(each_task => most_cost(each_task))
+
     if task.ways.is_empty() { fail :no_ways(task.name) }
     if task.ways.any(way => way.days < 0) { fail :negative_days(task.name) }
     var days: i128 = 0, cost: i128 = 0
-    for way in task.ways {
+    for at, way in task.ways {
+      invariant days == largest(task.ways.map(each_way => each_way.days)[..at])
+      invariant cost == largest(task.ways.map(each_way => max(each_way.cost, -each_way.cost))[..at])
+
       days = max(days, i128(way.days))
       cost = max(cost, i128(way.cost).abs())
     }
@@ -84,6 +121,11 @@ fn check_ways(tasks: [Task]) fails Problem {
 // For each task, the positions of those that it comes after.
 fn numbered_dependencies(tasks: [Task]) -> List<List<Size>> fails Problem {
   claim if succeeds { has_same_links(result, tasks) }
+  claim if fails problem {
+    has_problem(tasks, problem) and problem is :repeated_name(_) | :unknown_task(_, _)
+  }
+
+  claim never panics
 
   var positions = Map<Text, Size>()
   for position, task in tasks {

@@ -1,6 +1,39 @@
 // The terms that the package's claims use. They speak only of tasks as the caller wrote them.
 part of sooner
 
+// What each reason for refusing some tasks says about them.
+pub spec fn has_problem(tasks: [Task], problem: Problem) -> Bool {
+  match problem {
+    :repeated_name(name) => any n in 0..tasks.size {
+      tasks[n].name == name and any earlier in 0..n { tasks[earlier].name == name }
+    }
+    :no_ways(name) => any task in tasks { task.name == name and task.ways.size == 0 }
+    :negative_days(name) => any task in tasks {
+      task.name == name and any way in task.ways { way.days < 0 }
+    }
+    :unknown_task(name, missing) => waits_for(tasks, name, missing)
+      and every task in tasks { task.name != missing }
+    :cycle(names) => is_circle(tasks, names)
+    :too_many_days => tasks.sum(task => most_days(task)) > max_total
+    :too_costly => tasks.sum(task => most_cost(task)) > max_total
+  }
+}
+
+pub spec fn is_circle(tasks: [Task], names: [Text]) -> Bool {
+  names.size > 0
+    and waits_for(tasks, names[names.size - 1], names[0])
+    and every n in 1..names.size { waits_for(tasks, names[n - 1], names[n]) }
+}
+
+pub spec fn waits_for(tasks: [Task], name: Str, need: Str) -> Bool {
+  any task in tasks {
+    task.name == name and any other in task.after { other == need }
+  }
+}
+
+pub spec fn most_days(task: Task) -> Int { largest(task.ways.map(way => way.days)) }
+pub spec fn most_cost(task: Task) -> Int { largest(task.ways.map(way => max(way.cost, -way.cost))) }
+
 // If task n takes days[n] and starts on starts[n], nothing starts before day 0 or before a task
 // that it comes after has ended, and everything has ended by the deadline.
 pub spec fn meets_deadline(tasks: [Task], days: [Int], starts: [Int], deadline: Int) -> Bool {
@@ -79,6 +112,25 @@ pub spec fn Plan.hurries_nothing_needlessly(self, tasks: [Task], deadline: Int) 
   }
 }
 
+spec fn has_usable_ways(tasks: [Task]) -> Bool {
+  (every task in tasks {
+    task.ways.size > 0 and every way in task.ways { way.days >= 0 }
+  })
+    and tasks.sum(task => most_days(task)) <= max_total
+    and tasks.sum(task => most_cost(task)) <= max_total
+}
+
+spec fn has_unique_names(tasks: [Task]) -> Bool { tasks.all_distinct(task => task.name) }
+
+// Each task only comes after tasks that are earlier in the list.
+spec fn are_in_order(tasks: [Task]) -> Bool {
+  every n, task in tasks {
+    every name in task.after {
+      any earlier in 0..n { tasks[earlier].name == name }
+    }
+  }
+}
+
 // The network has the same ways as the tasks, and its links are their names turned into positions.
 spec fn mirrors(network: Network, tasks: [Task]) -> Bool {
   network.ways.size == tasks.size
@@ -93,11 +145,7 @@ spec fn mirrors(network: Network, tasks: [Task]) -> Bool {
 
 spec fn has_same_links(after: [List<Size>], tasks: [Task]) -> Bool {
   after.size == tasks.size
-    and (every n in 0..tasks.size {
-      every other in 0..tasks.size {
-        if tasks[n].name == tasks[other].name { n == other }
-      }
-    })
+    and has_unique_names(tasks)
     and every n in 0..tasks.size { names_match(after[n], tasks[n].after, tasks) }
 }
 

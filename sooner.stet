@@ -3,8 +3,11 @@
 
 pub module
 
-part project, tradeoffs, plan, chains, rules
+part project, tradeoffs, plan, chains, rules, project_lemmas
 
 import ./solver/breakdown { Breakdown }
 import ./solver/links { Links }
-import ./solver/network { Network, Row, finish_of, schedules_lie_between }
+import ./solver/network {
+  Network, Row, dearest, finish_of, largest, longest, schedules_lie_between,
+}
+import ./solver/order

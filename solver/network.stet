@@ -1,6 +1,11 @@
 // Numbered tasks and their dependencies, and the times that follow from a choice of ways.
 part network_lemmas
 
+import ./links
+
+// The most that a network's days, or its costs, may add up to.
+pub const max_total = 1_000_000_000_000_000_000
+
 // One way to do a task, or a group of tasks.
 pub data Row { days: Int, cost: Int }
 
@@ -213,12 +218,24 @@ fn fewest_days(ways: [Row]) -> Int {
 
 // The claims above are written in terms of these definitions.
 
-// Every task has a higher number than those that it waits for.
-pub spec fn Network.is_ordered(self) -> Bool {
-  every task in 0..@after.size {
-    every need in @after[task] { need < task }
-  }
+// Every task can be done, and no picks add up to more than `max_total`.
+pub spec fn Network.is_valid(self) -> Bool {
+  @after.size == @ways.size
+    and @is_ordered()
+    and (every ways in @ways {
+      ways.size > 0 and every way in ways { way.days >= 0 }
+    })
+    and @ways.sum(ways => longest(ways)) <= max_total
+    and @ways.sum(ways => dearest(ways)) <= max_total
 }
+
+pub spec fn longest(ways: [Row]) -> Int { largest(ways.map(way => way.days)) }
+
+// The largest cost, ignoring sign.
+pub spec fn dearest(ways: [Row]) -> Int { largest(ways.map(way => max(way.cost, -way.cost))) }
+
+// Every task has a higher number than those that it waits for.
+pub spec fn Network.is_ordered(self) -> Bool { links.are_ordered(@after) }
 
 // Each task ends in time for the deadline and for the tasks that wait for it, but only just.
 pub spec fn Network.are_latest_ends(self, days: [Int], ends: [Int], deadline: Int) -> Bool {
@@ -275,4 +292,13 @@ pub spec fn Network.can_take(self, days: [Int]) -> Bool {
   days.size == @ways.size and every task in 0..days.size {
     any way in @ways[task] { way.days == days[task] }
   }
+}
+
+// The largest of the numbers, or 0 if that's more.
+pub spec fn largest(numbers: [Int]) -> Int {
+  claim result >= 0 and every number in numbers { number <= result }
+  claim result == 0 or numbers.has(result)
+
+  last = numbers.last() else return 0
+  max(largest(numbers[..numbers.size - 1]), last)
 }

@@ -1,0 +1,99 @@
+// Why `Project.new` accepts just the tasks that have no problem.
+part of sooner
+
+proof fn cycle_is_real(tasks: [Task], after: [List<Size>], nodes: [Size], names: [Text]) {
+  require has_same_links(after, tasks), order.is_cycle(after, nodes)
+  require names.size == nodes.size, every n, node in nodes { names[n] == tasks[node].name }
+  claim is_circle(tasks, names)
+
+  prove every n in 1..names.size { waits_for(tasks, names[n - 1], names[n]) } by {
+    link_is_real(tasks, after, nodes[n - 1], nodes[n])
+  }
+
+  link_is_real(tasks, after, nodes[nodes.size - 1], nodes[0])
+}
+
+proof fn link_is_real(tasks: [Task], after: [List<Size>], task: Size, need: Size) {
+  require has_same_links(after, tasks), task < tasks.size, after[task].has(need)
+  claim need < tasks.size and waits_for(tasks, tasks[task].name, tasks[need].name)
+}
+
+proof fn positions_give_order(
+  tasks: [Task],
+  after: [List<Size>],
+  positions: [Size],
+  sorted: [Task],
+) {
+  require has_same_links(after, tasks), order.has_needs_first(after, positions)
+  require is_permutation(positions.map(node => Int(node)), range_list(0, tasks.size))
+  require sorted.size == positions.size,
+    every n, position in positions { sorted[n] == tasks[position] }
+  claim is_permutation(sorted, tasks) and are_in_order(sorted)
+
+  if tasks.size > 0 {
+    numbers = positions.map(node => Int(node))
+    permutation_map(numbers, range_list(0, tasks.size), n => tasks.get(n) else tasks[0])
+    prove numbers.map(n => tasks.get(n) else tasks[0]) == sorted
+    prove range_list(0, tasks.size).map(n => tasks.get(n) else tasks[0]) == tasks
+  }
+}
+
+proof fn stay_usable(tasks: [Task], sorted: [Task]) {
+  require is_permutation(sorted, tasks), has_usable_ways(tasks), has_unique_names(tasks)
+  claim has_usable_ways(sorted) and has_unique_names(sorted)
+
+  permutation_sum(sorted, tasks, task => most_days(task))
+  permutation_sum(sorted, tasks, task => most_cost(task))
+  permutation_distinct(sorted, tasks, task => task.name)
+  permutation_has_same_items(sorted, tasks)
+}
+
+proof fn has_no_problem(tasks: [Task], sorted: [Task]) {
+  require is_permutation(sorted, tasks), are_in_order(sorted), has_unique_names(sorted)
+  require has_usable_ways(tasks), has_unique_names(tasks)
+  claim every problem: Problem { not has_problem(tasks, problem) }
+
+  permutation_has_same_items(sorted, tasks)
+  prove every problem: Problem { not has_problem(tasks, problem) } by {
+    if problem is :cycle(names) and is_circle(tasks, names) {
+      prove is_circle(sorted, names)
+      none_is_on_circle(sorted, names, sorted.size)
+    }
+  }
+}
+
+// The first task that's on a circle would have to come after an earlier one that is.
+proof fn none_is_on_circle(tasks: [Task], names: [Text], count: Int) {
+  require are_in_order(tasks), has_unique_names(tasks), is_circle(tasks, names)
+  require 0 <= count <= tasks.size
+  claim every n in 0..count {
+    every name in names { tasks[n].name != name }
+  }
+
+  decreases count
+
+  if count > 0 {
+    none_is_on_circle(tasks, names, count - 1)
+    prove every k in 0..names.size { tasks[count - 1].name != names[k] } by {
+      next = if k + 1 < names.size { k + 1 } else { 0 }
+      prove waits_for(tasks, names[k], names[next])
+    }
+  }
+}
+
+proof fn mirror_is_valid(network: Network, tasks: [Task]) {
+  require mirrors(network, tasks), has_usable_ways(tasks), are_in_order(tasks)
+  claim network.is_valid()
+
+  prove every n, ways in network.ways {
+    longest(ways) == most_days(tasks[n]) and dearest(ways) == most_cost(tasks[n])
+  } by {
+    prove ways.map(way => way.days) == tasks[n].ways.map(way => way.days)
+    prove ways.map(way => max(way.cost, -way.cost))
+      == tasks[n].ways.map(way => max(way.cost, -way.cost))
+  }
+
+  prove network.ways.map(ways => longest(ways)) == tasks.map(task => most_days(task))
+  prove network.ways.map(ways => dearest(ways)) == tasks.map(task => most_cost(task))
+  prove network.is_ordered()
+}
