@@ -22,6 +22,8 @@ pub type Breakdown { shape: Shape, tables: List<Tables?> }
 
 // `network.after` has to hold only essential links.
 pub fn Breakdown.new(network: Network, effort: Int, resolution: Int) -> Breakdown {
+  proved require network.is_valid()
+
   shape = Shape.of(network.after)
   var breakdown = Breakdown { shape, tables: List.filled(shape.pieces.size, none) }
   for position in reverse shape.top_down() {

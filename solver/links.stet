@@ -1,8 +1,6 @@
 // Dependencies by themselves, without the tasks' ways.
 part links_lemmas
 
-import graph
-
 // For each node, the lower-numbered nodes that it comes after.
 pub type Links = List<List<Size>>
 
@@ -117,19 +115,40 @@ inline fn push_bits(edit nodes: List<Size>, bits: u64, first: Size) {
 
 // For each node, those that come directly after it, in ascending order.
 pub fn followers(after: Links) -> List<List<Size>> {
+  claim result.size == after.size
+  claim every node, needs in after {
+    every need in needs { need < after.size and result[need].has(node) }
+  }
+
+  claim every need, nodes in result {
+    every node in nodes { node < after.size and after[node].has(need) }
+  }
+
   var next = List.filled(after.size, List<Size>())
   for node, needs in after {
-    for need in needs { next[need].push(node) }
+    invariant every done in 0..node {
+      every need in after[done] { need < after.size and next[need].has(done) }
+    }
+
+    invariant every need, nodes in next {
+      every done in nodes { done < after.size and after[done].has(need) }
+    }
+
+    for at, need in needs {
+      invariant every done in 0..node {
+        every other in after[done] { other < after.size and next[other].has(done) }
+      }
+
+      invariant every k in 0..at { needs[k] < after.size and next[needs[k]].has(node) }
+      invariant every other, nodes in next {
+        every done in nodes { done < after.size and after[done].has(other) }
+      }
+
+      next[need].push(node)
+    }
   }
 
   next
-}
-
-// The same links as a graph, with an edge from each node to those that it comes after.
-pub fn as_graph(after: Links) -> graph.Graph {
-  graph.Graph.of(after, (edges, needs) => {
-    for need in needs { edges.add(need) }
-  })
 }
 
 // The claims above are written in terms of these definitions.

@@ -1,26 +1,36 @@
 // Takes a network apart into chains, parallel branches and the tangles that are neither.
 //
 // Nothing here recurses, since branches can nest as deep as a project is long.
-import ./links { Links }
+import ./links { Links, are_ordered }
+import ./partition { Partition }
+import ./patterns { Cut, Joint }
 
 // A task, or a group of pieces, which it names by their positions in a Shape.
 pub type Piece = nothing | task(Size) | chain(Size, Size) | branches(Size, Size) | tangle(Group)
 
 // Pieces, and the essential links among them by their positions in `members`.
-pub data Group { members: List<Size>, after: Links }
+pub type Group { pub readonly members: List<Size>, pub readonly after: Links }
+  claim @after.size == @members.size and are_ordered(@after)
 
 // A tree of pieces, in which every task appears once.
 pub type Shape { pub readonly pieces: List<Piece>, pub readonly root: Size }
 
-type Joint = chain | branches
-
 // `after` has to hold only essential links.
 pub fn Shape.of(after: Links) -> Shape {
+  proved require are_ordered(after)
+
   if after.is_empty() { return Shape { pieces: [:nothing], root: 0 } }
   var shape = Shape { pieces: List.filled_by(after.size, task => Piece.task(task)), root: 0 }
   remainder = shape.collapse(Group { members: List.filled_by(after.size, task => task), after })
-  shape.root = shape.divide(remainder)
+  shape.divide(remainder)
   shape
+}
+
+fn Piece.of(joint: Joint, first: Size, second: Size) -> Piece {
+  match joint {
+    :chain => :chain(first, second)
+    :branches => :branches(first, second)
+  }
 }
 
 pub fn Piece.members(self) -> List<Size> {
@@ -31,15 +41,14 @@ pub fn Piece.members(self) -> List<Size> {
   }
 }
 
-// The positions of the pieces, each before those that it holds.
+// The positions of the pieces, each before those that it holds. Those past the root were made from
+// the outside in, and those before it from the inside out.
 pub fn Shape.top_down(self) -> List<Size> {
-  var order: List<Size> = [@root], done = 0
-  while done < order.size {
-    order.append(@pieces[order[done]].members())
-    done += 1
-  }
-
-  order
+  size = @pieces.size
+  List.filled_by(
+    size,
+    rank => Size(if @root + rank < size { @root + rank } else { size - 1 - rank }),
+  )
 }
 
 fn Shape.add(edit self, take piece: Piece) -> Size {
@@ -50,20 +59,18 @@ fn Shape.add(edit self, take piece: Piece) -> Size {
 // Joins pieces in a balanced tree, which keeps most of their tables small.
 fn Shape.join(edit self, take members: List<Size>, joint: Joint) -> Size {
   var level = members
-  while level.size > 1 {
-    var joined = List<Size>()
-    for pair in level.chunks(2) {
-      joined.push(match (pair, joint) {
-        ([a, b], :chain) => @add(:chain(a, b))
-        ([a, b], :branches) => @add(:branches(a, b))
-        else => pair[0]
-      })
-    }
+  while level.size > 1 { level = @join_pairs(level, joint) }
+  level[0]
+}
 
-    level = joined
+fn Shape.join_pairs(edit self, members: [Size], joint: Joint) -> List<Size> {
+  var joined = List<Size>()
+  for pair in 0..members.size / 2 {
+    joined.push(@add(Piece.of(joint, members[2 * pair], members[2 * pair + 1])))
   }
 
-  level[0]
+  if members.size % 2 == 1 { joined.push(members[members.size - 1]) }
+  joined
 }
 
 // Merges chains and parallel branches from the inside out, until none is left.
@@ -71,134 +78,58 @@ fn Shape.collapse(edit self, take group: Group) -> Group {
   var rest = group
   loop {
     size = rest.members.size
-    rest = @merge(rest, chains_in(rest.after), :chain)
-    rest = @merge(rest, twins_in(rest.after), :branches)
+    rest = @merge(rest, patterns.chains_in(rest.after), :chain)
+    rest = @merge(rest, patterns.twins_in(rest.after), :branches)
     if rest.members.size == size { return rest }
   }
 }
 
-// Replaces each set of nodes by one piece. The sets are in order of their first nodes.
-fn Shape.merge(edit self, group: Group, sets: [List<Size>], joint: Joint) -> Group {
-  var set_of = List<Size>.filled(group.members.size, 0)
-  var merged = Group { members: [], after: [] }
-  for index, nodes in sets {
-    for node in nodes { set_of[node] = index }
-    merged.members.push(@join(nodes.map(node => group.members[node]), joint))
-    var needs = group.after[nodes[0]].map(need => set_of[need])
-    needs.sort()
-    needs.dedup()
-    merged.after.push(needs)
+// Replaces each set of nodes by one piece.
+fn Shape.merge(edit self, group: Group, partition: Partition, joint: Joint) -> Group {
+  proved require patterns.can_merge(partition, group.after, joint)
+
+  var members = List<Size>()
+  for nodes in partition.sets {
+    members.push(@join(nodes.map(node => group.members[node]), joint))
   }
 
-  merged
-}
-
-// Sorts the nodes into runs in which each is the only link to and from the next.
-fn chains_in(after: Links) -> List<List<Size>> {
-  next = links.followers(after)
-  var chains = List<List<Size>>(), chain_of = List<Size>()
-  for node, needs in after {
-    if needs is [need] and next[need].size == 1 {
-      chain_of.push(chain_of[need])
-      chains[chain_of[need]].push(node)
-    } else {
-      chain_of.push(chains.size)
-      chains.push([node])
-    }
-  }
-
-  chains
-}
-
-// Sorts the nodes into sets that have the same links.
-fn twins_in(after: Links) -> List<List<Size>> {
-  var twins = Map<(List<Size>, List<Size>), List<Size>>()
-  for node, next in links.followers(after) {
-    twins.get_or_insert((after[node], next), []).push(node)
-  }
-
-  twins.values()
+  Group { members, after: partition.sets.map(nodes => partition.sets_of(group.after[nodes[0]])) }
 }
 
 // Splits a group from the outside in, wherever its parts are independent or one wholly follows
 // another. Tangles that can be solved apart then add their work together instead of multiplying it.
-fn Shape.divide(edit self, take whole: Group) -> Size {
-  var pending = List<(Size, Group)>()
-  root = @reserve(whole, edit pending)
-  while pending.pop() is some((position, group)) {
-    var joint = Joint.branches, sets = components_in(group.after)
-    if sets.size == 1 { (joint, sets) = (:chain, stages_in(group.after)) }
-    if sets.size == 1 {
-      @pieces[position] = :tangle(group)
-      continue
+fn Shape.divide(edit self, take whole: Group) {
+  @root = @piece_for(whole)
+  var position = @root
+  while position < @pieces.size {
+    if @pieces[position] is :tangle(group) and patterns.find_cut(group.after) is some(cut) {
+      @split(position, group, cut)
     }
 
-    var members = List<Size>()
-    for nodes in sets { members.push(@reserve(group.only(nodes), edit pending)) }
-    joined = @join(members, joint)
-    @pieces[position] = @pieces[joined]
+    position += 1
   }
-
-  root
 }
 
-// Returns the position that a group's piece will have once it has been divided.
-fn Shape.reserve(edit self, take group: Group, edit pending: List<(Size, Group)>) -> Size {
-  if group.members is [only] { return only }
-  position = @add(:nothing)
-  pending.push((position, group))
-  position
+// Replaces the tangle at this position by its two sides, which may be tangles themselves.
+fn Shape.split(edit self, position: Size, group: Group, cut: Cut) {
+  proved require cut.suits(group.after)
+
+  first = @piece_for(group.only(cut.sides, 0))
+  second = @piece_for(group.only(cut.sides, 1))
+  @pieces[position] = Piece.of(cut.joint, first, second)
 }
 
-// The part of the group with just these nodes, which are in ascending order.
-fn Group.only(self, nodes: [Size]) -> Group {
-  positions = Map.of_pairs(List.filled_by(nodes.size, index => (nodes[index], Size(index))))
+fn Shape.piece_for(edit self, take group: Group) -> Size {
+  if group.members is [only] { only } else { @add(:tangle(group)) }
+}
+
+// The part of the group with just one set's nodes.
+fn Group.only(self, partition: Partition, set: Size) -> Group {
+  proved require partition.set_of.size == @members.size
+
+  nodes = partition.sets[set]
   Group {
     members: nodes.map(node => @members[node]),
-    after: nodes.map(node => @after[node].filter_map(need => positions.get(need))),
+    after: nodes.map(node => partition.places_in(set, @after[node])),
   }
-}
-
-fn components_in(after: Links) -> List<List<Size>> {
-  components = links.as_graph(after).connected_components()
-  List.filled_by(components.count, index => components.members(index).map(node => Size(node)))
-}
-
-// Cuts the nodes wherever all those so far have to end before any of the rest can start. That's
-// where each of the last nodes so far is linked to each of the first of the rest.
-fn stages_in(after: Links) -> List<List<Size>> {
-  next = links.followers(after)
-  var waits_for = after.map(needs => needs.size), is_last = List.filled(after.size, false)
-  var last_count = 0, first_count = waits_for.count(count => count == 0)
-
-  // The links that cross the cut, those of them that leave a last node, and those that reach a
-  // first one.
-  var crossing = 0, from_last = 0, to_first = 0
-  var stages = List<List<Size>>()
-  for node, needs in after {
-    complete = last_count * first_count
-    if crossing == complete and from_last == complete and to_first == complete { stages.push([]) }
-    stages[stages.size - 1].push(node)
-
-    crossing += next[node].size - needs.size
-    first_count -= 1
-    to_first -= needs.size
-    for need in needs {
-      if not replace(edit is_last[need], false) { continue }
-      last_count -= 1
-      from_last -= next[need].size
-    }
-
-    is_last[node] = true
-    last_count += 1
-    from_last += next[node].size
-    for follower in next[node] {
-      waits_for[follower] -= 1
-      if waits_for[follower] > 0 { continue }
-      first_count += 1
-      to_first += after[follower].size
-    }
-  }
-
-  stages
 }
