@@ -197,6 +197,10 @@ spec fn are_essential_below(needs: [Size], after: [List<Size>], node: Int, limit
 
 pub spec data Window { start: Int, end: Int } where start <= end
 
+pub spec fn Window.holds(self, inner: Window) -> Bool {
+  @start <= inner.start and inner.end <= @end
+}
+
 // A window of time for each node.
 pub spec data Timetable { windows: List<Window> }
 
