@@ -3,10 +3,12 @@ import ./network { Network, Row }
 import ./table { Table }
 
 // `picks[n]` achieves `rows[n]`, and the rows are in a table's order.
-pub type Frontier { rows: List<Row>, pub readonly picks: List<List<Size>> }
+pub type Frontier { pub readonly rows: List<Row>, pub readonly picks: List<List<Size>> }
 
 // Starts with the fastest picks and the cheapest. Each task's ways have to be the rows of a table.
 pub fn Frontier.new(network: Network) -> Frontier {
+  claim network.achieves_each(result.picks, result.rows)
+
   var frontier = Frontier { rows: [], picks: [] }
   frontier.offer(network, List<Size>.filled(network.ways.size, 0))
   frontier.offer(network, network.ways.map(ways => Size(ways.size - 1)))
@@ -15,7 +17,7 @@ pub fn Frontier.new(network: Network) -> Frontier {
 
 pub fn Frontier.shortest(self) -> Int { @rows[0].days }
 pub fn Frontier.longest(self) -> Int { @rows[@rows.size - 1].days }
-pub fn Frontier.to_table(self) -> Table { Table.of(@rows) }
+pub fn Frontier.to_table(self) -> Table { Table.of_ordered(@rows) }
 
 pub fn Frontier.best(self, deadline: Int) -> Row { @rows[@position(deadline)] }
 pub fn Frontier.best_picks(self, deadline: Int) -> [Size] { @picks[@position(deadline)] }
@@ -29,7 +31,9 @@ fn Frontier.position(self, deadline: Int) -> Size {
 
 // Keeps the picks unless others are as good, and drops those that they beat.
 pub fn Frontier.offer(edit self, network: Network, take picks: List<Size>) {
-  row = Row { days: network.length(network.days_of(picks)), cost: network.cost_of(picks) }
+  claim if network.achieves_each(old @picks, old @rows) { network.achieves_each(@picks, @rows) }
+
+  row = network.outcome(picks)
   if table.position_within(@rows, row.days) is some(rival) and @rows[rival].cost <= row.cost {
     return
   }

@@ -195,6 +195,18 @@ spec fn are_essential_below(needs: [Size], after: [List<Size>], node: Int, limit
     }
 }
 
+// If the nodes take these days and start at these times, none starts too soon or ends too late.
+pub spec fn is_schedule(after: [List<Size>], days: [Int], starts: [Int], deadline: Int) -> Bool {
+  days.size == after.size
+    and starts.size == after.size
+    and deadline >= 0
+    and every node in 0..starts.size {
+      starts[node] >= 0 and starts[node] + days[node] <= deadline and every need in after[node] {
+        need < starts.size and starts[need] + days[need] <= starts[node]
+      }
+    }
+}
+
 pub spec data Window { start: Int, end: Int } where start <= end
 
 pub spec fn Window.holds(self, inner: Window) -> Bool {

@@ -23,9 +23,28 @@ pub fn Network.days_of(self, picks: [Size]) -> List<Int> {
 }
 
 pub fn Network.cost_of(self, picks: [Size]) -> Int {
+  claim if @has_picks(picks) { result == @picked_costs(picks).sum() }
+
   var total = 0
-  for task, pick in picks { total += @ways[task][pick].cost }
+  for task, pick in picks {
+    invariant if @has_picks(picks) { total == @picked_costs(picks)[..task].sum() }
+
+    total += @ways[task][pick].cost
+  }
+
   total
+}
+
+pub fn Network.outcome(self, picks: [Size]) -> Row {
+  require picks.size == @ways.size
+
+  claim @achieves(picks, result.days, result.cost)
+
+  days = @days_of(picks)
+  starts = @earliest_starts(days)
+  finish = finish_of(starts, days)
+  prove days == @picked_days(picks) and @is_schedule(days, starts, finish)
+  Row { days: finish, cost: @cost_of(picks) }
 }
 
 // When each task starts if none waits longer than it has to. The project starts at 0.
@@ -246,16 +265,8 @@ pub spec fn Network.are_latest_ends(self, days: [Int], ends: [Int], deadline: In
   }
 }
 
-// If the tasks take these days and start at these times, none starts too soon or ends too late.
 pub spec fn Network.is_schedule(self, days: [Int], starts: [Int], deadline: Int) -> Bool {
-  days.size == @after.size
-    and starts.size == @after.size
-    and deadline >= 0
-    and every task in 0..starts.size {
-      starts[task] >= 0 and starts[task] + days[task] <= deadline and every need in @after[task] {
-        need < starts.size and starts[need] + days[need] <= starts[task]
-      }
-    }
+  links.is_schedule(@after, days, starts, deadline)
 }
 
 // Each task starts at 0, or just as a task that it waits for ends.
@@ -281,6 +292,21 @@ pub spec fn Network.is_unhurried(self, picks: [Size], deadline: Int) -> Bool {
 
 pub spec fn Network.picked_days(self, picks: [Size]) -> [Int] {
   range_list(0, picks.size).map(task => @ways[task][picks[task]].days)
+}
+
+pub spec fn Network.picked_costs(self, picks: [Size]) -> [Int] {
+  range_list(0, picks.size).map(task => @ways[task][picks[task]].cost)
+}
+
+// The picks can meet the deadline, and cost no more than this.
+pub spec fn Network.achieves(self, picks: [Size], deadline: Int, cost: Int) -> Bool {
+  @has_picks(picks)
+    and @picked_costs(picks).sum() <= cost
+    and any starts: List<Int> { @is_schedule(@picked_days(picks), starts, deadline) }
+}
+
+pub spec fn Network.achieves_each(self, picks: [List<Size>], rows: [Row]) -> Bool {
+  picks.size == rows.size and every n, row in rows { @achieves(picks[n], row.days, row.cost) }
 }
 
 pub spec fn Network.has_picks(self, picks: [Size]) -> Bool {

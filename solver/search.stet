@@ -27,6 +27,7 @@ type Search {
   // which needs little memory.
   most_waiting: Int,
 }
+  claim @network.achieves_each(@frontier.picks, @frontier.rows)
 
 // Two sets of ranges that between them hold every better plan, and a bound for both.
 type Fork { bound: Int, likely: List<Range>, other: List<Range> }
@@ -43,6 +44,8 @@ const most_waiting_tasks = 2_000_000
 // Each task's ways have to be the rows of a table. Up to `resolution` deadlines get a first answer
 // whatever the effort, which then limits the steps that go into improving on those.
 pub fn trace_tradeoffs(network: Network, effort: Int, resolution: Int) -> Traced {
+  claim network.achieves_each(result.picks, result.found.rows)
+
   var search = Search(network)
   search.run(effort, resolution)
   Traced { found: search.frontier.to_table(), picks: search.frontier.picks, floor: search.floor() }

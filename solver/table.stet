@@ -1,11 +1,14 @@
 // Tables of tradeoffs between days and cost, and how two of them combine.
-import ./network { Row }
+import ./network { Row, max_total }
 
 // Each row takes longer than the one before it, and costs less.
 pub type Table { pub readonly rows: List<Row> }
   where rows.size > 0,
     every i in 1..rows.size {
       rows[i - 1].days < rows[i].days and rows[i - 1].cost > rows[i].cost
+    },
+    every row in rows {
+      0 <= row.days <= max_total and -max_total <= row.cost <= max_total
     }
 
 Table is Equal
@@ -18,10 +21,20 @@ pub type Rounding = up | down
 pub fn Table.of(rows: [Row]) -> Table {
   require rows.size > 0
 
+  claim every row in result.rows { rows.has(row) }
+
   var kept = List<Row>()
-  for row in rows.sorted_by(row => (row.days, row.cost)) { keep_if_cheaper(edit kept, row) }
+  for row in rows.sorted_by(row => (row.days, row.cost)) {
+    invariant every other in kept { rows.has(other) }
+
+    keep_if_cheaper(edit kept, row)
+  }
+
   Table { rows: kept }
 }
+
+// Takes rows that are already in a table's order.
+pub fn Table.of_ordered(take rows: List<Row>) -> Table { Table { rows } }
 
 fn keep_if_cheaper(edit rows: List<Row>, row: Row) {
   if rows.last() is some(last) and last.cost <= row.cost { return }
@@ -36,12 +49,27 @@ pub fn position_within(rows: [Row], days: Int) -> Size? {
   Size.of(rows.partition_point(row => row.days <= days) - 1)
 }
 
-pub fn Table.within(self, days: Int) -> Row? { @rows[try position_within(@rows, days)] }
+// The cheapest row that takes at most `days`.
+pub fn Table.within(self, days: Int) -> Row? {
+  claim (result is not none) == (@rows[0].days <= days)
+  claim if result is some(best) { best.days <= days and @rows.has(best) }
+  claim every row in @rows {
+    if row.days <= days { result is some(best) and best.cost <= row.cost }
+  }
+
+  proof rows_are_ordered(self)
+  @rows[try position_within(@rows, days)]
+}
 
 // The table for doing both at the same time.
 pub fn side_by_side(a: Table, b: Table) -> Table {
+  claim every row in result.rows { is_side_by_side(row, a, b) }
+
   var rows = List<Row>(), i = a.rows.size - 1, j = b.rows.size - 1
   loop {
+    invariant every row in rows { is_side_by_side(row, a, b) }
+    decreases i + j
+
     days = max(a.rows[i].days, b.rows[j].days)
     rows.push(Row { days, cost: a.rows[i].cost + b.rows[j].cost })
 
@@ -59,6 +87,10 @@ pub fn side_by_side(a: Table, b: Table) -> Table {
 // there are too many, it keeps one for each of `resolution` steps of a grid. The least days and the
 // least cost are never lost.
 pub fn in_turn(a: Table, b: Table, resolution: Int, rounding: Rounding) -> Table {
+  claim if rounding is :up {
+    every row in result.rows { is_in_turn(row, a, b) }
+  }
+
   pair_count = a.rows.size * b.rows.size
   if pair_count <= min(grain_count(a, b), resolution) { return every_pair(a, b) }
   if not fits_grid(a, b, resolution) and pair_count / pairs_per_step <= resolution {
@@ -71,7 +103,17 @@ pub fn in_turn(a: Table, b: Table, resolution: Int, rounding: Rounding) -> Table
   second = on_grid(b, step, rounding)
   var sums = List.filled(first[first.size - 1].0 + second[second.size - 1].0 + 1, no_row)
   for (i, x) in first {
-    for (j, y) in second { absorb(edit sums[i + j], added(x, y), rounding) }
+    invariant if rounding is :up {
+      every row in sums { row == no_row or is_in_turn(row, a, b) }
+    }
+
+    for (j, y) in second {
+      invariant if rounding is :up {
+        every row in sums { row == no_row or is_in_turn(row, a, b) }
+      }
+
+      absorb(edit sums[i + j], added(x, y), rounding)
+    }
   }
 
   Table.of(sums.filter(row => row != no_row))
@@ -103,13 +145,23 @@ fn shared_grain(a: Table, b: Table) -> Int {
 fn added(x: Row, y: Row) -> Row { Row { days: x.days + y.days, cost: x.cost + y.cost } }
 
 fn every_pair(a: Table, b: Table) -> Table {
+  claim every row in result.rows { is_in_turn(row, a, b) }
+
   Table.of(a.rows.flat_map(x => b.rows.map(y => added(x, y))))
 }
 
 // One row for each slot of the grid that has any. Only the fastest row is in slot 0.
 fn on_grid(source: Table, step: Int, rounding: Rounding) -> List<(Int, Row)> {
+  claim if rounding is :up {
+    every slot in result { source.rows.has(slot.1) }
+  }
+
   var slots = List<(Int, Row)>()
   for row in source.rows {
+    invariant if rounding is :up {
+      every filled in slots { source.rows.has(filled.1) }
+    }
+
     slot = (row.days - source.fastest().days).ceil_div(step)
     if slots.last()?.0 != slot { slots.push((slot, no_row)) }
     absorb(edit slots[slots.size - 1].1, row, rounding)
@@ -132,9 +184,27 @@ fn absorb(edit kept: Row, row: Row, rounding: Rounding) {
 pub fn share_days(a: Table, b: Table, days: Int) -> (Row, Row) {
   require a.fastest().days + b.fastest().days <= days
 
+  claim never panics
+  claim terminates
+  claim a.rows.has(result.0) and b.rows.has(result.1) and result.0.days + result.1.days <= days
+  claim none_is_cheaper(a.rows, b.rows, days, result.0.cost + result.1.cost)
+
+  proof rows_are_ordered(a)
+  proof rows_are_ordered(b)
   var best = (a.fastest(), b.fastest()), j = b.rows.size - 1
-  for x in a.rows {
-    while j >= 0 and x.days + b.rows[j].days > days { j -= 1 }
+  for i, x in a.rows {
+    invariant a.rows.has(best.0) and b.rows.has(best.1) and best.0.days + best.1.days <= days
+    invariant none_is_cheaper(a.rows[..i], b.rows, days, best.0.cost + best.1.cost)
+    invariant 0 <= j < b.rows.size
+    invariant j == b.rows.size - 1 or (i > 0 and a.rows[i - 1].days + b.rows[j + 1].days > days)
+
+    while j >= 0 and x.days + b.rows[j].days > days {
+      invariant -1 <= j < b.rows.size
+        and (j == b.rows.size - 1 or x.days + b.rows[j + 1].days > days)
+
+      j -= 1
+    }
+
     if j < 0 { break }
     y = b.rows[j]
     if (x.cost + y.cost, x.days + y.days) < (best.0.cost + best.1.cost, best.0.days + best.1.days) {
@@ -143,4 +213,35 @@ pub fn share_days(a: Table, b: Table, days: Int) -> (Row, Row) {
   }
 
   best
+}
+
+// The claims above are written in terms of these definitions.
+
+pub spec fn is_in_turn(row: Row, a: Table, b: Table) -> Bool {
+  any x in a.rows {
+    any y in b.rows { row.days == x.days + y.days and row.cost == x.cost + y.cost }
+  }
+}
+
+pub spec fn is_side_by_side(row: Row, a: Table, b: Table) -> Bool {
+  any x in a.rows {
+    any y in b.rows {
+      row.days == max(x.days, y.days) and row.cost == x.cost + y.cost
+    }
+  }
+}
+
+// No two rows take at most `days` in turn for less than `cost`.
+spec fn none_is_cheaper(first: [Row], second: [Row], days: Int, cost: Int) -> Bool {
+  every x in first {
+    every y in second { x.days + y.days > days or x.cost + y.cost >= cost }
+  }
+}
+
+pub proof fn rows_are_ordered(source: Table) {
+  claim every j in 0..source.rows.size {
+    every i in 0..j {
+      source.rows[i].days < source.rows[j].days and source.rows[i].cost > source.rows[j].cost
+    }
+  }
 }
