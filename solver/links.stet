@@ -225,3 +225,10 @@ pub spec fn Timetable.keeps(self, after: [List<Size>]) -> Bool {
     every need in needs { @at(need).end <= @at(node).start }
   }
 }
+
+// Each node has a window of its own days, between day 0 and the deadline.
+pub spec fn Timetable.gives(self, days: [Int], deadline: Int) -> Bool {
+  every node, length in days {
+    @at(node).start >= 0 and @at(node).start + length == @at(node).end and @at(node).end <= deadline
+  }
+}

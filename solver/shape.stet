@@ -1,7 +1,7 @@
 // Takes a network apart into chains, parallel branches and the tangles that are neither.
 //
 // Nothing here recurses, since branches can nest as deep as a project is long.
-part shape_lemmas
+part shape_lemmas, tree_lemmas
 
 import ./links { Links, Timetable, Window, are_ordered }
 import ./partition { Partition }
@@ -401,6 +401,28 @@ pub spec fn Piece.held(self) -> [Size] {
     :chain(a, b) | :branches(a, b) => [a, b]
     :tangle(group) => group.members
   }
+}
+
+// The links among the piece's members.
+pub spec fn Piece.links(self) -> [List<Size>] {
+  claim result.size == @held().size
+
+  match self {
+    :nothing | :task(_) => []
+    :chain(_, _) => [[], [0]]
+    :branches(_, _) => [[], []]
+    :tangle(group) => group.after
+  }
+}
+
+// The members' amounts, out of a list that has one for every piece.
+pub spec fn Piece.parts_of(self, amounts: [Int]) -> [Int] {
+  @held().map(member => amounts.get(member) else 0)
+}
+
+// If the members take these days, the piece can meet the deadline.
+pub spec fn Piece.fits_in(self, days: [Int], deadline: Int) -> Bool {
+  any starts: List<Int> { links.is_schedule(@links(), days, starts, deadline) }
 }
 
 pub spec fn are_kept(pieces: [Piece], times: Timetable) -> Bool {
