@@ -31,6 +31,15 @@ TooSoon is Shown {
 pub fn Tradeoffs.plan(self, deadline: Int) -> Plan fails TooSoon {
   spec tasks = @project.tasks
 
+  claim never panics
+  claim terminates
+  claim succeeds == is_possible(tasks, deadline)
+
+  // Any point of the curve can be had at its price.
+  claim every point in @curve() {
+    if point.days <= deadline { succeeds and result.cost <= point.cost }
+  }
+
   claim if succeeds { result.covers(tasks) and result.finish <= deadline }
   claim if succeeds {
     meets_deadline(tasks, result.days(), result.starts(), result.finish)
@@ -50,32 +59,35 @@ pub fn Tradeoffs.plan(self, deadline: Int) -> Plan fails TooSoon {
   }
 
   claim if fails refusal {
-    refusal.deadline == deadline
-      and deadline < refusal.soonest
-      and is_possible(tasks, refusal.soonest)
-      and not is_possible(tasks, refusal.soonest - 1)
+    refusal.deadline == deadline and is_soonest(tasks, refusal.soonest)
   }
 
-  network = @project.network
-  soonest = @project.soonest()
-  if deadline < soonest { fail TooSoon { deadline, soonest } }
+  proof table.price_is_least(@breakdown.found(), deadline)
+  proof later_is_possible(tasks, @soonest, deadline)
+  if deadline < @soonest { fail TooSoon { deadline, soonest: @soonest } }
 
-  // Tables that were rounded can leave days unused, which easing takes up.
-  var picks = @breakdown.picks(network, deadline)
-  network.ease(edit picks, deadline)
+  picks = @picks(deadline)
   plan = @project.plan_of(picks, @lower_bound(deadline), @essential)
-  if plan.finish > deadline { panic("the tables gave picks that miss the deadline") }
-  proof stays_unhurried(network, tasks, picks, plan, deadline)
+  proof stays_unhurried(@project.network, tasks, picks, plan, deadline)
   plan
 }
 
+fn Tradeoffs.picks(self, deadline: Int) -> List<Size> {
+  proved require deadline >= @soonest
+
+  claim never panics
+  claim terminates
+  claim @project.network.achieves(result, deadline, table.price(@breakdown.rows(), deadline))
+  claim @project.network.is_unhurried(result, deadline)
+
+  // Tables that were rounded can leave days unused, which easing takes up.
+  var picks = @breakdown.picks(@project.network, deadline)
+  @project.network.ease(edit picks, deadline)
+  picks
+}
+
 fn Project.soonest(self) -> Int {
-  claim is_possible(@tasks, result)
-  claim every days: List<Int>, starts: List<Int>, deadline: Int {
-    if are_offered(@tasks, days) and meets_deadline(@tasks, days, starts, deadline) {
-      result <= deadline
-    }
-  }
+  claim is_soonest(@tasks, result)
 
   prove every days: List<Int> { are_offered(@tasks, days) == @network.can_take(days) }
   prove every days: List<Int>, starts: List<Int>, deadline: Int {
@@ -96,14 +108,27 @@ fn Project.plan_of(self, picks: [Size], lower_bound: Int, essential: Links) -> P
   claim result.cost == result.choices.sum(choice => choice.way.cost)
   claim result.finishes_with_last_task() and result.never_idles(@tasks)
   claim result.has_true_slacks(@tasks)
+  claim result.cost == @network.picked_costs(picks).sum()
+  claim every starts: List<Int>, deadline: Int {
+    if @network.is_schedule(@network.picked_days(picks), starts, deadline) {
+      result.finish <= deadline
+    }
+  }
+
+  claim never panics
 
   days = @network.days_of(picks)
+  prove days == @network.picked_days(picks)
+  proof picks_are_small(@network, picks)
   starts = @network.earliest_starts(days)
   finish = finish_of(starts, days)
+  proof none_finishes_sooner(@network, days, starts)
+  prove are_small(days) and 0 <= finish <= max_total
   latest_ends = @network.latest_ends(days, finish)
   var choices = List<Choice>(), cost = 0
   for index, task in @tasks {
     invariant choices.size == index and cost == choices.sum(choice => choice.way.cost)
+    invariant cost == @network.picked_costs(picks)[..index].sum()
     invariant every n in 0..index {
       choices[n].task == @tasks[n].name
         and choices[n].way == @tasks[n].ways[picks[n]]
@@ -115,6 +140,7 @@ fn Project.plan_of(self, picks: [Size], lower_bound: Int, essential: Links) -> P
     way = task.ways[picks[index]]
     start = starts[index]
     end = start + way.days
+    prove 0 <= end <= max_total and -max_total <= latest_ends[index] <= max_total
     choices.push(Choice { task: task.name, way, start, end, slack: latest_ends[index] - end })
     cost += way.cost
   }

@@ -95,5 +95,4 @@ proof fn mirror_is_valid(network: Network, tasks: [Task]) {
 
   prove network.ways.map(ways => longest(ways)) == tasks.map(task => most_days(task))
   prove network.ways.map(ways => dearest(ways)) == tasks.map(task => most_cost(task))
-  prove network.is_ordered()
 }

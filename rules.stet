@@ -61,6 +61,10 @@ pub spec fn is_possible(tasks: [Task], deadline: Int) -> Bool {
   }
 }
 
+pub spec fn is_soonest(tasks: [Task], day: Int) -> Bool {
+  is_possible(tasks, day) and not is_possible(tasks, day - 1)
+}
+
 // There's one choice for each task, and it's one of that task's own ways.
 pub spec fn Plan.covers(self, tasks: [Task]) -> Bool {
   @choices.size == tasks.size and every n, choice in @choices {
@@ -152,6 +156,11 @@ spec fn has_same_links(after: [List<Size>], tasks: [Task]) -> Bool {
 spec fn names_match(needs: [Size], names: [Text], tasks: [Task]) -> Bool {
   needs.size == names.size
     and every k in 0..needs.size { needs[k] < tasks.size and tasks[needs[k]].name == names[k] }
+}
+
+proof fn later_is_possible(tasks: [Task], soonest: Int, deadline: Int) {
+  require is_soonest(tasks, soonest)
+  claim is_possible(tasks, deadline) == (deadline >= soonest)
 }
 
 proof fn schedules_agree(

@@ -5,9 +5,11 @@ pub module
 
 part project, tradeoffs, plan, chains, rules, project_lemmas
 
-import ./solver/breakdown { Breakdown }
+import ./solver/breakdown { Breakdown, stays_sound }
 import ./solver/links { Links }
 import ./solver/network {
-  Network, Row, dearest, finish_of, largest, longest, schedules_lie_between,
+  Network, Row, are_small, dearest, finish_of, largest, longest, none_finishes_sooner,
+  picks_are_small, schedules_lie_between,
 }
 import ./solver/order
+import ./solver/table

@@ -15,22 +15,44 @@ pub data Limits {
 }
 
 // A solved project, which can give a plan for any deadline without searching again.
-pub type Tradeoffs { pub readonly project: Project, essential: Links, breakdown: Breakdown }
+pub type Tradeoffs {
+  pub readonly project: Project,
+  essential: Links,
+  breakdown: Breakdown,
+  soonest: Int,
+}
+  claim links.are_essential(@essential, @project.network.after)
+  claim @breakdown.is_sound(@project.network) and is_soonest(@project.tasks, @soonest)
+  claim @breakdown.rows().first()?.days == @soonest
+    and @breakdown.floor_rows().first()?.days == @soonest
 
 // The project can be done within `days` for `cost`, and can't for less than `lower_bound`.
 // `days_saved` and `extra_cost` compare it with the point before, and are 0 for the first.
 pub data Point { days: Int, cost: Int, lower_bound: Int, days_saved: Int, extra_cost: Int }
 
 pub fn Project.solve(self, limits: Limits = Limits {}) -> Tradeoffs {
+  claim result.project.tasks == @tasks
+
   essential = links.essential(@network.after)
   network = Network { after: essential, ways: @network.ways }
   breakdown = Breakdown(network, limits.effort, limits.resolution)
-  Tradeoffs { project: self, essential, breakdown }
+  proof stays_sound(breakdown, network, @network)
+
+  // It isn't proved that the shape adds no needless links, so this is checked.
+  soonest = @soonest()
+  if breakdown.found().fastest().days != soonest or breakdown.floor().fastest().days != soonest {
+    panic("the tables don't reach the soonest finish")
+  }
+
+  Tradeoffs { project: self, essential, breakdown, soonest }
 }
 
 // The points at which the cost changes, from the cheapest to the soonest possible finish.
 pub fn Tradeoffs.curve(self) -> List<Point> {
-  claim result.size > 0
+  claim never panics
+  claim terminates
+  claim result.size > 0 and is_soonest(@project.tasks, result[result.size - 1].days)
+  claim every point in result { @offers(point.days, point.cost) }
   claim every n in 1..result.size {
     result[n].days_saved == result[n - 1].days - result[n].days
       and result[n].days_saved > 0
@@ -38,8 +60,20 @@ pub fn Tradeoffs.curve(self) -> List<Point> {
       and result[n].extra_cost > 0
   }
 
+  proof table.rows_are_ordered(@breakdown.found())
   var points = List<Point>(), before = @breakdown.found().cheapest()
-  for row in reverse @breakdown.found().rows {
+  spec rows = @breakdown.rows()
+  for at, row in reverse @breakdown.found().rows {
+    invariant points.size == rows.size - at and before == rows[min(at, rows.size - 1)]
+    invariant every n, point in points {
+      own = rows[rows.size - 1 - n]
+      slower = rows[rows.size - max(n, 1)]
+      point.days == own.days
+        and point.cost == own.cost
+        and point.days_saved == slower.days - own.days
+        and point.extra_cost == own.cost - slower.cost
+    }
+
     points.push(Point {
       days: row.days,
       cost: row.cost,
@@ -55,8 +89,21 @@ pub fn Tradeoffs.curve(self) -> List<Point> {
 }
 
 // Whether the curve is known to give the least cost for every deadline.
-pub fn Tradeoffs.is_exact(self) -> Bool { @breakdown.floor() == @breakdown.found() }
+pub fn Tradeoffs.is_exact(self) -> Bool {
+  claim never panics
+
+  @breakdown.floor() == @breakdown.found()
+}
 
 fn Tradeoffs.lower_bound(self, deadline: Int) -> Int {
-  @breakdown.floor().within(deadline)?.cost else panic("the floor covers every possible deadline")
+  proved require deadline >= @soonest
+
+  claim never panics
+
+  @breakdown.floor().within(deadline)?.cost else never
+}
+
+// The solver's table has this row.
+pub spec fn Tradeoffs.offers(self, days: Int, cost: Int) -> Bool {
+  any row in @breakdown.rows() { row.days == days and row.cost == cost }
 }

@@ -1,8 +1,11 @@
 // Builds a table for each piece of a network, from single tasks up to the whole, and turns a row of
 // the whole back into a way for each task.
+part breakdown_lemmas
+
+import ./links { Timetable }
 import ./network { Network, Row }
 import ./search
-import ./shape { Group, Shape }
+import ./shape { Group, Piece, Shape }
 import ./table { Table }
 
 // What's known about a piece. Every row of `found` can be had, and nothing does better than the
@@ -16,6 +19,9 @@ type Tables {
 
   // For a tangle, which row of each member's table goes into each row of `found`.
   picks: List<List<Size>> = [],
+
+  // The network that those picks are for.
+  searched: ProofOnly<Network> = proof_only(Network { after: [], ways: [] }),
 }
 
 pub type Breakdown { shape: Shape, tables: List<Tables?> }
@@ -24,23 +30,58 @@ pub type Breakdown { shape: Shape, tables: List<Tables?> }
 pub fn Breakdown.new(network: Network, effort: Int, resolution: Int) -> Breakdown {
   proved require network.is_valid()
 
-  shape = Shape.of(network.after)
-  var breakdown = Breakdown { shape, tables: List.filled(shape.pieces.size, none) }
-  for position in reverse shape.top_down() {
-    breakdown.tables[position] = match shape.pieces[position] {
-      :nothing => Tables { found: Table.of([Row { days: 0, cost: 0 }]) }
-      :task(task) => Tables { found: Table.of(network.ways[task]) }
-      :chain(a, b) => in_turn(breakdown.of(a), breakdown.of(b), resolution)
-      :branches(a, b) => side_by_side(breakdown.of(a), breakdown.of(b))
-      :tangle(group) => breakdown.untangle(group, effort, resolution)
+  claim result.is_sound(network)
+
+  whole = Shape.of(network.after)
+  var breakdown = Breakdown { shape: whole, tables: List.filled(whole.pieces.size, none) }
+  for rank, position in reverse whole.top_down() {
+    invariant identical(breakdown.shape, whole) and breakdown.is_built_from(network, rank)
+
+    piece = whole.pieces[position]
+    tables = breakdown.tables_for(network, piece, effort, resolution)
+    spec before = breakdown
+    breakdown.tables[position] = tables
+    proof stay_built(breakdown, before, network)
+    prove breakdown.is_built(network, position) by {
+      prove every member in piece.held() { breakdown.rows_at(member) == before.rows_at(member) }
+      unfold breakdown.is_built(network, position)
+      cases piece
     }
 
-    for member in shape.pieces[position].members() {
-      if edit breakdown.tables[member] is some(tables) { tables.lower = none }
-    }
+    spec with_floors = breakdown
+    breakdown.drop_floors(piece.members())
+    proof stay_built(breakdown, with_floors, network)
   }
 
   breakdown
+}
+
+fn Breakdown.tables_for(
+  self,
+  network: Network,
+  piece: Piece,
+  effort: Int,
+  resolution: Int,
+) -> Tables {
+  claim @backs(network, piece, result)
+
+  match piece {
+    :nothing => Tables { found: Table.of([Row { days: 0, cost: 0 }]) }
+    :task(task) => Tables { found: Table.of(network.ways[task]) }
+    :chain(a, b) => in_turn(@of(a), @of(b), resolution)
+    :branches(a, b) => side_by_side(@of(a), @of(b))
+    :tangle(group) => @untangle(group, effort, resolution)
+  }
+}
+
+fn Breakdown.drop_floors(edit self, positions: [Size]) {
+  claim @extends(old self) and (old self).extends(self)
+
+  for position in positions {
+    invariant @extends(old self) and (old self).extends(self)
+
+    if edit @tables[position] is some(tables) { tables.lower = none }
+  }
 }
 
 fn Breakdown.of(self, position: Size) -> read Tables {
@@ -69,6 +110,13 @@ fn side_by_side(a: Tables, b: Tables) -> Tables {
 }
 
 fn Breakdown.untangle(self, group: Group, effort: Int, resolution: Int) -> Tables {
+  claim result.searched.after == group.after and result.searched.ways.size == group.members.size
+  claim every k, member in group.members {
+    @rows_at(member).size > 0 and result.searched.ways[k] == @rows_at(member)
+  }
+
+  claim result.searched.achieves_each(result.picks, result.found.rows)
+
   found = Network { after: group.after, ways: group.members.map(member => @of(member).found.rows) }
   traced = search.trace_tradeoffs(found, effort, resolution)
 
@@ -81,34 +129,135 @@ fn Breakdown.untangle(self, group: Group, effort: Int, resolution: Int) -> Table
     search.trace_tradeoffs(Network { after: group.after, ways }, effort, resolution).floor
   }
 
-  Tables { ..Tables.between(traced.found, floor), picks: traced.picks }
+  Tables { ..Tables.between(traced.found, floor), picks: traced.picks, searched: proof_only(found) }
 }
 
-// A way for each task, at no more than `found` charges for the deadline. It takes the network that
-// the breakdown was made from, and a deadline that's possible.
+// A way for each task, at no more than `found` charges for the deadline.
 pub fn Breakdown.picks(self, network: Network, deadline: Int) -> List<Size> {
-  var picks = List<Size>.filled(network.ways.size, 0), allowed = List.filled(@tables.size, 0)
-  allowed[@shape.root] = deadline
-  for position in @shape.top_down() {
-    days = allowed[position]
-    tables = @of(position)
-    row = table.position_within(tables.found.rows, days) else panic("a piece gets enough days")
-    match @shape.pieces[position] {
-      :nothing => {}
-      :task(task) => {
-        picks[task] = network.ways[task].find(tables.found.rows[row])
-          else panic("a task's rows come from its ways")
-      }
-      :chain(a, b) => {
-        (first, second) = table.share_days(@of(a).found, @of(b).found, days)
-        (allowed[a], allowed[b]) = (first.days, second.days)
-      }
-      :branches(a, b) => (allowed[a], allowed[b]) = (days, days)
-      :tangle(group) => for index, member in group.members {
-        allowed[member] = @of(member).found.rows[tables.picks[row][index]].days
-      }
+  proved require @is_sound(network), @rows().size > 0 and @rows()[0].days <= deadline
+
+  claim never panics
+  claim terminates
+  claim network.achieves(result, deadline, table.price(@rows(), deadline))
+
+  allowed = @allowances(proof_only(network), deadline)
+  picks = List.filled_by(network.ways.size, task => @pick(network, task, allowed[task]))
+  proof picks_achieve(self, network, allowed, picks)
+  picks
+}
+
+fn Breakdown.pick(self, network: Network, task: Size, days: Int) -> Size {
+  proved require @is_sound(network), task < network.ways.size, @has_row(task, days)
+
+  claim never panics
+  claim network.ways[task].get(result) is some(way)
+    and way.days <= days
+    and way.cost == @price(task, days)
+
+  proof unfold @is_built(network, task)
+  row = @of(task).found.within(days) else never
+  network.ways[task].find(row) else never
+}
+
+// How many days each piece may take, working down from the whole.
+fn Breakdown.allowances(self, network: ProofOnly<Network>, deadline: Int) -> List<Int> {
+  proved require @is_sound(network), @has_row(@shape.root, deadline)
+
+  claim never panics
+  claim terminates
+  claim @has_shared(result, result.size) and result[@shape.root] == deadline
+
+  var allowed = List.filled(@tables.size, deadline)
+  for rank, position in @shape.top_down() {
+    invariant @has_shared(allowed, rank) and allowed[@shape.root] == deadline
+
+    proof if position != @shape.root {
+      gets_enough_days(self, network.ways.size, allowed, position)
     }
+
+    proof shape.owns_members(@shape, network.ways.size, position)
+    members = @shape.pieces[position].members()
+    shares = @shares(network, position, allowed[position])
+    spec before = allowed
+    for index, member in members {
+      invariant every k in 0..index { allowed[members[k]] == shares[k] }
+      invariant every other in 0..before.size {
+        members.has(other) or allowed[other] == before[other]
+      }
+
+      allowed[member] = shares[index]
+    }
+
+    proof one_more_has_shared(self, network.ways.size, before, allowed, position, shares)
   }
 
-  picks
+  allowed
+}
+
+// How many of a piece's days each of its members may take.
+fn Breakdown.shares(self, network: ProofOnly<Network>, position: Size, days: Int) -> List<Int> {
+  proved require position < @shape.pieces.size,
+    @is_built(network, position),
+    @has_row(position, days)
+
+  claim never panics
+  claim terminates
+  claim @is_fair(position, days, result)
+
+  proof unfold @is_built(network, position)
+  piece = @shape.pieces[position]
+  tables = @of(position)
+  row = tables.found.position_within(days) else never
+  match piece {
+    :nothing | :task(_) => {
+      prove links.is_schedule(piece.links(), [], [], days)
+      []
+    }
+    :chain(a, b) => {
+      proof table.rows_are_ordered(@of(a).found)
+      proof table.rows_are_ordered(@of(b).found)
+      (first, second) = table.share_days(@of(a).found, @of(b).found, days)
+      proof table.price_is_least(@of(a).found, first.days)
+      proof table.price_is_least(@of(b).found, second.days)
+      prove links.is_schedule(piece.links(), [first.days, second.days], [0, first.days], days)
+      [first.days, second.days]
+    }
+    :branches(a, b) => {
+      proof table.price_is_least(@of(a).found, days)
+      proof table.price_is_least(@of(b).found, days)
+      prove links.is_schedule(piece.links(), [days, days], [0, 0], days)
+      [days, days]
+    }
+    :tangle(group) => {
+      picks = tables.picks[row]
+      prove tables.searched.achieves(picks, tables.found.rows[row].days, @price(position, days))
+      shares = List.filled_by(picks.size, k => @of(group.members[k]).found.rows[picks[k]].days)
+      prove shares == tables.searched.picked_days(picks)
+      prove every k, member in group.members {
+        @has_row(member, shares[k])
+          and @price(member, shares[k]) <= tables.searched.picked_costs(picks)[k]
+      } by {
+        table.price_is_least(@of(member).found, shares[k])
+      }
+
+      shares
+    }
+  }
+}
+
+// The claims above are written in terms of these definitions.
+
+// The rows of `found`.
+pub spec fn Breakdown.rows(self) -> [Row] { @rows_at(@shape.root) }
+
+pub spec fn Breakdown.floor_rows(self) -> [Row] {
+  if @tables.get(@shape.root) is some(some(own)) { (own.lower else own.found).rows } else { [] }
+}
+
+// The shape has all of the network's tasks and links, and every row of every table can be had.
+pub spec fn Breakdown.is_sound(self, network: Network) -> Bool {
+  network.after.size == network.ways.size
+    and @shape.is_tree(network.ways.size)
+    and @shape.implies(network.after)
+    and @is_built_from(network, 0)
 }

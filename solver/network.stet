@@ -7,13 +7,19 @@ import ./links
 pub const max_total = 1_000_000_000_000_000_000
 
 // One way to do a task, or a group of tasks.
-pub data Row { days: Int, cost: Int }
+pub data Row { days: Int, cost: Int } where days >= 0
 
 // `after[task]` lists the tasks that must finish before it starts, which all have lower numbers.
 // `ways[task]` lists the ways to do it. A list of "picks" has an index into each task's ways.
 pub data Network { after: List<List<Size>>, ways: List<List<Row>> }
+  where every task, needs in after {
+    every need in needs { need < task }
+  }
 
 pub fn Network.days_of(self, picks: [Size]) -> List<Int> {
+  require picks.size == @ways.size, every task, pick in picks { pick < @ways[task].size }
+
+  claim never panics
   claim result.size == picks.size
   claim every task, pick in picks {
     task < @ways.size and pick < @ways[task].size and result[task] == @ways[task][pick].days
@@ -49,18 +55,22 @@ pub fn Network.outcome(self, picks: [Size]) -> Row {
 
 // When each task starts if none waits longer than it has to. The project starts at 0.
 pub fn Network.earliest_starts(self, days: [Int]) -> List<Int> {
-  require days.size == @after.size
+  require days.size == @after.size, days.all(length => length >= 0), days.sum() <= max_total
 
-  claim @never_idles(days, result)
-  claim every task in 0..result.size {
-    result[task] >= 0
-      and every need in @after[task] { need < task and result[need] + days[need] <= result[task] }
-  }
+  claim never panics
+  claim @never_idles(days, result) and @is_schedule(days, result, max_total)
 
+  prove are_small(days)
   var starts = List<Int>()
-  for needs in @after {
+  for task, needs in @after {
+    invariant every done in 0..task { starts[done] + days[done] <= days[..task].sum() }
+
     var start = 0
-    for need in needs { start = max(start, starts[need] + days[need]) }
+    for need in needs {
+      invariant start <= days[..task].sum()
+
+      start = max(start, starts[need] + days[need])
+    }
 
     starts.push(start)
   }
@@ -84,39 +94,39 @@ pub fn finish_of(starts: [Int], days: [Int]) -> Int {
 pub fn Network.length(self, days: [Int]) -> Int { finish_of(@earliest_starts(days), days) }
 
 // The latest that each task can end without the network missing the deadline.
-pub fn Network.latest_ends(self, days: [Int], deadline: Int) -> List<Int> {
-  claim result.size == days.size
-  claim if @is_ordered() and days.size == @after.size { @are_latest_ends(days, result, deadline) }
+pub inline fn Network.latest_ends(self, days: [Int], deadline: Int) -> List<Int> {
+  require days.size == @after.size
+
+  claim @are_latest_ends(days, result, deadline)
+  claim if are_small(days) {
+    every end in result { end >= deadline - max_total }
+  }
 
   var ends = List.filled(days.size, deadline)
   for task in reverse 0..days.size {
-    invariant if @is_ordered() and days.size == @after.size {
-      every other in 0..days.size {
-        ends[other] <= deadline and @ends_last_moment(days, ends, deadline, other, task)
-      }
+    invariant if are_small(days) {
+      every end in ends { end >= deadline - days.sum() + days[..task].sum() }
     }
 
-    invariant if @is_ordered() and days.size == @after.size {
-      every done in task..days.size {
-        every need in @after[done] { ends[need] <= ends[done] - days[done] }
-      }
+    invariant every other in 0..days.size {
+      ends[other] <= deadline and @ends_last_moment(days, ends, deadline, other, task)
+    }
+
+    invariant every done in task..days.size {
+      every need in @after[done] { ends[need] <= ends[done] - days[done] }
     }
 
     spec before = ends
     for at, need in @after[task] {
-      invariant if @is_ordered() {
-        every other in 0..days.size {
-          ends[other] == before[other]
-            or (other < task
-              and @after[task].has(other)
-              and ends[other] == before[task] - days[task]
-              and ends[other] < before[other])
-        }
+      invariant every other in 0..days.size {
+        ends[other] == before[other]
+          or (other < task
+            and @after[task].has(other)
+            and ends[other] == before[task] - days[task]
+            and ends[other] < before[other])
       }
 
-      invariant if @is_ordered() {
-        every k in 0..at { ends[@after[task][k]] <= before[task] - days[task] }
-      }
+      invariant every k in 0..at { ends[@after[task][k]] <= before[task] - days[task] }
 
       ends[need] = min(ends[need], ends[task] - days[task])
     }
@@ -127,25 +137,66 @@ pub fn Network.latest_ends(self, days: [Int], deadline: Int) -> List<Int> {
 
 // Switches tasks to cheaper ways for as long as the deadline allows. The picks have to meet the
 // deadline to begin with.
-pub fn Network.ease(self, edit picks: List<Size>, deadline: Int) {
+pub inline fn Network.ease(self, edit picks: List<Size>, deadline: Int) {
+  require picks.size == @ways.size, every task, pick in picks { pick < @ways[task].size }
+
+  claim terminates
   claim @has_picks(picks) and @is_unhurried(picks, deadline)
+  claim @achieves(picks, deadline, @picked_costs(old picks).sum())
 
   loop {
-    if not @ease_once(edit picks, deadline) { return }
+    invariant picks.size == @ways.size and every task, pick in picks { pick < @ways[task].size }
+    invariant picks == old picks or @achieves(picks, deadline, @picked_costs(old picks).sum())
+    decreases @better_counts(picks).sum()
+
+    days = @days_of(picks)
+    prove days == @picked_days(picks)
+    proof if @is_valid() { picks_are_small(self, picks) }
+    starts = @earliest_starts(days)
+    proof none_finishes_sooner(self, days, starts)
+    if not @ease_once(edit picks, days, starts, deadline) { return }
   }
 }
 
 // Works back from the deadline, giving each task its cheapest way that fits between the tasks
 // before it and those after it. Returns whether anything changed.
-fn Network.ease_once(self, edit picks: List<Size>, deadline: Int) -> Bool {
-  require picks.size == @ways.size
+fn Network.ease_once(
+  self,
+  edit picks: List<Size>,
+  days: [Int],
+  starts: [Int],
+  deadline: Int,
+) -> Bool {
+  require deadline >= 0,
+    days.size == starts.size,
+    every task in 0..days.size { starts[task] + days[task] <= deadline }
+  proved require @has_picks(picks), days == @picked_days(picks)
+  proved require @never_idles(days, starts),
+    every task, start in starts {
+      start >= 0 and every need in @after[task] { starts[need] + days[need] <= start }
+    }
 
+  claim never panics
   claim if not result { @has_picks(picks) and @is_unhurried(picks, deadline) }
+  claim @achieves(picks, deadline, @picked_costs(old picks).sum())
+  claim if result {
+    0 <= @better_counts(picks).sum() < @better_counts(old picks).sum()
+  }
 
-  days = @days_of(picks)
-  starts = @earliest_starts(days)
   var ends = List.filled(picks.size, deadline), has_changed = false
   for task in reverse 0..picks.size {
+    invariant @are_eased(picks, old picks)
+      and every waiting in 0..task { picks[waiting] == (old picks)[waiting] }
+    invariant if has_changed {
+      any done in task..picks.size { picks[done] != (old picks)[done] }
+    }
+
+    invariant every other in 0..days.size { starts[other] + days[other] <= ends[other] <= deadline }
+    invariant every done in task..days.size {
+      start = ends[done] - @ways[done][picks[done]].days
+      start >= starts[done] and every need in @after[done] { ends[need] <= start }
+    }
+
     invariant if not has_changed { picks == old picks }
     invariant if not has_changed {
       every each_task in 0..days.size { @ends_last_moment(days, ends, deadline, each_task, task) }
@@ -164,7 +215,9 @@ fn Network.ease_once(self, edit picks: List<Size>, deadline: Int) -> Bool {
     picks[task] = pick
     latest_start = ends[task] - @ways[task][pick].days
     spec before = ends
-    for need in @after[task] {
+    for at, need in @after[task] {
+      invariant every k in 0..at { ends[@after[task][k]] <= latest_start }
+      invariant every other in 0..days.size { ends[other] <= before[other] }
       invariant every other in 0..days.size {
         ends[other] == before[other]
           or (other < task and @after[task].has(other) and ends[other] == latest_start)
@@ -178,6 +231,8 @@ fn Network.ease_once(self, edit picks: List<Size>, deadline: Int) -> Bool {
     unhurried_if_none_fits(self, picks, days, starts, ends, deadline)
   }
 
+  proof easing_adds_up(self, picks, old picks)
+  proof latest_starts_will_do(self, picks, ends, deadline)
   has_changed
 }
 
@@ -187,6 +242,7 @@ fn cheapest_within(ways: [Row], days: Int, current: Size) -> Size {
   require current < ways.size
 
   claim result < ways.size
+  claim result == current or (ways[result].days <= days and is_better(ways[result], ways[current]))
   claim every way in ways {
     if way.days <= days { ways[result].cost <= way.cost }
   }
@@ -240,21 +296,21 @@ fn fewest_days(ways: [Row]) -> Int {
 // Every task can be done, and no picks add up to more than `max_total`.
 pub spec fn Network.is_valid(self) -> Bool {
   @after.size == @ways.size
-    and @is_ordered()
-    and (every ways in @ways {
-      ways.size > 0 and every way in ways { way.days >= 0 }
-    })
+    and (every ways in @ways { ways.size > 0 })
     and @ways.sum(ways => longest(ways)) <= max_total
     and @ways.sum(ways => dearest(ways)) <= max_total
+}
+
+// No run of these days is negative, or longer than `max_total`.
+pub spec fn are_small(days: [Int]) -> Bool {
+  (every length in days { length >= 0 })
+    and every count in 0..=days.size { 0 <= days[..count].sum() <= max_total }
 }
 
 pub spec fn longest(ways: [Row]) -> Int { largest(ways.map(way => way.days)) }
 
 // The largest cost, ignoring sign.
 pub spec fn dearest(ways: [Row]) -> Int { largest(ways.map(way => max(way.cost, -way.cost))) }
-
-// Every task has a higher number than those that it waits for.
-pub spec fn Network.is_ordered(self) -> Bool { links.are_ordered(@after) }
 
 // Each task ends in time for the deadline and for the tasks that wait for it, but only just.
 pub spec fn Network.are_latest_ends(self, days: [Int], ends: [Int], deadline: Int) -> Bool {
@@ -300,8 +356,11 @@ pub spec fn Network.picked_costs(self, picks: [Size]) -> [Int] {
 
 // The picks can meet the deadline, and cost no more than this.
 pub spec fn Network.achieves(self, picks: [Size], deadline: Int, cost: Int) -> Bool {
+  @can_meet(picks, deadline) and @picked_costs(picks).sum() <= cost
+}
+
+pub spec fn Network.can_meet(self, picks: [Size], deadline: Int) -> Bool {
   @has_picks(picks)
-    and @picked_costs(picks).sum() <= cost
     and any starts: List<Int> { @is_schedule(@picked_days(picks), starts, deadline) }
 }
 

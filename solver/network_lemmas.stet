@@ -132,3 +132,117 @@ pub proof fn schedules_lie_between(
   none_starts_sooner(network, days, earliest, days, starts, deadline, days.size)
   none_ends_later(network, days, ends, days, starts, deadline, 0)
 }
+
+pub proof fn none_finishes_sooner(network: Network, days: [Int], earliest: [Int]) {
+  require network.never_idles(days, earliest)
+  claim every starts: List<Int>, deadline: Int {
+    if network.is_schedule(days, starts, deadline) {
+      every task in 0..days.size { earliest[task] + days[task] <= deadline }
+    }
+  } by {
+    none_starts_sooner(network, days, earliest, days, starts, deadline, days.size)
+  }
+}
+
+// No sum of a valid network's days or costs can overflow.
+pub proof fn picks_are_small(network: Network, picks: [Size]) {
+  require network.is_valid(), network.has_picks(picks)
+  claim are_small(network.picked_days(picks))
+  claim every count in 0..=picks.size {
+    -max_total <= network.picked_costs(picks)[..count].sum() <= max_total
+  }
+
+  days = network.picked_days(picks)
+  costs = network.picked_costs(picks)
+  prove every task, ways in network.ways {
+    days[task] <= longest(ways) and max(costs[task], -costs[task]) <= dearest(ways)
+  } by {
+    prove ways.map(way => way.days)[picks[task]] == days[task]
+    prove ways.map(way => max(way.cost, -way.cost))[picks[task]] == max(costs[task], -costs[task])
+  }
+
+  sums_stay_within(days, network.ways.map(ways => longest(ways)))
+  sums_stay_within(costs, network.ways.map(ways => dearest(ways)))
+}
+
+proof fn sums_stay_within(amounts: [Int], limits: [Int]) {
+  require amounts.size == limits.size, every n, limit in limits { -limit <= amounts[n] <= limit }
+  claim every count in 0..=amounts.size { -limits.sum() <= amounts[..count].sum() <= limits.sum() }
+
+  prove every count in 0..=amounts.size {
+    -limits[..count].sum() <= amounts[..count].sum() <= limits[..count].sum()
+  }
+
+  prove every count in 0..=amounts.size { limits[..count].sum() <= limits.sum() }
+}
+
+spec fn is_better(way: Row, other: Row) -> Bool {
+  way.cost < other.cost or (way.cost == other.cost and way.days < other.days)
+}
+
+spec fn Network.are_eased(self, picks: [Size], before: [Size]) -> Bool {
+  @has_picks(picks) and @has_picks(before) and every task, pick in picks {
+    pick == before[task] or is_better(@ways[task][pick], @ways[task][before[task]])
+  }
+}
+
+// For each task, how many ways are better than its pick. Easing ends because these only fall.
+spec fn Network.better_counts(self, picks: [Size]) -> [Int] {
+  if not @has_picks(picks) { return [] }
+  range_list(0, picks.size).map(task => better_count(@ways[task], @ways[task][picks[task]]))
+}
+
+spec fn better_count(ways: [Row], other: Row) -> Int {
+  claim result >= 0
+
+  ways.count(way => is_better(way, other))
+}
+
+proof fn fewer_are_better(ways: [Row], way: Row, other: Row) {
+  require is_better(way, other)
+  claim better_count(ways, way) + Int(ways.has(way)) <= better_count(ways, other)
+}
+
+proof fn easing_adds_up(network: Network, picks: [Size], before: [Size]) {
+  require network.are_eased(picks, before)
+  claim network.picked_costs(picks).sum() <= network.picked_costs(before).sum()
+  claim if picks != before {
+    0 <= network.better_counts(picks).sum() < network.better_counts(before).sum()
+  }
+
+  now = network.better_counts(picks)
+  was = network.better_counts(before)
+  prove every task, ways in network.ways {
+    now[task] + Int(picks[task] != before[task]) <= was[task]
+  } by {
+    if picks[task] != before[task] {
+      fewer_are_better(ways, ways[picks[task]], ways[before[task]])
+    }
+  }
+
+  sum_falls(now, was)
+  sum_falls(network.picked_costs(picks), network.picked_costs(before))
+}
+
+proof fn sum_falls(now: [Int], was: [Int]) {
+  require now.size == was.size, every n in 0..now.size { now[n] <= was[n] }
+  claim now == was or now.sum() < was.sum()
+}
+
+proof fn latest_starts_will_do(network: Network, picks: [Size], ends: [Int], deadline: Int) {
+  require network.has_picks(picks), network.after.size == picks.size, ends.size == picks.size
+  require 0 <= deadline <= Int.max_value()
+  require every task, end in ends {
+    start = end - network.ways[task][picks[task]].days
+    start >= 0 and end <= deadline and every need in network.after[task] { ends[need] <= start }
+  }
+
+  claim network.can_meet(picks, deadline)
+
+  days = network.picked_days(picks)
+  prove network.is_schedule(
+    days,
+    range_list(0, days.size).map(task => ends[task] - days[task]),
+    deadline,
+  )
+}

@@ -49,25 +49,25 @@ pub fn position_within(rows: [Row], days: Int) -> Size? {
   Size.of(rows.partition_point(row => row.days <= days) - 1)
 }
 
-// The cheapest row that takes at most `days`.
-pub fn Table.within(self, days: Int) -> Row? {
+pub fn Table.position_within(self, days: Int) -> Size? {
   claim (result is not none) == (@rows[0].days <= days)
-  claim if result is some(best) { best.days <= days and @rows.has(best) }
-  claim every row in @rows {
-    if row.days <= days { result is some(best) and best.cost <= row.cost }
+  claim if result is some(best) {
+    best < @rows.size and @rows[best].days <= days and @rows[best].cost == price(@rows, days)
   }
 
   proof rows_are_ordered(self)
-  @rows[try position_within(@rows, days)]
+  position_within(@rows, days)
 }
+
+pub fn Table.within(self, days: Int) -> Row? { @rows[try @position_within(days)] }
 
 // The table for doing both at the same time.
 pub fn side_by_side(a: Table, b: Table) -> Table {
-  claim every row in result.rows { is_side_by_side(row, a, b) }
+  claim every row in result.rows { is_side_by_side(row, a.rows, b.rows) }
 
   var rows = List<Row>(), i = a.rows.size - 1, j = b.rows.size - 1
   loop {
-    invariant every row in rows { is_side_by_side(row, a, b) }
+    invariant every row in rows { is_side_by_side(row, a.rows, b.rows) }
     decreases i + j
 
     days = max(a.rows[i].days, b.rows[j].days)
@@ -88,7 +88,7 @@ pub fn side_by_side(a: Table, b: Table) -> Table {
 // least cost are never lost.
 pub fn in_turn(a: Table, b: Table, resolution: Int, rounding: Rounding) -> Table {
   claim if rounding is :up {
-    every row in result.rows { is_in_turn(row, a, b) }
+    every row in result.rows { is_in_turn(row, a.rows, b.rows) }
   }
 
   pair_count = a.rows.size * b.rows.size
@@ -104,12 +104,12 @@ pub fn in_turn(a: Table, b: Table, resolution: Int, rounding: Rounding) -> Table
   var sums = List.filled(first[first.size - 1].0 + second[second.size - 1].0 + 1, no_row)
   for (i, x) in first {
     invariant if rounding is :up {
-      every row in sums { row == no_row or is_in_turn(row, a, b) }
+      every row in sums { row == no_row or is_in_turn(row, a.rows, b.rows) }
     }
 
     for (j, y) in second {
       invariant if rounding is :up {
-        every row in sums { row == no_row or is_in_turn(row, a, b) }
+        every row in sums { row == no_row or is_in_turn(row, a.rows, b.rows) }
       }
 
       absorb(edit sums[i + j], added(x, y), rounding)
@@ -145,7 +145,7 @@ fn shared_grain(a: Table, b: Table) -> Int {
 fn added(x: Row, y: Row) -> Row { Row { days: x.days + y.days, cost: x.cost + y.cost } }
 
 fn every_pair(a: Table, b: Table) -> Table {
-  claim every row in result.rows { is_in_turn(row, a, b) }
+  claim every row in result.rows { is_in_turn(row, a.rows, b.rows) }
 
   Table.of(a.rows.flat_map(x => b.rows.map(y => added(x, y))))
 }
@@ -217,15 +217,22 @@ pub fn share_days(a: Table, b: Table, days: Int) -> (Row, Row) {
 
 // The claims above are written in terms of these definitions.
 
-pub spec fn is_in_turn(row: Row, a: Table, b: Table) -> Bool {
-  any x in a.rows {
-    any y in b.rows { row.days == x.days + y.days and row.cost == x.cost + y.cost }
+// The cost of the last row that takes at most `days`.
+pub spec fn price(rows: [Row], days: Int) -> Int {
+  opaque
+
+  rows.last_where(row => row.days <= days)?.cost else 0
+}
+
+pub spec fn is_in_turn(row: Row, first: [Row], second: [Row]) -> Bool {
+  any x in first {
+    any y in second { row.days == x.days + y.days and row.cost == x.cost + y.cost }
   }
 }
 
-pub spec fn is_side_by_side(row: Row, a: Table, b: Table) -> Bool {
-  any x in a.rows {
-    any y in b.rows {
+pub spec fn is_side_by_side(row: Row, first: [Row], second: [Row]) -> Bool {
+  any x in first {
+    any y in second {
       row.days == max(x.days, y.days) and row.cost == x.cost + y.cost
     }
   }
@@ -244,4 +251,15 @@ pub proof fn rows_are_ordered(source: Table) {
       source.rows[i].days < source.rows[j].days and source.rows[i].cost > source.rows[j].cost
     }
   }
+}
+
+pub proof fn price_is_least(source: Table, days: Int) {
+  claim every row in source.rows {
+    if row.days <= days {
+      source.rows[0].days <= days and price(source.rows, days) <= row.cost
+    }
+  }
+
+  rows_are_ordered(source)
+  unfold price(source.rows, days)
 }
