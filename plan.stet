@@ -17,6 +17,8 @@ pub type Plan {
   // The dependencies that chains follow.
   essential: Links,
 }
+  claim @essential.size == @choices.size and links.are_ordered(@essential)
+  claim every needs in @essential { links.are_ascending(needs) }
 
 // The deadline can't be met, even with every task done its fastest way.
 pub data TooSoon { deadline: Int, soonest: Int }
@@ -52,6 +54,10 @@ pub fn Tradeoffs.plan(self, deadline: Int) -> Plan fails TooSoon {
   }
 
   claim if succeeds { result.has_true_slacks(tasks) }
+  claim if succeeds {
+    every chain: List<Size> { result.has_chain(chain) == result.is_set_by(tasks, chain) }
+  }
+
   claim if fails {
     every days: List<Int>, starts: List<Int> {
       if are_offered(tasks, days) { not meets_deadline(tasks, days, starts, deadline) }
@@ -100,7 +106,7 @@ fn Project.soonest(self) -> Int {
 }
 
 fn Project.plan_of(self, picks: [Size], lower_bound: Int, essential: Links) -> Plan {
-  proved require @network.has_picks(picks)
+  proved require @network.has_picks(picks), links.are_essential(essential, @network.after)
 
   claim result.covers(@tasks)
     and every n in 0..picks.size { result.choices[n].way == @tasks[n].ways[picks[n]] }
@@ -108,6 +114,7 @@ fn Project.plan_of(self, picks: [Size], lower_bound: Int, essential: Links) -> P
   claim result.cost == result.choices.sum(choice => choice.way.cost)
   claim result.finishes_with_last_task() and result.never_idles(@tasks)
   claim result.has_true_slacks(@tasks)
+  claim every chain: List<Size> { result.has_chain(chain) == result.is_set_by(@tasks, chain) }
   claim result.cost == @network.picked_costs(picks).sum()
   claim every starts: List<Int>, deadline: Int {
     if @network.is_schedule(@network.picked_days(picks), starts, deadline) {
@@ -151,6 +158,7 @@ fn Project.plan_of(self, picks: [Size], lower_bound: Int, essential: Links) -> P
   proof schedules_agree(@network, @tasks, days, starts, finish)
   plan = Plan { choices, finish, cost, lower_bound, essential }
   proof slacks_are_true(@network, @tasks, plan, latest_ends)
+  proof chains_are_true(@network, @tasks, plan, latest_ends)
   plan
 }
 

@@ -103,6 +103,43 @@ pub spec fn Plan.has_true_slacks(self, tasks: [Task]) -> Bool {
     }
 }
 
+// The chain, given as positions, runs without a gap from day 0 to the finish, and has no room for
+// another task at either end or in between.
+pub spec fn Plan.is_set_by(self, tasks: [Task], chain: [Size]) -> Bool {
+  if chain.size == 0 or @choices.size != tasks.size or chain.any(n => n >= tasks.size) {
+    return false
+  }
+
+  last = chain[chain.size - 1]
+  @choices[chain[0]].start == 0
+    and tasks[chain[0]].after.size == 0
+    and @choices[last].end == @finish
+    and (every task in tasks { not task.after.has(tasks[last].name) })
+    and every place in 1..chain.size {
+      directly_follows(tasks, chain[place], chain[place - 1])
+        and @choices[chain[place]].start == @choices[chain[place - 1]].end
+    }
+}
+
+// Task n comes after the other, by one dependency or by several.
+pub spec fn follows(tasks: [Task], n: Int, other: Int) -> Bool {
+  decreases n
+
+  0 <= n < tasks.size and any need in 0..n {
+    tasks[n].after.has(tasks[need].name) and (need == other or follows(tasks, need, other))
+  }
+}
+
+// Task n comes after the other, and no task comes between them.
+pub spec fn directly_follows(tasks: [Task], n: Size, other: Size) -> Bool {
+  n < tasks.size
+    and other < tasks.size
+    and tasks[n].after.has(tasks[other].name)
+    and every need in 0..tasks.size {
+      if tasks[n].after.has(tasks[need].name) { not follows(tasks, need, other) }
+    }
+}
+
 // If any one task is switched to a cheaper way, then no start days at all meet the deadline.
 pub spec fn Plan.hurries_nothing_needlessly(self, tasks: [Task], deadline: Int) -> Bool {
   @choices.size == tasks.size and every n in 0..tasks.size {
