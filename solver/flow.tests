@@ -56,5 +56,15 @@ test "the times are the cheapest, however the arcs and the deadline change" (see
 
     expect flow.times[0] == 0 and flow.times[3] <= deadline
     expect total_cost(arcs, flow.times) == costs.min()
+
+    // Every lower bound rests on this: no flow is negative, and all that reaches an event leaves
+    // it.
+    var balances = [flow.flows[deadline_arc], 0, 0, -flow.flows[deadline_arc]]
+    for number, arc in arcs {
+      balances[arc.tail] -= flow.flows[number]
+      balances[arc.head] += flow.flows[number]
+    }
+
+    expect balances == [0, 0, 0, 0] and flow.flows.all(amount => amount >= 0)
   }
 }
