@@ -138,15 +138,13 @@ pub inline fn Network.latest_ends(self, days: [Int], deadline: Int) -> List<Int>
 // Switches tasks to cheaper ways for as long as the deadline allows. The picks have to meet the
 // deadline to begin with.
 pub inline fn Network.ease(self, edit picks: List<Size>, deadline: Int) {
-  require picks.size == @ways.size, every task, pick in picks { pick < @ways[task].size }
-
   claim terminates
   claim @has_picks(picks) and @is_unhurried(picks, deadline)
-  claim @achieves(picks, deadline, @picked_costs(old picks).sum())
+  claim @has_picks(old picks) and @achieves(picks, deadline, @picked_costs(old picks).sum())
 
   loop {
-    invariant picks.size == @ways.size and every task, pick in picks { pick < @ways[task].size }
-    invariant picks == old picks or @achieves(picks, deadline, @picked_costs(old picks).sum())
+    invariant picks == old picks
+      or (@has_picks(old picks) and @achieves(picks, deadline, @picked_costs(old picks).sum()))
     decreases @better_counts(picks).sum()
 
     days = @days_of(picks)

@@ -13,7 +13,7 @@ pub type Partition {
   claim every set, nodes in @sets {
     every place, node in nodes { @set_of.get(node) == set and @place_of.get(node) == place }
   }
-  claim @sets.size <= @set_of.size
+  claim @sets.size <= @set_of.size and @sets.sum(nodes => nodes.size) == @set_of.size
   // The sets are in order of their first nodes.
   claim (every nodes in @sets { nodes.size > 0 and are_ascending(nodes) })
     and every set in 0..@sets.size {

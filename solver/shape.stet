@@ -21,6 +21,8 @@ pub type Shape { pub readonly pieces: List<Piece>, pub readonly root: Size }
 pub fn Shape.of(after: Links) -> Shape {
   proved require are_ordered(after)
 
+  claim never panics except [patterns.stages_in]
+  claim terminates
   claim result.is_tree(after.size) and result.implies(after)
 
   if after.is_empty() { return Shape { pieces: [:nothing], root: 0 } }
@@ -276,10 +278,12 @@ fn Shape.divide(edit self, task_count: ProofOnly<Size>) {
 
   var position = @root
   while position < @pieces.size {
-    invariant @is_tree(task_count) and position >= @root
+    invariant @is_tree(task_count) and @root <= position <= @pieces.size
     invariant every times: Timetable {
       if are_kept(@pieces, times) { are_kept(old @pieces, times) }
     }
+
+    decreases most_visits(@pieces[position..])
 
     if @pieces[position] is :tangle(group) and patterns.find_cut(group.after) is some(cut) {
       @split(position, group, cut, task_count)
@@ -301,9 +305,13 @@ fn Shape.split(edit self, position: Size, group: Group, cut: Cut, task_count: Pr
     if are_kept(@pieces, times) { are_kept(old @pieces, times) }
   }
 
+  claim position < @pieces.size
+    and most_visits(@pieces[position + 1..]) < most_visits((old @pieces)[position..])
+
   first_side = group.only(cut.sides, 0)
   second_side = group.only(cut.sides, 1)
   spec sides = (first_side, second_side)
+  prove first_side.members.size + second_side.members.size == group.members.size
   proof sets_share_out(group, cut.sides)
   prove every member: Size {
     first_side.members.count_of(member) + second_side.members.count_of(member)
@@ -313,6 +321,8 @@ fn Shape.split(edit self, position: Size, group: Group, cut: Cut, task_count: Pr
   first = @piece_for(first_side)
   second = @piece_for(second_side)
   spec grown = @pieces
+  prove most_visits(grown[position + 1..])
+    == most_visits((old @pieces)[position + 1..]) + group.members.size - 2
   @pieces[position] = Piece.of(cut.joint, first, second)
   prove every member: Size {
     spare_count(@pieces, member)

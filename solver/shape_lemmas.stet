@@ -242,3 +242,10 @@ proof fn last_is_loose(pieces: [Piece], root: Size) {
   prove every piece in pieces { piece.held().count_of(last) == 0 }
   prove spare_count(pieces, last) == 1
 }
+
+// The most pieces that `divide` can visit, starting from these.
+spec fn most_visits(pieces: [Piece]) -> Int {
+  claim result >= 0
+
+  pieces.sum(piece => max(piece.held().size - 1, 1))
+}
