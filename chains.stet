@@ -70,8 +70,6 @@ fn Plan.first_steps(self) -> List<(Size, Size)> {
 
   var steps = List<(Size, Size)>()
   for task, choice in reverse @choices {
-    invariant @lists_first_steps(steps, task)
-
     if choice.slack == 0 and @essential[task].is_empty() { steps.push((task, 0)) }
   }
 
@@ -129,13 +127,6 @@ fn Chains.step(edit self) -> Bool {
   @path.truncate(place)
   @path.push(task)
   @pending.append(@held_up[task].map(follower => (follower, Size(place + 1))))
-  proof stays_a_walk(old self, @path, @pending)
-  prove every chain: List<Size> {
-    @is_to_come(chain)
-      == ((old self).is_to_come(chain) and not (@held_up[task].size == 0 and chain == @path))
-  } by {
-    step_loses_nothing(old self, self, chain)
-  }
 
   @held_up[task].is_empty()
 }

@@ -67,52 +67,6 @@ spec fn Chains.leads_to(self, task: Size, place: Size, chain: [Size]) -> Bool {
     }
 }
 
-// Taking the last pending step gives this path and these pending steps.
-spec fn Chains.steps_to(self, path: [Size], pending: [(Size, Size)]) -> Bool {
-  (task, place) = @pending.last() else return false
-  kept = @pending.size - 1
-  path == @path[..place] + [task]
-    and pending.size == kept + @held_up[task].size
-    and (every k in 0..kept { pending[k] == @pending[k] })
-    and every k in kept..pending.size {
-      pending[k].0 == @held_up[task][k - kept] and pending[k].1 == place + 1
-    }
-}
-
-proof fn stays_a_walk(before: Chains, path: [Size], pending: [(Size, Size)]) {
-  require before.steps_to(path, pending)
-  claim is_walk(path, pending, before.names.size)
-}
-
-proof fn step_loses_nothing(before: Chains, now: Chains, chain: [Size]) {
-  require before.steps_to(now.path, now.pending), now.held_up == before.held_up
-  claim now.is_to_come(chain) == (before.is_to_come(chain) and chain != now.path)
-
-  kept = before.pending.size - 1
-  (task, place) = before.pending[kept]
-  prove every k in 0..kept {
-    step = before.pending[k]
-    now.pending[k] == step
-      and now.leads_to(step.0, step.1, chain) == before.leads_to(step.0, step.1, chain)
-  }
-
-  if now.is_to_come(chain) {
-    prove chain != now.path
-    prove every k in kept..now.pending.size {
-      if now.leads_to(now.pending[k].0, now.pending[k].1, chain) {
-        before.leads_to(task, place, chain)
-      }
-    }
-  }
-
-  if before.leads_to(task, place, chain) and chain != now.path {
-    prove place + 1 < chain.size and now.held_up[task].has(chain[place + 1])
-    if now.held_up[task].find_where(follower => follower == chain[place + 1]) is some(k) {
-      prove now.leads_to(now.pending[kept + k].0, now.pending[kept + k].1, chain)
-    }
-  }
-}
-
 proof fn all_are_to_come(plan: Plan, chains: Chains, chain: [Size]) {
   require plan.lists_held_up(chains.held_up, 0), plan.lists_first_steps(chains.pending, 0)
   claim chains.is_to_come(chain) == plan.has_chain(chain)
@@ -156,11 +110,7 @@ proof fn chains_are_true(network: Network, tasks: [Task], plan: Plan, ends: [Int
   claim every chain: List<Size> { plan.has_chain(chain) == plan.is_set_by(tasks, chain) }
 
   schedules_lie_between(network, plan.days(), plan.starts(), ends, plan.starts(), plan.finish)
-  prove every n, choice in plan.choices {
-    plan.days()[n] == choice.way.days and plan.starts()[n] == choice.start
-  }
 
-  prove plan.has_tight_times(network.after)
   prove every chain: List<Size> { plan.has_chain(chain) == plan.is_set_by(tasks, chain) } by {
     if plan.has_chain(chain) { chain_sets_finish(network.after, tasks, plan, chain) }
     if plan.is_set_by(tasks, chain) { chain_is_found(network.after, tasks, plan, chain) }
@@ -171,7 +121,6 @@ proof fn chain_sets_finish(after: [List<Size>], tasks: [Task], plan: Plan, chain
   require has_same_links(after, tasks), plan.has_tight_times(after), plan.has_chain(chain)
   claim plan.is_set_by(tasks, chain)
 
-  prove every task in chain { task < tasks.size and plan.choices[task].slack == 0 }
   prove after[chain[0]].size == 0 by {
     if after[chain[0]].size > 0 {
       highest = largest(after[chain[0]].map(need => Int(need)))
@@ -191,11 +140,6 @@ proof fn chain_sets_finish(after: [List<Size>], tasks: [Task], plan: Plan, chain
   } by {
     one_is_held_up(after, plan, last, task)
   }
-
-  prove plan.choices[last].end == plan.finish
-  prove every task in 0..tasks.size { not tasks[task].after.has(tasks[last].name) } by {
-    links_agree(after, tasks, task, last)
-  }
 }
 
 // If a later task can't start any later than this one ends, nor can the next on the way to it.
@@ -207,9 +151,6 @@ proof fn one_is_held_up(after: [List<Size>], plan: Plan, need: Size, task: Size)
 
   if after[task].first_where(other => links.is_ancestor(after, need, other)) is some(between) {
     one_is_held_up(after, plan, need, between)
-  } else {
-    prove links.is_essential(after, need, task)
-    prove plan.holds_up(need, task)
   }
 }
 
@@ -223,7 +164,6 @@ proof fn chain_is_found(after: [List<Size>], tasks: [Task], plan: Plan, chain: [
     direct_links_agree(after, tasks, chain[place], chain[place - 1])
   }
 
-  prove every back in 0..chain.size { plan.choices[chain[chain.size - 1 - back]].slack == 0 }
   prove every place, task in chain { plan.choices[task].slack == 0 } by {
     back = chain.size - 1 - place
     prove plan.choices[chain[chain.size - 1 - back]].slack == 0
@@ -250,7 +190,6 @@ proof fn routes_agree(after: [List<Size>], tasks: [Task], task: Size, earlier: S
       and tasks[task].after.has(tasks[need].name) == after[task].has(need)
   } by {
     routes_agree(after, tasks, need, earlier)
-    links_agree(after, tasks, task, need)
   }
 }
 

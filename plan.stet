@@ -98,8 +98,6 @@ fn Project.soonest(self) -> Int {
   prove every days: List<Int> { are_offered(@tasks, days) == @network.can_take(days) }
   prove every days: List<Int>, starts: List<Int>, deadline: Int {
     meets_deadline(@tasks, days, starts, deadline) == @network.is_schedule(days, starts, deadline)
-  } by {
-    schedules_agree(@network, @tasks, days, starts, deadline)
   }
 
   @network.shortest_length()

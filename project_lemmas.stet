@@ -9,8 +9,6 @@ proof fn cycle_is_real(tasks: [Task], after: [List<Size>], nodes: [Size], names:
   prove every n in 1..names.size { waits_for(tasks, names[n - 1], names[n]) } by {
     link_is_real(tasks, after, nodes[n - 1], nodes[n])
   }
-
-  link_is_real(tasks, after, nodes[nodes.size - 1], nodes[0])
 }
 
 proof fn link_is_real(tasks: [Task], after: [List<Size>], task: Size, need: Size) {
@@ -32,7 +30,6 @@ proof fn positions_give_order(
 
   if tasks.size > 0 {
     numbers = positions.map(node => Int(node))
-    permutation_map(numbers, range_list(0, tasks.size), n => tasks.get(n) else tasks[0])
     prove numbers.map(n => tasks.get(n) else tasks[0]) == sorted
     prove range_list(0, tasks.size).map(n => tasks.get(n) else tasks[0]) == tasks
   }
@@ -41,11 +38,6 @@ proof fn positions_give_order(
 proof fn stay_usable(tasks: [Task], sorted: [Task]) {
   require is_permutation(sorted, tasks), has_usable_ways(tasks), has_unique_names(tasks)
   claim has_usable_ways(sorted) and has_unique_names(sorted)
-
-  permutation_sum(sorted, tasks, task => most_days(task))
-  permutation_sum(sorted, tasks, task => most_cost(task))
-  permutation_distinct(sorted, tasks, task => task.name)
-  permutation_has_same_items(sorted, tasks)
 }
 
 proof fn has_no_problem(tasks: [Task], sorted: [Task]) {
@@ -53,10 +45,8 @@ proof fn has_no_problem(tasks: [Task], sorted: [Task]) {
   require has_usable_ways(tasks), has_unique_names(tasks)
   claim every problem: Problem { not has_problem(tasks, problem) }
 
-  permutation_has_same_items(sorted, tasks)
   prove every problem: Problem { not has_problem(tasks, problem) } by {
     if problem is :cycle(names) and is_circle(tasks, names) {
-      prove is_circle(sorted, names)
       none_is_on_circle(sorted, names, sorted.size)
     }
   }
@@ -72,13 +62,7 @@ proof fn none_is_on_circle(tasks: [Task], names: [Text], count: Int) {
 
   decreases count
 
-  if count > 0 {
-    none_is_on_circle(tasks, names, count - 1)
-    prove every k in 0..names.size { tasks[count - 1].name != names[k] } by {
-      next = if k + 1 < names.size { k + 1 } else { 0 }
-      prove waits_for(tasks, names[k], names[next])
-    }
-  }
+  if count > 0 { none_is_on_circle(tasks, names, count - 1) }
 }
 
 proof fn mirror_is_valid(network: Network, tasks: [Task]) {
@@ -89,10 +73,7 @@ proof fn mirror_is_valid(network: Network, tasks: [Task]) {
     longest(ways) == most_days(tasks[n]) and dearest(ways) == most_cost(tasks[n])
   } by {
     prove ways.map(way => way.days) == tasks[n].ways.map(way => way.days)
-    prove ways.map(way => max(way.cost, -way.cost))
-      == tasks[n].ways.map(way => max(way.cost, -way.cost))
   }
 
   prove network.ways.map(ways => longest(ways)) == tasks.map(task => most_days(task))
-  prove network.ways.map(ways => dearest(ways)) == tasks.map(task => most_cost(task))
 }

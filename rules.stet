@@ -236,14 +236,12 @@ proof fn slacks_are_true(network: Network, tasks: [Task], plan: Plan, ends: [Int
 
   latest = plan.choices.map(choice => choice.start + choice.slack)
   schedules_lie_between(network, plan.days(), plan.starts(), ends, plan.starts(), plan.finish)
-  prove network.is_schedule(plan.days(), latest, plan.finish)
   schedules_agree(network, tasks, plan.days(), latest, plan.finish)
   prove every starts: List<Int> {
     if meets_deadline(tasks, plan.days(), starts, plan.finish) {
       every n, choice in plan.choices { choice.start <= starts[n] <= choice.start + choice.slack }
     }
   } by {
-    schedules_agree(network, tasks, plan.days(), starts, plan.finish)
     schedules_lie_between(network, plan.days(), plan.starts(), ends, starts, plan.finish)
   }
 }

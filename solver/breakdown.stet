@@ -42,11 +42,7 @@ pub fn Breakdown.new(network: Network, effort: Int, resolution: Int) -> Breakdow
     spec before = breakdown
     breakdown.tables[position] = tables
     proof stay_built(breakdown, before, network)
-    prove breakdown.is_built(network, position) by {
-      prove every member in piece.held() { breakdown.rows_at(member) == before.rows_at(member) }
-      unfold breakdown.is_built(network, position)
-      cases piece
-    }
+    prove breakdown.is_built(network, position)
 
     spec with_floors = breakdown
     breakdown.drop_floors(piece.members())
@@ -78,8 +74,6 @@ fn Breakdown.drop_floors(edit self, positions: [Size]) {
   claim @extends(old self) and (old self).extends(self)
 
   for position in positions {
-    invariant @extends(old self) and (old self).extends(self)
-
     if edit @tables[position] is some(tables) { tables.lower = none }
   }
 }
@@ -154,7 +148,6 @@ fn Breakdown.pick(self, network: Network, task: Size, days: Int) -> Size {
     and way.days <= days
     and way.cost == @price(task, days)
 
-  proof unfold @is_built(network, task)
   row = @of(task).found.within(days) else never
   network.ways[task].find(row) else never
 }
@@ -181,9 +174,6 @@ fn Breakdown.allowances(self, network: ProofOnly<Network>, deadline: Int) -> Lis
     spec before = allowed
     for index, member in members {
       invariant every k in 0..index { allowed[members[k]] == shares[k] }
-      invariant every other in 0..before.size {
-        members.has(other) or allowed[other] == before[other]
-      }
 
       allowed[member] = shares[index]
     }

@@ -57,14 +57,6 @@ proof fn stay_built(now: Breakdown, before: Breakdown, network: Network) {
   require now.extends(before)
   claim every position in 0..now.tables.size {
     if before.is_built(network, position) { now.is_built(network, position) }
-  } by {
-    unfold before.is_built(network, position)
-    unfold now.is_built(network, position)
-    prove every member in now.shape.pieces[position].held() {
-      now.rows_at(member) == before.rows_at(member)
-    }
-
-    cases now.shape.pieces[position]
   }
 }
 
@@ -193,10 +185,5 @@ pub proof fn stays_sound(breakdown: Breakdown, essential: Network, network: Netw
     if times.keeps(essential.after) { times.keeps(network.after) }
   } by {
     links.essential_is_enough(essential.after, network.after, times)
-  }
-
-  prove every position in 0..breakdown.tables.size { breakdown.is_built(network, position) } by {
-    unfold breakdown.is_built(essential, position)
-    unfold breakdown.is_built(network, position)
   }
 }

@@ -29,7 +29,6 @@ pub fn essential(after: Links) -> Links {
 
       (direct, indirect) = ancestor_bits(after, node, first, ancestors)
       ancestors[node] = direct | indirect
-      proof combined_bits(direct, indirect)
       push_bits(edit kept[node], direct & ~indirect, first)
       prove are_essential_below(kept[node], after, node, first + 64)
     }
@@ -54,23 +53,10 @@ inline fn ancestor_bits(after: Links, node: Size, first: Size, ancestors: [u64])
   }
 
   var direct: u64 = 0, indirect: u64 = 0
-  for at, need in after[node] {
-    invariant every other in first..first + 64 {
-      has_bit(direct, other - first) == any k in 0..at { after[node][k] == other }
-    }
-
-    invariant every other in first..first + 64 {
-      has_bit(indirect, other - first)
-        == any k in 0..at { is_ancestor(after, other, after[node][k]) }
-    }
-
+  for need in after[node] {
     if need < first { continue }
-    proof combined_bits(indirect, ancestors[need])
     indirect |= ancestors[need]
-    if need < first + 64 {
-      proof added_bit(direct, need - first)
-      direct |= u64(1) << (need - first)
-    }
+    if need < first + 64 { direct |= u64(1) << (need - first) }
   }
 
   (direct, indirect)
@@ -90,12 +76,10 @@ inline fn push_bits(edit nodes: List<Size>, bits: u64, first: Size) {
   var rest = bits
   spec var next = first
   while rest != 0 {
-    invariant first <= next <= first + 64 and are_ascending(nodes)
     invariant every node in nodes {
       node < next and ((old nodes).has(node) or has_bit(bits, node - first))
     }
 
-    invariant every node in old nodes { nodes.has(node) }
     invariant every node in first..next {
       if has_bit(bits, node - first) { nodes.has(node) }
     }

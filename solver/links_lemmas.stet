@@ -29,29 +29,12 @@ proof fn ancestor_ends_first(
   if after[node].first_where(need => is_ancestor(after, earlier, need)) is some(between) {
     ancestor_ends_first(kept, after, times, earlier, between)
     ancestor_ends_first(kept, after, times, between, node)
-  } else {
-    prove is_essential(after, earlier, node)
-    prove kept[node].has(earlier)
   }
 }
 
 spec fn has_ancestor_bits(bits: u64, after: [List<Size>], node: Int, first: Int) -> Bool {
   every other in first..first + 64 {
     has_bit(bits, other - first) == is_ancestor(after, other, node)
-  }
-}
-
-proof fn combined_bits(a: u64, b: u64) {
-  claim every bit in 0..64 { has_bit(a | b, bit) == (has_bit(a, bit) or has_bit(b, bit)) }
-  claim every bit in 0..64 {
-    has_bit(a & ~b, bit) == (has_bit(a, bit) and not has_bit(b, bit))
-  }
-}
-
-proof fn added_bit(bits: u64, added: Int) {
-  require 0 <= added < 64
-  claim every bit in 0..64 {
-    has_bit(bits | (u64(1) << added), bit) == (has_bit(bits, bit) or bit == added)
   }
 }
 

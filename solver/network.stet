@@ -32,11 +32,7 @@ pub fn Network.cost_of(self, picks: [Size]) -> Int {
   claim if @has_picks(picks) { result == @picked_costs(picks).sum() }
 
   var total = 0
-  for task, pick in picks {
-    invariant if @has_picks(picks) { total == @picked_costs(picks)[..task].sum() }
-
-    total += @ways[task][pick].cost
-  }
+  for task, pick in picks { total += @ways[task][pick].cost }
 
   total
 }
@@ -60,17 +56,12 @@ pub fn Network.earliest_starts(self, days: [Int]) -> List<Int> {
   claim never panics
   claim @never_idles(days, result) and @is_schedule(days, result, max_total)
 
-  prove are_small(days)
   var starts = List<Int>()
   for task, needs in @after {
     invariant every done in 0..task { starts[done] + days[done] <= days[..task].sum() }
 
     var start = 0
-    for need in needs {
-      invariant start <= days[..task].sum()
-
-      start = max(start, starts[need] + days[need])
-    }
+    for need in needs { start = max(start, starts[need] + days[need]) }
 
     starts.push(start)
   }
@@ -190,16 +181,19 @@ fn Network.ease_once(
     }
 
     invariant every other in 0..days.size { starts[other] + days[other] <= ends[other] <= deadline }
-    invariant every done in task..days.size {
-      start = ends[done] - @ways[done][picks[done]].days
-      start >= starts[done] and every need in @after[done] { ends[need] <= start }
-    }
 
     invariant if not has_changed { picks == old picks }
     invariant if not has_changed {
       every each_task in 0..days.size { @ends_last_moment(days, ends, deadline, each_task, task) }
     }
 
+    // The tasks that are done could all start as late as they may, so the deadline is kept.
+    invariant every done in task..days.size {
+      start = ends[done] - @ways[done][picks[done]].days
+      start >= starts[done] and every need in @after[done] { ends[need] <= start }
+    }
+
+    // If none of them has changed, that's because none has room for a cheaper way.
     invariant if not has_changed {
       every done in task..days.size {
         every way in @ways[done] {
@@ -268,7 +262,6 @@ pub fn Network.shortest_length(self) -> Int {
   fastest = List.filled_by(@ways.size, task => fewest_days(@ways[task]))
   earliest = @earliest_starts(fastest)
   finish = finish_of(earliest, fastest)
-  prove @can_take(fastest) and @is_schedule(fastest, earliest, finish)
   prove every days: List<Int>, starts: List<Int>, deadline: Int {
     if @is_schedule(days, starts, deadline) and @can_take(days) { finish <= deadline }
   } by {

@@ -129,7 +129,6 @@ pub proof fn schedules_lie_between(
   require network.is_schedule(days, starts, deadline)
   claim every task in 0..days.size { earliest[task] <= starts[task] <= ends[task] - days[task] }
 
-  none_starts_sooner(network, days, earliest, days, starts, deadline, days.size)
   none_ends_later(network, days, ends, days, starts, deadline, 0)
 }
 
@@ -154,12 +153,6 @@ pub proof fn picks_are_small(network: Network, picks: [Size]) {
 
   days = network.picked_days(picks)
   costs = network.picked_costs(picks)
-  prove every task, ways in network.ways {
-    days[task] <= longest(ways) and max(costs[task], -costs[task]) <= dearest(ways)
-  } by {
-    prove ways.map(way => way.days)[picks[task]] == days[task]
-    prove ways.map(way => max(way.cost, -way.cost))[picks[task]] == max(costs[task], -costs[task])
-  }
 
   sums_stay_within(days, network.ways.map(ways => longest(ways)))
   sums_stay_within(costs, network.ways.map(ways => dearest(ways)))
@@ -168,12 +161,6 @@ pub proof fn picks_are_small(network: Network, picks: [Size]) {
 proof fn sums_stay_within(amounts: [Int], limits: [Int]) {
   require amounts.size == limits.size, every n, limit in limits { -limit <= amounts[n] <= limit }
   claim every count in 0..=amounts.size { -limits.sum() <= amounts[..count].sum() <= limits.sum() }
-
-  prove every count in 0..=amounts.size {
-    -limits[..count].sum() <= amounts[..count].sum() <= limits[..count].sum()
-  }
-
-  prove every count in 0..=amounts.size { limits[..count].sum() <= limits.sum() }
 }
 
 spec fn is_better(way: Row, other: Row) -> Bool {

@@ -30,16 +30,14 @@ pub fn needs_first(after: [List<Size>]) -> List<Size> fails Cycle {
   var placed_needs = List<Size>.filled(after.size, 0)
   for first in 0..after.size {
     invariant path.is_empty() and are_marked(marks, path, order) and has_needs_first(after, order)
-    invariant every node in 0..first { marks[node] is :placed(_) }
-    invariant are_placed(after, placed_needs, marks)
 
     if marks[first] is not :unseen { continue }
     marks[first] = :on_path(0)
     path.push(first)
     while path.last() is some(node) {
-      invariant are_marked(marks, path, order)
-      invariant has_needs_first(after, order)
+      // Each node on the path needs the next, so meeting one of them again closes a cycle.
       invariant is_path(after, path)
+      invariant are_marked(marks, path, order)
       invariant every earlier in 0..first + 1 { marks[earlier] is not :unseen }
       invariant are_placed(after, placed_needs, marks)
       decreases (
@@ -118,14 +116,5 @@ proof fn has_each_once(nodes: [Int], count: Int) {
 
   prove every node in 0..count {
     nodes.count_of(node) == 1 and range_list(0, count).count_of(node) == 1
-  } by {
-    counts_once(nodes, node)
-    prove range_list(0, count)[node] == node
-    counts_once(range_list(0, count), node)
   }
-}
-
-proof fn counts_once(nodes: [Int], node: Int) {
-  require nodes.all_distinct(other => other)
-  claim nodes.count_of(node) == if nodes.has(node) { 1 } else { 0 }
 }

@@ -17,6 +17,8 @@ pub fn chains_in(after: Links) -> Partition {
   var chains = Partition()
   for node, needs in after {
     invariant can_merge(chains, after[..node], :chain)
+
+    // A node only joins a run as the sole follower of the one before it.
     invariant every done in 0..node {
       if chains.place_of[done] > 0 { next[after[done][0]].size == 1 }
     }

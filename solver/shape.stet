@@ -99,30 +99,15 @@ fn Shape.join(edit self, take members: List<Size>, joint: Joint) -> Size {
     if are_kept(@pieces, times) { are_joined(times, members, joint, result) }
   }
 
-  spec all = members
   var level = members
   while level.size > 1 {
     invariant adds_joins(@pieces, old @pieces)
-    invariant level.size > 0 and every member in level { member < @pieces.size }
-    invariant every position: Size {
-      spare_count(@pieces, position) - level.count_of(position)
-        == spare_count(old @pieces, position) - all.count_of(position)
-    }
-
-    invariant every times: Timetable, whole: Size {
-      if are_kept(@pieces, times) and are_joined(times, level, joint, whole) {
-        are_joined(times, all, joint, whole)
-      }
-    }
 
     decreases level.size
 
-    spec before = @pieces
     level = @join_pairs(level, joint)
-    proof stay_kept(@pieces, before)
   }
 
-  prove every times: Timetable { are_joined(times, level, joint, level[0]) }
   level[0]
 }
 
@@ -144,7 +129,6 @@ fn Shape.join_pairs(edit self, members: [Size], joint: Joint) -> List<Size> {
 
   var joined = List<Size>()
   for pair in 0..members.size / 2 {
-    invariant adds_joins(@pieces, old @pieces)
     invariant joined.size == pair and every position in joined { position < @pieces.size }
     invariant every position: Size {
       spare_count(@pieces, position) - joined.count_of(position)
@@ -155,11 +139,7 @@ fn Shape.join_pairs(edit self, members: [Size], joint: Joint) -> List<Size> {
       if are_kept(@pieces, times) { are_paired(times, members, joint, joined, 2 * pair) }
     }
 
-    spec before = @pieces
     joined.push(@add(Piece.of(joint, members[2 * pair], members[2 * pair + 1])))
-    proof stay_kept(@pieces, before)
-    prove members[..2 * pair + 2]
-      == members[..2 * pair] + [members[2 * pair], members[2 * pair + 1]]
   }
 
   if members.size % 2 == 1 { joined.push(members[members.size - 1]) }
@@ -245,6 +225,11 @@ fn Shape.merge(edit self, group: Group, partition: Partition, joint: Joint) -> G
   prove every times: Timetable {
     if are_kept(@pieces, times) and merged.is_kept(times) { group.is_kept(times) }
   } by {
+    // Each set waits for all that its first node did.
+    prove every set, nodes in partition.sets {
+      every need in group.after[nodes[0]] { merged.after[set].has(partition.set_of[need]) }
+    }
+
     merging_keeps_links(group, partition, joint, merged, times)
   }
 

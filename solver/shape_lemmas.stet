@@ -58,11 +58,6 @@ proof fn stay_kept(pieces: [Piece], before: [Piece]) {
 proof fn loose_exist(pieces: [Piece], members: [Size]) {
   require are_loose(pieces, members)
   claim every member in members { member < pieces.size }
-
-  prove every member in members { member < pieces.size } by {
-    prove members.count_of(member) >= 1
-    prove holder_count(pieces, member) >= 0
-  }
 }
 
 // How many of the nodes in the first `set_count` sets stand for the piece at this position.
@@ -128,15 +123,7 @@ proof fn sets_share_out(group: Group, partition: Partition) {
   claim every position: Size {
     group.count_in_sets(partition, partition.sets.size, position)
       == group.members.count_of(position)
-  } by {
-    count_by_index(group.members, position, group.members.size)
   }
-}
-
-proof fn count_by_index(members: [Size], position: Size, limit: Int) {
-  require 0 <= limit <= members.size
-  claim range_list(0, limit).count(node => members.get(node) == position)
-    == members[..limit].count_of(position)
 }
 
 proof fn merging_keeps_links(
@@ -158,25 +145,6 @@ proof fn merging_keeps_links(
 
   prove every node, member in group.members {
     times.at(merged.members[partition.set_of[node]]).holds(times.at(member))
-  } by {
-    prove group.members_of(partition.sets[partition.set_of[node]])[partition.place_of[node]]
-      == member
-  }
-
-  prove every node, needs in group.after {
-    every need in needs {
-      times.at(group.members[need]).end <= times.at(group.members[node]).start
-    }
-  } by {
-    set = partition.set_of[node]
-    place = partition.place_of[node]
-    members = group.members_of(partition.sets[set])
-    if joint is :chain and place > 0 {
-      prove members[place] == group.members[node] and members[place - 1] == group.members[need]
-    } else {
-      prove group.after[partition.sets[set][0]].has(need)
-      prove merged.after[set].has(partition.set_of[need])
-    }
   }
 }
 
@@ -210,23 +178,12 @@ proof fn side_keeps_links(
       }
     }
   }
-
-  prove every node, member in group.members {
-    if partition.set_of[node] == set { side.members[partition.place_of[node]] == member }
-  }
 }
 
 proof fn tasks_are_loose(pieces: [Piece], members: [Size]) {
   require pieces.size == members.size,
     every task in 0..members.size { members[task] == task and pieces[task] is :task(_) }
   claim are_loose(pieces, members)
-
-  prove every position: Size { spare_count(pieces, position) == members.count_of(position) } by {
-    prove holder_count(pieces, position) == 0
-    prove every limit in 0..=members.size {
-      members[..limit].count_of(position) == Int(position < limit)
-    }
-  }
 }
 
 proof fn last_is_loose(pieces: [Piece], root: Size) {
@@ -239,7 +196,6 @@ proof fn last_is_loose(pieces: [Piece], root: Size) {
   claim root == pieces.size - 1
 
   last = Size(pieces.size - 1)
-  prove every piece in pieces { piece.held().count_of(last) == 0 }
   prove spare_count(pieces, last) == 1
 }
 

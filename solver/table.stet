@@ -24,11 +24,7 @@ pub fn Table.of(rows: [Row]) -> Table {
   claim every row in result.rows { rows.has(row) }
 
   var kept = List<Row>()
-  for row in rows.sorted_by(row => (row.days, row.cost)) {
-    invariant every other in kept { rows.has(other) }
-
-    keep_if_cheaper(edit kept, row)
-  }
+  for row in rows.sorted_by(row => (row.days, row.cost)) { keep_if_cheaper(edit kept, row) }
 
   Table { rows: kept }
 }
@@ -55,7 +51,6 @@ pub fn Table.position_within(self, days: Int) -> Size? {
     best < @rows.size and @rows[best].days <= days and @rows[best].cost == price(@rows, days)
   }
 
-  proof rows_are_ordered(self)
   position_within(@rows, days)
 }
 
@@ -67,7 +62,6 @@ pub fn side_by_side(a: Table, b: Table) -> Table {
 
   var rows = List<Row>(), i = a.rows.size - 1, j = b.rows.size - 1
   loop {
-    invariant every row in rows { is_side_by_side(row, a.rows, b.rows) }
     decreases i + j
 
     days = max(a.rows[i].days, b.rows[j].days)
@@ -107,13 +101,7 @@ pub fn in_turn(a: Table, b: Table, resolution: Int, rounding: Rounding) -> Table
       every row in sums { row == no_row or is_in_turn(row, a.rows, b.rows) }
     }
 
-    for (j, y) in second {
-      invariant if rounding is :up {
-        every row in sums { row == no_row or is_in_turn(row, a.rows, b.rows) }
-      }
-
-      absorb(edit sums[i + j], added(x, y), rounding)
-    }
+    for (j, y) in second { absorb(edit sums[i + j], added(x, y), rounding) }
   }
 
   Table.of(sums.filter(row => row != no_row))
@@ -158,10 +146,6 @@ fn on_grid(source: Table, step: Int, rounding: Rounding) -> List<(Int, Row)> {
 
   var slots = List<(Int, Row)>()
   for row in source.rows {
-    invariant if rounding is :up {
-      every filled in slots { source.rows.has(filled.1) }
-    }
-
     slot = (row.days - source.fastest().days).ceil_div(step)
     if slots.last()?.0 != slot { slots.push((slot, no_row)) }
     absorb(edit slots[slots.size - 1].1, row, rounding)
@@ -193,17 +177,10 @@ pub fn share_days(a: Table, b: Table, days: Int) -> (Row, Row) {
   proof rows_are_ordered(b)
   var best = (a.fastest(), b.fastest()), j = b.rows.size - 1
   for i, x in a.rows {
-    invariant a.rows.has(best.0) and b.rows.has(best.1) and best.0.days + best.1.days <= days
     invariant none_is_cheaper(a.rows[..i], b.rows, days, best.0.cost + best.1.cost)
-    invariant 0 <= j < b.rows.size
     invariant j == b.rows.size - 1 or (i > 0 and a.rows[i - 1].days + b.rows[j + 1].days > days)
 
-    while j >= 0 and x.days + b.rows[j].days > days {
-      invariant -1 <= j < b.rows.size
-        and (j == b.rows.size - 1 or x.days + b.rows[j + 1].days > days)
-
-      j -= 1
-    }
+    while j >= 0 and x.days + b.rows[j].days > days { j -= 1 }
 
     if j < 0 { break }
     y = b.rows[j]
@@ -259,7 +236,4 @@ pub proof fn price_is_least(source: Table, days: Int) {
       source.rows[0].days <= days and price(source.rows, days) <= row.cost
     }
   }
-
-  rows_are_ordered(source)
-  unfold price(source.rows, days)
 }

@@ -6,9 +6,6 @@ pub proof fn has_holder(shape: Shape, task_count: Int, member: Size) {
   claim any holder in 0..shape.pieces.size {
     shape.pieces[holder].held().has(member) and shape.rank(holder) < shape.rank(member)
   }
-
-  prove spare_count(shape.pieces, member) == 0
-  prove any piece in shape.pieces { piece.held().count_of(member) > 0 }
 }
 
 // A piece's members are all different, come after it, and belong to no other piece.
@@ -22,24 +19,9 @@ pub proof fn owns_members(shape: Shape, task_count: Int, holder: Size) {
   }
 
   members = shape.pieces[holder].held()
-  prove every member in members {
-    members.count_of(member) == 1
-      and every other, piece in shape.pieces { other == holder or not piece.held().has(member) }
-  } by {
-    prove spare_count(shape.pieces, member) >= 0
-    sum_without(shape.pieces, holder, piece => piece.held().count_of(member))
-    prove members.count_of(member) >= 1
-    prove every piece in shape.pieces.without(holder) { piece.held().count_of(member) == 0 }
-    prove every other, piece in shape.pieces {
-      other == holder or piece.held().count_of(member) == 0
-    }
-  }
 
   prove every j in 0..members.size {
     every i in 0..j { members[i] != members[j] }
-  } by {
-    prove members == members[..j] + members[j..]
-    prove members[..j].count_of(members[i]) >= 1 and members[j..].count_of(members[j]) >= 1
   }
 }
 
@@ -56,8 +38,6 @@ pub proof fn costs_add_up(shape: Shape, task_count: Int, costs: [Int]) {
   counted_by_holder(shape.pieces, costs)
   prove every position in 0..size {
     holder_count(shape.pieces, position) == Int(position != shape.root)
-  } by {
-    prove spare_count(shape.pieces, position) == Int(position == shape.root)
   }
 
   prove weighted(shape.pieces, costs) == costs.with_item_at(shape.root, 0)
@@ -87,9 +67,6 @@ proof fn counted_by_holder(pieces: [Piece], costs: [Int]) {
       holder_count(pieces, position) * costs[position]
         == holder_count(rest, position) * costs[position]
           + last.held().count_of(position) * costs[position]
-    } by {
-      prove holder_count(pieces, position)
-        == holder_count(rest, position) + last.held().count_of(position)
     }
   }
 }
@@ -131,7 +108,6 @@ pub proof fn days_add_up(shape: Shape, after: [List<Size>], days: [Int]) {
       times.keeps(after) and times.gives(days[..after.size], days[shape.root])
     }
   } by {
-    prove are_kept(shape.pieces, times)
     prove every task in 0..after.size { has_window(times, task, days[task], days[shape.root]) } by {
       if task != shape.root { has_holder(shape, after.size, task) }
     }
@@ -184,7 +160,6 @@ proof fn can_lay_out(shape: Shape, task_count: Int, days: [Int], count: Int) {
     }
 
     piece = shape.pieces[position]
-    prove piece.fits_in(piece.parts_of(days), days[position])
     prove every times: Timetable, starts: List<Int> {
       if shape.is_laid_out(days, times, count - 1)
           and links.is_schedule(piece.links(), piece.parts_of(days), starts, days[position]) {
@@ -227,15 +202,8 @@ proof fn can_lay_out_one(
       }),
   }
 
-  owns_members(shape, task_count, position)
   if position != shape.root { has_holder(shape, task_count, position) }
-  prove has_window(times, position, days[position], days[shape.root])
-  prove every k, member in members {
-    next.at(member).start == offset + starts[k]
-      and next.at(member).end == offset + starts[k] + days[member]
-  }
 
-  prove every other in 0..days.size { members.has(other) or next.at(other) == times.at(other) }
   stays_laid_out(shape, task_count, days, position, times, next, starts)
 }
 
@@ -275,21 +243,12 @@ proof fn stays_laid_out(
     own.parts_of(days)[k] == days[member] and next.at(position).holds(next.at(member))
   }
 
-  prove own.is_kept(next, next.at(position)) by {
-    if own is :chain(a, b) {
-      prove own.held()[0] == a and own.held()[1] == b and own.links()[1][0] == 0
-    }
-
-    if own is :branches(a, b) { prove own.held()[0] == a and own.held()[1] == b }
-  }
-
   prove every other, piece in shape.pieces {
     if shape.rank(other) < shape.rank(position) {
       piece.is_kept(next, next.at(other))
         and every member in piece.held() { next.at(member) == times.at(member) }
     }
   } by {
-    prove next.at(other) == times.at(other)
     only_members_matter(piece, times, next, times.at(other))
   }
 }
