@@ -162,6 +162,13 @@ fn Project.plan_of(self, picks: [Size], lower_bound: Int, essential: Links) -> P
 
 // The choice for the task with this name. To see them all, loop over `choices`, which is faster.
 pub fn Plan.choice(self, task: Str) -> read Choice? {
+  claim never panics
+  claim if result is some(found) {
+    found.task == task and @choices.has(found)
+  } else {
+    every choice in @choices { choice.task != task }
+  }
+
   @choices.first_where(choice => choice.task == task)
 }
 

@@ -1,6 +1,48 @@
 // Why `Project.new` accepts just the tasks that have no problem.
 part of sooner
 
+spec fn has_usable_ways(tasks: [Task]) -> Bool {
+  (every task in tasks {
+    task.ways.size > 0 and every way in task.ways { way.days >= 0 }
+  })
+    and tasks.sum(task => most_days(task)) <= max_total
+    and tasks.sum(task => most_cost(task)) <= max_total
+}
+
+spec fn has_unique_names(tasks: [Task]) -> Bool { tasks.all_distinct(task => task.name) }
+
+// Each task only comes after tasks that are earlier in the list.
+spec fn are_in_order(tasks: [Task]) -> Bool {
+  every n, task in tasks {
+    every name in task.after {
+      any earlier in 0..n { tasks[earlier].name == name }
+    }
+  }
+}
+
+// The network has the same ways as the tasks, and its links are their names turned into positions.
+spec fn mirrors(network: Network, tasks: [Task]) -> Bool {
+  network.ways.size == tasks.size
+    and has_same_links(network.after, tasks)
+    and every n in 0..tasks.size {
+      network.ways[n].size == tasks[n].ways.size and every k in 0..tasks[n].ways.size {
+        network.ways[n][k].days == tasks[n].ways[k].days
+          and network.ways[n][k].cost == tasks[n].ways[k].cost
+      }
+    }
+}
+
+spec fn has_same_links(after: [List<Size>], tasks: [Task]) -> Bool {
+  after.size == tasks.size
+    and has_unique_names(tasks)
+    and every n in 0..tasks.size { names_match(after[n], tasks[n].after, tasks) }
+}
+
+spec fn names_match(needs: [Size], names: [Text], tasks: [Task]) -> Bool {
+  needs.size == names.size
+    and every k in 0..needs.size { needs[k] < tasks.size and tasks[needs[k]].name == names[k] }
+}
+
 proof fn cycle_is_real(tasks: [Task], after: [List<Size>], nodes: [Size], names: [Text]) {
   require has_same_links(after, tasks), order.is_cycle(after, nodes)
   require names.size == nodes.size, every n, node in nodes { names[n] == tasks[node].name }

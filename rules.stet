@@ -152,96 +152,3 @@ pub spec fn Plan.hurries_nothing_needlessly(self, tasks: [Task], deadline: Int) 
     }
   }
 }
-
-spec fn has_usable_ways(tasks: [Task]) -> Bool {
-  (every task in tasks {
-    task.ways.size > 0 and every way in task.ways { way.days >= 0 }
-  })
-    and tasks.sum(task => most_days(task)) <= max_total
-    and tasks.sum(task => most_cost(task)) <= max_total
-}
-
-spec fn has_unique_names(tasks: [Task]) -> Bool { tasks.all_distinct(task => task.name) }
-
-// Each task only comes after tasks that are earlier in the list.
-spec fn are_in_order(tasks: [Task]) -> Bool {
-  every n, task in tasks {
-    every name in task.after {
-      any earlier in 0..n { tasks[earlier].name == name }
-    }
-  }
-}
-
-// The network has the same ways as the tasks, and its links are their names turned into positions.
-spec fn mirrors(network: Network, tasks: [Task]) -> Bool {
-  network.ways.size == tasks.size
-    and has_same_links(network.after, tasks)
-    and every n in 0..tasks.size {
-      network.ways[n].size == tasks[n].ways.size and every k in 0..tasks[n].ways.size {
-        network.ways[n][k].days == tasks[n].ways[k].days
-          and network.ways[n][k].cost == tasks[n].ways[k].cost
-      }
-    }
-}
-
-spec fn has_same_links(after: [List<Size>], tasks: [Task]) -> Bool {
-  after.size == tasks.size
-    and has_unique_names(tasks)
-    and every n in 0..tasks.size { names_match(after[n], tasks[n].after, tasks) }
-}
-
-spec fn names_match(needs: [Size], names: [Text], tasks: [Task]) -> Bool {
-  needs.size == names.size
-    and every k in 0..needs.size { needs[k] < tasks.size and tasks[needs[k]].name == names[k] }
-}
-
-proof fn later_is_possible(tasks: [Task], soonest: Int, deadline: Int) {
-  require is_soonest(tasks, soonest)
-  claim is_possible(tasks, deadline) == (deadline >= soonest)
-}
-
-proof fn schedules_agree(
-  network: Network,
-  tasks: [Task],
-  days: [Int],
-  starts: [Int],
-  deadline: Int,
-) {
-  require has_same_links(network.after, tasks)
-  claim meets_deadline(tasks, days, starts, deadline) == network.is_schedule(days, starts, deadline)
-}
-
-proof fn stays_unhurried(
-  network: Network,
-  tasks: [Task],
-  picks: [Size],
-  plan: Plan,
-  deadline: Int,
-) {
-  require mirrors(network, tasks), network.has_picks(picks), network.is_unhurried(picks, deadline)
-  require plan.choices.size == tasks.size,
-    every n in 0..picks.size { plan.choices[n].way == tasks[n].ways[picks[n]] }
-  claim plan.hurries_nothing_needlessly(tasks, deadline)
-}
-
-proof fn slacks_are_true(network: Network, tasks: [Task], plan: Plan, ends: [Int]) {
-  require has_same_links(network.after, tasks), network.never_idles(plan.days(), plan.starts())
-  require network.is_schedule(plan.days(), plan.starts(), plan.finish)
-  require network.are_latest_ends(plan.days(), ends, plan.finish)
-  require every n, choice in plan.choices {
-    choice.start + choice.slack == ends[n] - choice.way.days
-  }
-
-  claim plan.has_true_slacks(tasks)
-
-  latest = plan.choices.map(choice => choice.start + choice.slack)
-  schedules_lie_between(network, plan.days(), plan.starts(), ends, plan.starts(), plan.finish)
-  schedules_agree(network, tasks, plan.days(), latest, plan.finish)
-  prove every starts: List<Int> {
-    if meets_deadline(tasks, plan.days(), starts, plan.finish) {
-      every n, choice in plan.choices { choice.start <= starts[n] <= choice.start + choice.slack }
-    }
-  } by {
-    schedules_lie_between(network, plan.days(), plan.starts(), ends, starts, plan.finish)
-  }
-}
