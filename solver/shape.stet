@@ -221,15 +221,15 @@ fn Shape.merge(edit self, group: Group, partition: Partition, joint: Joint) -> G
     after: partition.sets.map(nodes => partition.sets_of(group.after[nodes[0]])),
   }
 
+  // Each set waits for all that its first node did.
+  prove every set, nodes in partition.sets {
+    every need in group.after[nodes[0]] { merged.after[set].has(partition.set_of[need]) }
+  }
+
   proof stay_kept(@pieces, old @pieces)
   prove every times: Timetable {
     if are_kept(@pieces, times) and merged.is_kept(times) { group.is_kept(times) }
   } by {
-    // Each set waits for all that its first node did.
-    prove every set, nodes in partition.sets {
-      every need in group.after[nodes[0]] { merged.after[set].has(partition.set_of[need]) }
-    }
-
     merging_keeps_links(group, partition, joint, merged, times)
   }
 

@@ -17,6 +17,8 @@ spec fn are_loose(pieces: [Piece], members: [Size]) -> Bool {
 
 // The members lie within the whole, and if it's a chain, one after another.
 spec fn are_joined(times: Timetable, members: [Size], joint: Joint, whole: Int) -> Bool {
+  opaque
+
   (every member in members { times.at(whole).holds(times.at(member)) })
     and are_in_turn(times, members, joint)
 }
@@ -135,9 +137,12 @@ proof fn merging_keeps_links(
 ) {
   require patterns.can_merge(partition, group.after, joint),
     merged.members.size == partition.sets.size
+  require every set, whole in merged.members {
+    are_joined(times, group.members_of(partition.sets[set]), joint, whole)
+  }
+
   require every set, nodes in partition.sets {
-    are_joined(times, group.members_of(nodes), joint, merged.members[set])
-      and every need in group.after[nodes[0]] { merged.after[set].has(partition.set_of[need]) }
+    every need in group.after[nodes[0]] { merged.after[set].has(partition.set_of[need]) }
   }
 
   require merged.is_kept(times)
