@@ -22,6 +22,7 @@
 - A project is refused if its tasks' longest days, or their largest costs ignoring sign, add up to
   more than 10^18.
 - Names are compared exactly, and each task needs its own. A repeated dependency is harmless.
+- If tasks have several problems, or several circles of dependencies, just one is named.
 - A project with no tasks finishes on day 0 for nothing. A negative deadline is always too soon.
 - Choices are listed in the order that the tasks were given, except that a task is moved ahead of the
   first one that waits for it.

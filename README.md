@@ -90,21 +90,45 @@ The last one can save far more than 10,000 days, and rounding adds up at each le
 
 ## What's proved
 
-The claims are on `Project.new`, `Tradeoffs.plan` and `Tradeoffs.curve`, in the terms that rules.stet
-defines. They cover every call that returns, whatever the limits.
+The claims are on the calls themselves, in the terms that rules.stet defines, and hold whatever the
+limits. **They stop at two places:** that `solve` returns, and that nothing is cheaper than it says.
 
-- A project holds exactly the tasks that it was given, and a plan picks one of each task's own ways.
-- In a plan, no task starts before those that it depends on have ended, and all end by its finish.
-- A plan's cost is exactly the sum of its ways' costs.
-- If any one task of a plan is switched to a cheaper way, no schedule meets the deadline.
-- A deadline is refused only if no choice of ways can meet it.
-- Along the curve, each point is sooner and dearer than the last, by just the amounts that it gives.
+**A project**
+- Tasks are refused only for a `Problem` that they really have, and accepted only if they have none.
+- A project holds exactly the tasks that it was given.
 
-**Checked on every call:** a plan's finish is within the deadline. The search isn't proved, so `plan`
-tests this, and would panic before it returned a late plan.
+**A plan,** once `solve` has returned
+- A deadline gets a plan if any choice of ways can meet it. Otherwise `TooSoon` has the true soonest day.
+- The plan finishes by the deadline, picks one of each task's own ways, and costs exactly their sum.
+- It costs no more than any point of the curve that's within the deadline.
+- If any one task is switched to a cheaper way, no schedule meets the deadline.
+- Each task starts just as the last that it depends on ends, or on day 0 if there's none. The finish
+  is when the last task ends.
+- Each slack is exactly how far the task can slip without delaying the finish.
+- `chains` gives every run of dependent tasks that takes from day 0 to the finish and has no room for
+  another task. It gives each once, and gives nothing else.
 
-**Only tested:** that the search never panics, that each point of the curve can be had at its price,
-that lower bounds, `is_exact` and `is_cheapest` are true, and the slacks, the chains, the `soonest`
-of a `TooSoon` and the reasons for refusing a project. Most of these are compared with trying every
-choice on small random projects, and the curve also with a separate plain method on tangles of 40
-tasks.
+**The curve**
+- Each point is sooner and dearer than the last, by just the amounts that it gives.
+
+`Project(tasks)`, `plan`, `curve`, `chains` and each step through the chains always end and never
+panic, unless memory runs out. `stet add` still counts their guards and loops, as its count doesn't
+use these claims.
+
+### Checked on every call of `solve`
+
+It would panic if its tables didn't reach the soonest possible finish, were out of order, or passed
+10^18. The proofs above rely on those checks.
+
+### Only tested
+
+- **That `solve` ends and doesn't panic.** This is tried on random tangles with days and costs up to
+  the largest totals, and on projects of up to 100,000 tasks. Its first stage, taking the project
+  apart, is proved to end, but the tables' arithmetic and the search of a tangle are not covered.
+- **That `lower_bound`, `is_cheapest` and `is_exact` are true,** of plans and of the curve. Under
+  limits that cut the search short too, they're compared with:
+  - trying every choice, on small random projects
+  - a separate plain method, on narrow tangles of 40 and 60 tasks
+  - buildings of 20 floors and 15 trades, priced so that their least costs are known
+- That a plan costs no less than the curve says, unless `resolution` made a table coarser.
+- The order of the choices and the chains, and which of two equal ways is picked.

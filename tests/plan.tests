@@ -1,6 +1,6 @@
 import random
 
-import sooner { Limits, Plan, Project, Task, TooSoon }
+import sooner { Limits, Plan, Project, Task, TooSoon, Way }
 
 import ./bounds
 import ./helpers { task }
@@ -43,6 +43,11 @@ test "a project with no tasks finishes on day 0" {
 
 test "of two ways at one price, the faster is chosen" {
   expect Project([task("a", [(5, 1), (3, 1), (4, 1)])]).solve().plan(9).finish == 3
+}
+
+test "of two equal ways, the first is chosen" {
+  ways = ["first", "second"].map(name => Way { name, days: 3, cost: 1 })
+  expect Project([Task { name: "a", ways }]).solve().plan(9).choices[0].way.name == "first"
 }
 
 // Checks a plan against the tasks as they were given, by the model alone.
