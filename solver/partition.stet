@@ -23,7 +23,7 @@ pub type Partition {
 pub fn Partition.new() -> Partition { Partition {} }
 
 // Puts nodes together if they have the same key.
-pub fn Partition.by<K: Key + Copy + Owned>(keys: [K]) -> Partition {
+pub fn Partition.by<K: Key + Copy>(keys: [K]) -> Partition {
   claim result.set_of.size == keys.size
   claim every a in 0..keys.size {
     every b in 0..keys.size {

@@ -46,7 +46,7 @@ pub fn twins_in(after: Links) -> Partition {
   claim can_merge(result, after, :branches)
 
   next = links.followers(after)
-  Partition.by(List.filled_by(after.size, node => (after[node], next[node])))
+  Partition.by(List.filled_by(after.size, node => (after[node][..], next[node][..])))
 }
 
 pub fn find_cut(after: Links) -> Cut? {
