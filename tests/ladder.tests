@@ -79,11 +79,34 @@ fn random_rungs(seed: Int, count: Size) -> List<Rung> {
   })
 }
 
-test "ladders of 40 tasks get their true curves" {
-  rungs = random_rungs(each(0..30), 20)
+fn in_finer_units(rungs: [Rung], units_per_day: Int) -> List<Rung> {
+  rungs.map(rung => Rung {
+    ..rung,
+    left: rung.left.map(way => Way { ..way, days: way.days * units_per_day }),
+    right: rung.right.map(way => Way { ..way, days: way.days * units_per_day }),
+  })
+}
+
+fn expect_true_curve(rungs: [Rung]) {
   tradeoffs = Project(tasks_of(rungs)).solve()
-  expect tradeoffs.is_exact()
   expect tradeoffs.curve().map(point => (point.days, point.cost)) == plain_curve(rungs)
+  expect tradeoffs.is_exact()
+}
+
+test "ladders of 40 tasks get their true curves" {
+  expect_true_curve(random_rungs(each(0..30), 20))
+}
+
+test "a ladder that's timed in nanoseconds gets its true curve" {
+  set_time_limit(120s)
+  expect_true_curve(in_finer_units(random_rungs(0, 20), 86_400_000_000_000))
+}
+
+test "a last resort at a huge price doesn't spoil the rest of a ladder's curve" {
+  set_time_limit(120s)
+  var rungs = random_rungs(0, 20)
+  rungs[10].left.push(Way { days: 0, cost: 100_000_000_000_000_000 })
+  expect_true_curve(rungs)
 }
 
 test "ladders of 60 tasks get true bounds for every deadline, wherever the search is cut short" {
