@@ -109,6 +109,21 @@ test "a last resort at a huge price doesn't spoil the rest of a ladder's curve" 
   expect_true_curve(rungs)
 }
 
+// These reach as far as a ladder's totals may.
+type TimeDigits = Int where 0 <= it <= 15
+type PriceDigits = Int where 0 <= it <= 17
+
+test "a ladder gets its true curve, whatever its unit of time and its highest price" (
+  seed: u32,
+  time_digits: TimeDigits,
+  price_digits: PriceDigits,
+) {
+  set_time_limit(120s)
+  var rungs = in_finer_units(random_rungs(seed, 14), Int(10).pow(time_digits))
+  rungs[Int(seed) % 14].left.push(Way { days: 0, cost: Int(10).pow(price_digits) })
+  expect_true_curve(rungs)
+}
+
 test "ladders of 60 tasks get true bounds for every deadline, wherever the search is cut short" {
   set_time_limit(120s)
   rungs = random_rungs(each(0..8), 30)
