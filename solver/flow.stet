@@ -7,17 +7,18 @@
 
 // An arc's corners run from its longest to its shortest. It takes `days` once its flow passes
 // `from_flow`, which is 0 for the first corner and then rises.
-pub data Corner { days: Int, from_flow: Int }
+pub data Corner { days: Int, from_flow: i128 }
 
 // Each arc is two moves: 2 * arc goes along it and adds flow, and 2 * arc + 1 goes back and takes
 // flow away. While a move has room, its target has to be at least `gap` later than its origin.
-type Move { target: Size, gap: Int = 0, room: Int = 0 }
+type Move { target: Size, gap: Int = 0, room: i128 = 0 }
 
-const unlimited = Int.max_value()
+const unlimited = i128.max_value()
+const unreached = Int.max_value()
 
 pub type Flow {
   pub readonly times: List<Int>,
-  pub readonly flows: List<Int> = [],
+  pub readonly flows: List<i128> = [],
 
   // The work done so far, in moves that were looked at.
   pub readonly steps: Int = 0,
@@ -25,7 +26,7 @@ pub type Flow {
   moves: List<Move> = [],
   moves_from: List<List<Size>>,
 
-  // What `stretch` has reached. Between its calls, every distance is `unlimited`.
+  // What `stretch` has reached. Between its calls, every distance is `unreached`.
   distances: List<Int>,
   reached_by: List<Size>,
   reached: List<Size> = [],
@@ -36,7 +37,7 @@ pub fn Flow.new(take times: List<Int>) -> Flow {
   Flow {
     times,
     moves_from: List.filled(count, List<Size>()),
-    distances: List.filled(count, unlimited),
+    distances: List.filled(count, unreached),
     reached_by: List<Size>.filled(count, 0),
   }
 }
@@ -64,7 +65,7 @@ pub fn Flow.length(self, arc: Size) -> Int {
 }
 
 // Goes back to the times and flows of an earlier answer.
-pub fn Flow.restore(edit self, times: [Int], flows: [Int]) {
+pub fn Flow.restore(edit self, times: [Int], flows: [i128]) {
   @times = times
   for arc, flow in flows {
     if flow != @flows[arc] { @set_flow(arc, flow) }
@@ -90,7 +91,7 @@ fn Flow.slack(self, move: Size) -> Int {
   @times[@moves[move].target] - @times[@origin(move)] - @moves[move].gap
 }
 
-fn Flow.set_flow(edit self, arc: Size, flow: Int) {
+fn Flow.set_flow(edit self, arc: Size, flow: i128) {
   @flows[arc] = flow
   corners = @corners[arc]
   ahead = corners.partition_point(corner => corner.from_flow <= flow) - 1
@@ -156,7 +157,7 @@ fn Flow.stretch(edit self, move: Size) -> Bool {
       if room == 0 { continue }
       further = distance + max(0, @times[target] - time - gap)
       if further >= delay or further >= @distances[target] { continue }
-      if @distances[target] == unlimited { @reached.push(target) }
+      if @distances[target] == unreached { @reached.push(target) }
       @distances[target] = further
       @reached_by[target] = next
       if target == origin {
@@ -171,7 +172,7 @@ fn Flow.stretch(edit self, move: Size) -> Bool {
 
   for event in @reached {
     @times[event] += max(0, delay - @distances[event])
-    @distances[event] = unlimited
+    @distances[event] = unreached
   }
 
   @reached.clear()

@@ -3,9 +3,9 @@ import random
 type Arc { tail: Size, head: Size, corners: List<Corner> }
 
 // What it costs to fit an arc into `length` days, or none if it can't be done.
-fn Arc.cost(self, length: Int) -> Int? {
+fn Arc.cost(self, length: Int) -> i128? {
   if length < @corners[@corners.size - 1].days { return none }
-  var cost = 0
+  var cost: i128 = 0
   for i in 1..@corners.size {
     saved = @corners[i - 1].days - max(length, @corners[i].days)
     cost += max(0, saved) * @corners[i].from_flow
@@ -14,8 +14,8 @@ fn Arc.cost(self, length: Int) -> Int? {
   cost
 }
 
-fn total_cost(arcs: [Arc], times: [Int]) -> Int? {
-  var total = 0
+fn total_cost(arcs: [Arc], times: [Int]) -> i128? {
+  var total: i128 = 0
   for arc in arcs { total += try arc.cost(times[arc.head] - times[arc.tail]) }
   total
 }
@@ -47,7 +47,7 @@ test "the times are the cheapest, however the arcs and the deadline change" (see
     flow.set_corners(deadline_arc, [Corner { days: -deadline, from_flow: 0 }])
     flow.solve()
 
-    var costs = List<Int>()
+    var costs = List<i128>()
     for first in 0..=deadline {
       for second in 0..=deadline {
         if total_cost(arcs, [0, first, second, deadline]) is some(cost) { costs.push(cost) }

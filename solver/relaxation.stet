@@ -7,10 +7,9 @@ import ./network { Network, Row }
 // The ways that a task may still take, by their positions. Both ends are included.
 pub data Range { fastest: Size, slowest: Size }
 
-// Flows are costs per day, and have to be whole numbers. So costs are measured in units, of which
-// there are this many between the cheapest plan and the dearest. They're rounded down, which can
-// weaken a bound but never make it wrong.
-const unit_count: i128 = 1 << 48
+// How many units it would cost to pay every task's steepest rate for all of a tangle's days. That's
+// about as large as a charge gets, and leaves an i128 room for a thousand times more.
+const most_units: i128 = 1 << 116
 
 pub type Relaxation {
   pub readonly ranges: List<Range>,
@@ -19,17 +18,23 @@ pub type Relaxation {
   flow: Flow,
   deadline_arc: Size,
   deadline: Int,
-
-  // Each task's ways, with the units that they cost beyond its cheapest.
-  ways: List<List<Row>>,
   scale: Scale,
+
+  // Each task's ways, with the grains that they cost beyond its cheapest.
+  ways: List<List<Row>>,
+
+  // The convex hull of each task's range, and the least that the answer charges for any way in it.
+  hulls: List<List<Row>>,
+  least_charges: List<i128> = [],
 }
 
-// Every plan costs `cheapest` and a whole number of grains, up to `grain_count` of them.
-type Scale { cheapest: Int, grain: Int, grain_count: Int }
+// Every plan costs `cheapest` and a whole number of grains. Flows are costs per day, and have to be
+// whole numbers, so a grain is split into as many units as there's room for. A rate is rounded down
+// to whole units, which can weaken a bound but never make it wrong.
+type Scale { cheapest: Int, grain: Int, units_per_grain: i128 }
 
 // An answer to go back to.
-pub type Snapshot { times: List<Int>, flows: List<Int> }
+pub type Snapshot { times: List<Int>, flows: List<i128> }
 
 // Each task's ways have to be the rows of a table.
 pub fn Relaxation.new(network: Network) -> Relaxation {
@@ -40,10 +45,11 @@ pub fn Relaxation.new(network: Network) -> Relaxation {
     flow,
     deadline_arc,
     deadline: 0,
-    ways: network.ways.map(ways => ways.map(way => {
-      Row { days: way.days, cost: scale.units(way.cost - ways[ways.size - 1].cost) }
-    })),
     scale,
+    ways: network.ways.map(ways => ways.map(way => {
+      Row { days: way.days, cost: (way.cost - ways[ways.size - 1].cost) / scale.grain }
+    })),
+    hulls: List.filled(network.ways.size, List<Row>()),
   }
 
   for task, range in all_ways(network) { relaxation.set_range(task, range) }
@@ -55,25 +61,35 @@ pub fn all_ways(network: Network) -> List<Range> {
 }
 
 fn Scale.of(tables: [List<Row>]) -> Scale {
-  var cheapest = 0, spread = 0, grain = 0
+  var cheapest = 0, grain = 0, days = 0
   for ways in tables {
-    least = ways[ways.size - 1].cost
-    cheapest += least
-    spread += ways[0].cost - least
-    for way in ways { grain = grain.gcd(way.cost - least) }
+    slowest = ways[ways.size - 1]
+    cheapest += slowest.cost
+    days += slowest.days
+    for way in ways { grain = grain.gcd(way.cost - slowest.cost) }
   }
 
-  if grain == 0 { return Scale { cheapest, grain: 1, grain_count: 1 } }
-  Scale { cheapest, grain, grain_count: spread / grain }
+  if grain == 0 { return Scale { cheapest, grain: 1, units_per_grain: 1 } }
+  most_grains = tables.sum(ways => at_steepest_rate(ways, days)) / grain
+  Scale { cheapest, grain, units_per_grain: max(1, most_units / most_grains) }
 }
 
-fn Scale.units(self, extra_cost: Int) -> Int {
-  Int(i128(extra_cost / @grain) * unit_count / @grain_count)
+// What these days would cost at the most that any of the ways asks for each day that it saves.
+fn at_steepest_rate(ways: [Row], days: Int) -> i128 {
+  var most: i128 = 0
+  for n in 1..ways.size {
+    extra_cost = ways[n - 1].cost - ways[n].cost
+    most = max(most, i128(extra_cost) * days / (ways[n].days - ways[n - 1].days))
+  }
+
+  most
 }
+
+fn Scale.units(self, grains: Int) -> i128 { @units_per_grain * grains }
 
 // The least that a plan can cost if it costs at least this many units.
 fn Scale.least_cost(self, units: i128) -> Int {
-  @cheapest + @grain * Int((max(units, 0) * @grain_count + unit_count - 1) / unit_count)
+  @cheapest + @grain * Int((max(units, 0) + @units_per_grain - 1) / @units_per_grain)
 }
 
 // Turns each task into an arc between events, and returns the arc that holds the deadline too.
@@ -112,23 +128,35 @@ fn event_network(network: Network) -> (Flow, Size) {
 
 fn Relaxation.set_range(edit self, task: Size, range: Range) {
   @ranges[task] = range
-  @flow.set_corners(task, convex_hull(@ways[task][range.fastest..range.slowest + 1]))
+  @hulls[task] = convex_hull(@ways[task][range.fastest..range.slowest + 1])
+  @flow.set_corners(task, @scale.corners(@hulls[task]))
 }
 
 // The ways that are worth taking at some price for a day, from the slowest to the fastest.
-fn convex_hull(ways: [Row]) -> List<Corner> {
-  var corners = List<Corner>(), costs = List<Int>()
+fn convex_hull(ways: [Row]) -> List<Row> {
+  var hull = List<Row>()
   for way in reverse ways {
-    var from_flow = 0
-    while corners.last() is some(corner) {
-      from_flow = (way.cost - costs[costs.size - 1]) / (corner.days - way.days)
-      if from_flow > corner.from_flow { break }
-      _ = corners.pop()
-      _ = costs.pop()
-    }
+    while hull is [.., slow, middle] and not rate_rises(slow, middle, way) { _ = hull.pop() }
+    hull.push(way)
+  }
 
-    corners.push(Corner { days: way.days, from_flow })
-    costs.push(way.cost)
+  hull
+}
+
+// Whether each day saved costs more in the second step than in the first.
+fn rate_rises(slow: Row, middle: Row, fast: Row) -> Bool {
+  i128(middle.cost - slow.cost) * (middle.days - fast.days)
+    < i128(fast.cost - middle.cost) * (slow.days - middle.days)
+}
+
+fn Scale.corners(self, hull: [Row]) -> List<Corner> {
+  var corners: List<Corner> = [Corner { days: hull[0].days, from_flow: 0 }]
+  for n in 1..hull.size {
+    from_flow = @units(hull[n].cost - hull[n - 1].cost) / (hull[n - 1].days - hull[n].days)
+
+    // Two rates can round to the same number.
+    if corners.last()?.from_flow == from_flow { _ = corners.pop() }
+    corners.push(Corner { days: hull[n].days, from_flow })
   }
 
   corners
@@ -143,6 +171,7 @@ pub fn Relaxation.solve(edit self, ranges: [Range], deadline: Int) {
   @deadline = deadline
   @flow.set_corners(@deadline_arc, [Corner { days: -deadline, from_flow: 0 }])
   @flow.solve()
+  @least_charges = List.filled_by(ranges.size, task => @least_charge(task))
 }
 
 pub fn Relaxation.steps(self) -> Int { @flow.steps }
@@ -163,36 +192,42 @@ pub fn Relaxation.lower_bound(self) -> Int { @scale.least_cost(@bound_in_units()
 // charging each task its flow for every day that it takes, and refunding the whole flow for every
 // day up to the deadline, can only make a plan cheaper. Each task can then choose its way alone.
 fn Relaxation.bound_in_units(self) -> i128 {
-  var total = -i128(@flow.flows[@deadline_arc]) * @deadline
-  for task in 0..@ranges.size { total += @least_charge(task) }
-  total
+  @least_charges.sum() - @flow.flows[@deadline_arc] * @deadline
 }
 
-fn Relaxation.charge(self, task: Size, way: Size) -> i128 {
-  i128(@flow.flows[task]) * @ways[task][way].days + @ways[task][way].cost
+fn Relaxation.charge(self, task: Size, way: Row) -> i128 {
+  @flow.flows[task] * way.days + @scale.units(way.cost)
 }
 
 fn Relaxation.least_charge(self, task: Size) -> i128 {
-  Range { fastest, slowest } = @ranges[task]
-  var least = @charge(task, fastest)
-  for way in fastest + 1..=slowest { least = min(least, @charge(task, way)) }
+  hull = @hulls[task]
+  var least = @charge(task, hull[0])
+
+  // Along a hull, charges fall and then rise.
+  for way in hull[1..] {
+    charge = @charge(task, way)
+    if charge >= least { break }
+    least = charge
+  }
+
   least
 }
 
 // The ranges without the ways at their ends that no plan cheaper than `cost` can take. The lower
 // bound has to be less than `cost`.
 pub fn Relaxation.ranges_under(self, cost: Int) -> List<Range> {
-  margin = @scale.units(cost - @scale.grain - @scale.cheapest) - @bound_in_units()
+  margin = @scale.units((cost - @scale.cheapest) / @scale.grain - 1) - @bound_in_units()
   List.filled_by(@ranges.size, task => {
-    most = @least_charge(task) + margin
+    most = @least_charges[task] + margin
     var range = @ranges[task]
-    while @charge(task, range.fastest) > most { range.fastest += 1 }
-    while @charge(task, range.slowest) > most { range.slowest -= 1 }
+    while @charge(task, @ways[task][range.fastest]) > most { range.fastest += 1 }
+    while @charge(task, @ways[task][range.slowest]) > most { range.slowest -= 1 }
     range
   })
 }
 
 // What the answer saves on a task by mixing two ways, in units, against really fitting its days.
 pub fn Relaxation.saving_by_mixing(self, task: Size, fitting_way: Size) -> i128 {
-  i128(@flow.flows[task]) * @days_for(task) + @ways[task][fitting_way].cost - @least_charge(task)
+  fitted = Row { ..@ways[task][fitting_way], days: @days_for(task) }
+  @charge(task, fitted) - @least_charges[task]
 }

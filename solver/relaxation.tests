@@ -6,7 +6,8 @@ test "half of a speed-up costs half as much" {
   relaxation.solve(all_ways(network), 6)
   expect relaxation.lower_bound() == 10
   relaxation.solve(all_ways(network), 4)
-  expect relaxation.days_for(0) == 4 and relaxation.saving_by_mixing(0, 0) == unit_count / 2
+  expect relaxation.days_for(0) == 4
+  expect relaxation.saving_by_mixing(0, 0) == relaxation.scale.units_per_grain / 2
 
   // No plan costs 13.5, since plans differ by multiples of 7.
   expect relaxation.lower_bound() == 17
@@ -14,7 +15,8 @@ test "half of a speed-up costs half as much" {
 
 test "a way that lies above the line between two others isn't a corner" {
   ways = [(1, 20), (2, 19), (3, 4), (5, 0)].map(((days, cost)) => Row { days, cost })
-  expect convex_hull(ways).map(corner => (corner.days, corner.from_flow))
+  scale = Scale { cheapest: 0, grain: 1, units_per_grain: 1 }
+  expect scale.corners(convex_hull(ways)).map(corner => (corner.days, corner.from_flow))
     == [(5, 0), (3, 2), (1, 8)]
 }
 

@@ -38,8 +38,8 @@ type Branch { bound: Int, ranges: List<Range>, start: Snapshot }
 // What a task takes in a visit's passes over the network, against a step of the flow.
 const steps_per_task = 9
 
-// A waiting branch takes about 60 bytes for each task, so this is about 120 MB.
-const most_waiting_tasks = 2_000_000
+// A waiting branch takes about 90 bytes for each task, so this is about 120 MB.
+const most_waiting_tasks = 1_350_000
 
 // Each task's ways have to be the rows of a table. Up to `resolution` deadlines get a first answer
 // whatever the effort, which then limits the steps that go into improving on those.
