@@ -12,6 +12,7 @@ type Layout =
   | comb    // A chain with a loose task hanging from each link, so that branches nest deeply.
   | phases  // Tangles of 20 tasks, one after another.
   | tangle
+  | doubling  // A narrow tangle in which every choice of ways is a point of the curve.
 
 fn dependencies(layout: Layout, task: Int, count: Int, edit rng: random.Rng) -> List<Int> {
   needs: List<Int> = match layout {
@@ -21,9 +22,20 @@ fn dependencies(layout: Layout, task: Int, count: Int, edit rng: random.Rng) -> 
     :phases if task % 21 == 20 => List.filled_by(20, back => task - 1 - back)
     :phases => List.filled_by(2, _ => max(task - 1 - rng.below(8), task - task % 21 - 1))
     :tangle => List.filled_by(rng.between(2, 3), _ => task - 1 - rng.below(2 * count.isqrt()))
+    :doubling => [task - 2, task - 1 - task % 2]
   }
 
   needs.filter(need => need >= 0)
+}
+
+fn ways_for(layout: Layout, task: Int, units_per_day: Int, edit rng: random.Rng) -> List<Way> {
+  match layout {
+    :doubling => {
+      saved = if task % 2 == 0 { 1 << (task / 2 % 30) } else { 0 }
+      [Way { days: (1 + saved) * units_per_day, cost: 0 }, Way { days: units_per_day, cost: saved }]
+    }
+    else => random_ways(units_per_day, edit rng)
+  }
 }
 
 // Two to five ways, where each day saved tends to cost more than the last.
@@ -50,7 +62,7 @@ fn percent_in_doubt(curve: [Point]) -> F64 {
 }
 
 fn usage() -> u8 {
-  Log.line("usage: bench chain|parallel|comb|phases|tangle TASKS [UNITS_PER_DAY]")
+  Log.line("usage: bench chain|parallel|comb|phases|tangle|doubling TASKS [UNITS_PER_DAY]")
   2
 }
 
@@ -65,7 +77,7 @@ fn main() -> u8 {
   var rng = random.new(1)
   tasks = List.filled_by(count, task => Task {
     name: "task {task}",
-    ways: random_ways(units_per_day, edit rng),
+    ways: ways_for(layout, task, units_per_day, edit rng),
     after: dependencies(layout, task, count, edit rng).map(need => "task {need}"),
   })
 
