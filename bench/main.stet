@@ -12,6 +12,7 @@ type Layout =
   | comb    // A chain with a loose task hanging from each link, so that branches nest deeply.
   | phases  // Tangles of 20 tasks, one after another.
   | tangle
+  | flat      // A tangle in which every day saved costs the same, so that many plans nearly tie.
   | doubling  // A narrow tangle in which every choice of ways is a point of the curve.
 
 fn dependencies(layout: Layout, task: Int, count: Int, edit rng: random.Rng) -> List<Int> {
@@ -21,7 +22,8 @@ fn dependencies(layout: Layout, task: Int, count: Int, edit rng: random.Rng) -> 
     :comb => [task - 2 + task % 2]
     :phases if task % 21 == 20 => List.filled_by(20, back => task - 1 - back)
     :phases => List.filled_by(2, _ => max(task - 1 - rng.below(8), task - task % 21 - 1))
-    :tangle => List.filled_by(rng.between(2, 3), _ => task - 1 - rng.below(2 * count.isqrt()))
+    :tangle | :flat =>
+      List.filled_by(rng.between(2, 3), _ => task - 1 - rng.below(2 * count.isqrt()))
     :doubling => [task - 2, task - 1 - task % 2]
   }
 
@@ -30,6 +32,7 @@ fn dependencies(layout: Layout, task: Int, count: Int, edit rng: random.Rng) -> 
 
 fn ways_for(layout: Layout, task: Int, units_per_day: Int, edit rng: random.Rng) -> List<Way> {
   match layout {
+    :flat => random_ways(units_per_day, edit rng).map(way => Way { ..way, cost: -way.days })
     :doubling => {
       saved = if task % 2 == 0 { 1 << (task / 2 % 30) } else { 0 }
       [Way { days: (1 + saved) * units_per_day, cost: 0 }, Way { days: units_per_day, cost: saved }]
@@ -62,7 +65,7 @@ fn percent_in_doubt(curve: [Point]) -> F64 {
 }
 
 fn usage() -> u8 {
-  Log.line("usage: bench chain|parallel|comb|phases|tangle|doubling TASKS [UNITS_PER_DAY]")
+  Log.line("usage: bench chain|parallel|comb|phases|tangle|flat|doubling TASKS [UNITS_PER_DAY]")
   2
 }
 

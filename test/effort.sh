@@ -16,4 +16,9 @@ expect_in_time() {
   }
 }
 
-expect_in_time doubling 40
+# Between them, these spend their time on deep branching, on many deadlines and on long curves.
+for layout in tangle flat doubling; do
+  expect_in_time $layout 40
+  expect_in_time $layout 40 86400
+  expect_in_time $layout 80 86400
+done
