@@ -48,7 +48,11 @@ pub fn trace_tradeoffs(network: Network, effort: Int, resolution: Int) -> Traced
 
   var search = Search(network)
   search.run(effort, resolution)
-  Traced { found: search.frontier.to_table(), picks: search.frontier.picks, floor: search.floor() }
+  Traced {
+    found: search.frontier.to_table(),
+    picks: search.frontier.picks.reversed(),
+    floor: search.floor(),
+  }
 }
 
 fn Search.new(network: Network) -> Search {
@@ -67,7 +71,9 @@ fn Search.new(network: Network) -> Search {
   }
 }
 
-fn Search.steps(self) -> Int { @relaxation.steps() + @visit_count * @steps_per_visit }
+fn Search.steps(self) -> Int {
+  @relaxation.steps() + @frontier.steps + @visit_count * @steps_per_visit
+}
 
 fn Search.run(edit self, effort: Int, resolution: Int) {
   span = @frontier.longest() - @frontier.shortest()
