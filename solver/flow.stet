@@ -96,11 +96,8 @@ fn Flow.set_flow(edit self, arc: Size, flow: i128) {
   corners = @corners[arc]
   ahead = corners.partition_point(corner => corner.from_flow <= flow) - 1
   @moves[2 * arc].gap = corners[ahead].days
-  @moves[2 * arc].room = if corners.get(ahead + 1) is some(next) {
-    next.from_flow - flow
-  } else {
-    unlimited
-  }
+  @moves[2 * arc].room = unlimited
+  if corners.get(ahead + 1) is some(next) { @moves[2 * arc].room = next.from_flow - flow }
 
   behind = corners[if ahead > 0 and corners[ahead].from_flow == flow { ahead - 1 } else { ahead }]
   @moves[2 * arc + 1].gap = -behind.days
