@@ -12,6 +12,7 @@ type Layout =
   | comb    // A chain with a loose task hanging from each link, so that branches nest deeply.
   | phases  // Tangles of 20 tasks, one after another.
   | tangle
+  | strands   // Four long chains, tangled in the shape of an N.
   | flat      // A tangle in which every day saved costs the same, so that many plans nearly tie.
   | doubling  // A narrow tangle in which every choice of ways is a point of the curve.
 
@@ -24,6 +25,7 @@ fn dependencies(layout: Layout, task: Int, count: Int, edit rng: random.Rng) -> 
     :phases => List.filled_by(2, _ => max(task - 1 - rng.below(8), task - task % 21 - 1))
     :tangle | :flat =>
       List.filled_by(rng.between(2, 3), _ => task - 1 - rng.below(2 * count.isqrt()))
+    :strands => if task == count / 4 * 2 { [task - 1, task - 2] } else { [task - 2] }
     :doubling => [task - 2, task - 1 - task % 2]
   }
 
@@ -65,7 +67,9 @@ fn percent_in_doubt(curve: [Point]) -> F64 {
 }
 
 fn usage() -> u8 {
-  Log.line("usage: bench chain|parallel|comb|phases|tangle|flat|doubling TASKS [UNITS_PER_DAY]")
+  Log.line(
+    "usage: bench chain|parallel|comb|phases|tangle|strands|flat|doubling TASKS [UNITS_PER_DAY]"
+  )
   2
 }
 

@@ -29,8 +29,8 @@ type Search {
 }
   claim @network.achieves_each(@frontier.picks, @frontier.rows)
 
-// Two sets of ranges that between them hold every better plan, and a bound for both.
-type Fork { bound: Int, likely: List<Range>, other: List<Range> }
+// Where to split some ranges that may hold a better plan, and a bound for both sides.
+type Fork { bound: Int, task: Size, last_fast: Size }
 
 // A part of the search that's still to do, and the answer that it was forked from.
 type Branch { bound: Int, ranges: List<Range>, start: Snapshot }
@@ -141,19 +141,21 @@ fn Search.floor(self) -> Table {
 fn Search.branch_and_bound(edit self, deadline: Int, stop: Int) -> Int {
   var waiting = Heap<Branch>(), deeper = List<Branch>(), ranges = relaxation.all_ways(@network)
   loop {
-    if @visit(ranges, deadline) is some(fork) {
-      branch = Branch { bound: fork.bound, ranges: fork.other, start: @relaxation.snapshot() }
+    fork = @visit(ranges, deadline)
+    if fork is some(open) and @steps() < stop {
+      (likely, other) = @sides_of(open, @frontier.best(deadline).cost)
+      branch = Branch { bound: open.bound, ranges: other, start: @relaxation.snapshot() }
       if waiting.size < @most_waiting {
         waiting.push(branch, is_lower)
       } else {
         deeper.push(branch)
       }
 
-      ranges = fork.likely
-      if @steps() < stop { continue }
+      ranges = likely
+      continue
     }
 
-    var bound = @frontier.best(deadline).cost
+    var bound = fork?.bound else @frontier.best(deadline).cost
     for branch in deeper { bound = min(bound, branch.bound) }
     if waiting.peek() is some(branch) { bound = min(bound, branch.bound) }
     if bound == @frontier.best(deadline).cost or @steps() >= stop { return bound }
@@ -179,20 +181,25 @@ fn Search.visit(edit self, ranges: [Range], deadline: Int) -> Fork? {
   })
 
   @offer_eased(fitting, deadline)
-  cost = @frontier.best(deadline).cost
-  if bound >= cost { return none }
+  if bound >= @frontier.best(deadline).cost { return none }
 
   task = try @task_to_fork(fitting)
-  last_fast = min(fitting[task], @relaxation.ranges[task].slowest - 1)
+  Fork { bound, task, last_fast: min(fitting[task], @relaxation.ranges[task].slowest - 1) }
+}
+
+// Two sets of ranges that between them hold every plan of the last visit that's under `cost`. The
+// likelier one is first.
+fn Search.sides_of(self, fork: Fork, cost: Int) -> (List<Range>, List<Range>) {
+  Fork { task, last_fast, .. } = fork
   var fast = @relaxation.ranges_under(cost), slow = copy fast
   fast[task].slowest = min(fast[task].slowest, last_fast)
   slow[task].fastest = max(slow[task].fastest, last_fast + 1)
 
   ways = @network.ways[task]
   if 2 * @relaxation.days_for(task) > ways[last_fast].days + ways[last_fast + 1].days {
-    Fork { bound, likely: slow, other: fast }
+    (slow, fast)
   } else {
-    Fork { bound, likely: fast, other: slow }
+    (fast, slow)
   }
 }
 

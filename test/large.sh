@@ -23,3 +23,4 @@ expect 'within 0\.[0-9]%' phases 10000
 expect 'within 0\.[0-9]%' chain 1000 86400
 expect 'within [01]\.[0-9]%' comb 1000 86400
 expect 'within [0-3]\.[0-9]%' tangle 3000
+expect 'within 0\.[0-9]%' strands 400 1440
