@@ -53,6 +53,7 @@ pub fn Tradeoffs.curve(self) -> List<Point> {
   claim terminates
   claim result.size > 0 and is_soonest(@project.tasks, result[result.size - 1].days)
   claim every point in result { @offers(point.days, point.cost) }
+  claim result[0].days_saved == 0 and result[0].extra_cost == 0
   claim every n in 1..result.size {
     result[n].days_saved == result[n - 1].days - result[n].days
       and result[n].days_saved > 0

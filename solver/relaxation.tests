@@ -20,6 +20,24 @@ test "a way that lies above the line between two others isn't a corner" {
     == [(5, 0), (3, 2), (1, 8)]
 }
 
+test "rates that round to the same number share a corner" {
+  hull = [(30, 0), (20, 5), (10, 17), (0, 35)].map(((days, cost)) => Row { days, cost })
+  scale = Scale { cheapest: 0, grain: 1, units_per_grain: 1 }
+  expect scale.corners(hull).map(corner => (corner.days, corner.from_flow)) == [(20, 0), (0, 1)]
+}
+
+test "a task's hull gives the least charge of all its ways" (seed: u32, is_huge: Bool) {
+  most = if is_huge { 1 << 56 } else { 20 }
+  network = samples.random_tangle(seed, most, most)
+  var relaxation = Relaxation(network)
+  for best in samples.true_table(network).rows {
+    relaxation.solve(all_ways(network), best.days)
+    for task, ways in relaxation.ways {
+      expect ways.map(way => relaxation.charge(task, way)).min() == relaxation.least_charges[task]
+    }
+  }
+}
+
 test "no plan beats the bound, and no cheaper plan is ruled out" (seed: u32, is_huge: Bool) {
   network = if is_huge {
     samples.random_tangle(seed, 1 << 56, 1 << 56)

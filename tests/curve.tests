@@ -51,6 +51,16 @@ test "under tight limits, the truth lies between the bound and the cost" (
   }
 }
 
+test "the curve starts at the least cost there is, however tight the limits are" (
+  seed: u32,
+  flavor: Flavor,
+) {
+  tasks = model.random_tasks(seed, 16, flavor)
+  first = Project(tasks).solve(Limits { effort: 0, resolution: Int(seed) % 3 + 1 }).curve()[0]
+  least = tasks.filter_map(given => given.ways.map(way => way.cost).min()).sum()
+  expect first.cost == least and first.lower_bound == least
+}
+
 test "a chain with 2^50 tradeoffs gets a close curve, which doesn't claim to be exact" {
   tasks = List.filled_by(50, n => {
     task("t{n}", [(1 << n, 0), (0, 1 << n)], if n == 0 { [] } else { ["t{n - 1}"] })

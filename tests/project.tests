@@ -31,6 +31,7 @@ test "a circle of dependencies is refused, with the tasks that are on it" {
 }
 
 test "totals are accepted up to the limit and no further" {
+  expect max_total == Int(10).pow(18)
   largest = task("a", [(max_total, 0), (0, max_total)])
   expect Project([largest]).tasks.size == 1
   expect Project([largest, task("b", [(1, 0)])]) fails :too_many_days
