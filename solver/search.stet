@@ -48,11 +48,11 @@ pub fn trace_tradeoffs(network: Network, effort: Int, resolution: Int) -> Traced
 
   var search = Search(network)
   search.run(effort, resolution)
-  Traced {
-    found: search.frontier.to_table(),
-    picks: search.frontier.picks.reversed(),
-    floor: search.floor(),
-  }
+  found = search.frontier.to_table()
+  floor = search.floor()
+  var picks = search.frontier.picks
+  picks.reverse()
+  Traced { found, picks, floor }
 }
 
 fn Search.new(network: Network) -> Search {
