@@ -6,6 +6,11 @@
   comes with a cost that no plan can beat.
 - **Is a task's duration in whole days?** It's taken to be a whole number of any one unit, which the
   code calls days. There are no calendars, no lags and no limit on how many tasks run at once.
+- **Must the curve show every single day saved?** No days are merged while a chain or a tangle can
+  save at most `resolution` of them. Past that it's thinned evenly by days, so one task that can save
+  millions hides the small savings beside it. Keeping those would slow down long chains.
+- **Should `solve` give up on a project that's too large?** It has no limit on its total time or
+  memory. README.md says which layouts are costly.
 
 ## Rules that must always hold
 1. My plan meets my deadline, and no task starts before those that it depends on have finished.
@@ -30,5 +35,5 @@
 - Slack and chains are measured against the plan's finish, which may be before the deadline.
 - A chain is listed once, with every task that's on it, even those that take 0 days.
 - A plan costs just what the curve says for its deadline. Where `resolution` made a table coarser, it
-  may cost less.
+  may cost less, and so the plan for a later deadline may cost more than that for a sooner one.
 - The same tasks and limits give the same answers on every machine.

@@ -62,11 +62,14 @@ tangles that can be solved apart, and each is searched by branch and bound, with
 minimum-cost flow. The problem is NP-hard, so `solve` has two limits that you can raise, as in
 `project.solve(Limits { effort: 2_000_000_000 })`:
 
-- `effort` is how many steps of branching each tangle gets. The default is about a second's worth.
-  A tangle's first answer doesn't count against it, and takes time that grows a little faster than
-  the square of its size.
-- `resolution` is how many durations a chain or a tangle is sure to keep apart, 10,000 by default.
-  It only matters if hurrying can save more units of time than that.
+- `effort` is how many steps of branching each tangle gets. The default is a few seconds' worth.
+  A tangle's first answers don't count against it.
+- `resolution` is how many even steps a chain or a tangle makes of the time that it could save by
+  itself, 10,000 by default. It only matters if that's more units of time than there are steps.
+  Then durations that are less than a step or two apart may be merged, however few there are.
+
+Use the coarsest unit of time that will do. A tangle is much easier to solve exactly if all of its
+durations are whole days than if even one of them isn't.
 
 These are generated projects from bench/main.stet, with two to five ways for each task, on one core
 and with the default limits. The doubt is how much of the money spent on hurrying might be needless,
@@ -74,24 +77,33 @@ over the whole curve.
 
 | Layout | Tasks | Time | Memory | Doubt |
 |-|-:|-:|-:|-:|
-| One chain | 1,000 | 0.04 s | | none |
-| One chain | 100,000 | 9 s | 270 MB | 0.2% |
-| All in parallel | 100,000 | 0.2 s | 110 MB | none |
-| Tangles of 20, in turn | 10,000 | 0.7 s | 24 MB | 0.1% |
-| One tangle | 80 | 0.1 s | | none |
-| One tangle | 100 | 1 s | | 0.8% |
-| One tangle | 1,000 | 1 s | | 2.6% |
-| One tangle | 10,000 | 11 s | 160 MB | 3.3% |
-| One tangle | 25,000 | 110 s | 620 MB | 3.3% |
-| Branches nested 1,000 deep | 2,000 | 0.3 s | 170 MB | none |
-| Branches nested 5,000 deep | 10,000 | 7 s | 1.8 GB | 29% |
+| One chain | 1,000 | 0.1 s | | none |
+| One chain | 100,000 | 24 s | 280 MB | 0.2% |
+| All in parallel | 100,000 | 0.8 s | 110 MB | none |
+| All in parallel | 1,000,000 | 66 s | 1.1 GB | none |
+| Tangles of 20, in turn | 10,000 | 2 s | 24 MB | 0.1% |
+| One tangle | 80 | 0.2 s | | none |
+| One tangle | 100 | 3 s | | 0.8% |
+| One tangle | 1,000 | 4 s | | 2.6% |
+| One tangle | 10,000 | 22 s | 190 MB | 3.3% |
+| One tangle | 25,000 | 120 s | 640 MB | 3.3% |
+| A tangle of four chains | 400 | 0.2 s | | none |
+| The same, timed to the minute | 400 | 5 s | | 0.1% |
+| Branches nested 1,000 deep | 2,000 | 0.6 s | 170 MB | none |
+| Branches nested 5,000 deep | 10,000 | 14 s | 1.8 GB | 29% |
 
 The last one can save far more than 10,000 days, and rounding adds up at each level of nesting.
+
+Nothing limits the total time or memory of `solve`, and these grow whatever the effort:
+- A tangle's first answers take time in about the square of its size, and longer if it holds long
+  chains. A lower `resolution` helps.
+- Nested branches take time in the square of their depth, and up to about 350 KB for each level.
+- Past some 100,000 tasks, any layout takes time in the square of their number.
 
 ## What's proved
 
 The claims are on the calls themselves, in the terms that rules.stet defines, and hold whatever the
-limits. **They stop at two places:** that `solve` returns, and that nothing is cheaper than it says.
+limits. **They stop at two places:** that `solve` returns, and how low its costs are.
 
 **A project**
 - Tasks are refused only for a `Problem` that they really have, and accepted only if they have none.
@@ -130,5 +142,9 @@ It would panic if its tables didn't reach the soonest possible finish, were out 
   - trying every choice, on small random projects
   - a separate plain method, on narrow tangles of 40 and 60 tasks
   - buildings of 20 floors and 15 trades, priced so that their least costs are known
+- **That the costs are low.** The proofs would allow a curve with only its soonest point. Tests show
+  that it starts at the least cost, and that it's the true curve for small projects and narrow
+  tangles, even with a very fine unit of time or one huge price.
+- That `effort` limits the time that a small tangle takes.
 - That a plan costs no less than the curve says, unless `resolution` made a table coarser.
 - The order of the choices and the chains, and which of two equal ways is picked.

@@ -7,10 +7,11 @@ pub type Resolution = Int where it >= 1
 // Finding the very cheapest plans can take exponential time, and these keep it from doing so. They
 // never stop a possible deadline from being met, and what they cost shows in each `lower_bound`.
 pub data Limits {
-  // How many steps of branching each tangle may take. The default is about a second's worth.
+  // How many steps of branching each tangle may take. The default is a few seconds' worth.
   effort: Effort = 200_000_000,
 
-  // How many different durations a chain or a tangle is sure to keep apart.
+  // How many even steps a chain or a tangle makes of the time that it could save. Durations that
+  // are less than a step or two apart may be merged.
   resolution: Resolution = 10_000,
 }
 

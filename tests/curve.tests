@@ -1,4 +1,4 @@
-import sooner { Limits, Point, Project, max_total }
+import sooner { Limits, Point, Project, Task, max_total }
 
 import ./helpers { task }
 import ./model { Flavor }
@@ -59,6 +59,13 @@ test "the curve starts at the least cost there is, however tight the limits are"
   first = Project(tasks).solve(Limits { effort: 0, resolution: Int(seed) % 3 + 1 }).curve()[0]
   least = tasks.filter_map(given => given.ways.map(way => way.cost).min()).sum()
   expect first.cost == least and first.lower_bound == least
+}
+
+test "a resolution of all the days that can be saved keeps close durations apart" {
+  var tasks: List<Task> = [task("t0", [(1000, 0), (0, 5000)])]
+  for n in 1..=20 { tasks.push(task("t{n}", [(2, 0), (1, n)], ["t{n - 1}"])) }
+  tradeoffs = Project(tasks).solve(Limits { resolution: 1020 })
+  expect tradeoffs.is_exact() and tradeoffs.curve().size == 42
 }
 
 test "a chain with 2^50 tradeoffs gets a close curve, which doesn't claim to be exact" {
