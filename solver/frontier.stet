@@ -14,7 +14,8 @@ pub type Frontier {
 
 const rows_moved_per_step = 8
 
-// Starts with the fastest picks and the cheapest. Each task's ways have to be the rows of a table.
+// Starts with the fastest picks, which have to keep the due days, and the cheapest if they do. Each
+// task's ways have to be the rows of a table.
 pub fn Frontier.new(network: Network) -> Frontier {
   claim network.achieves_each(result.picks, result.rows)
 
@@ -39,11 +40,11 @@ fn Frontier.position(self, deadline: Int) -> Size {
   @rows.partition_point(row => row.days > deadline)
 }
 
-// Keeps the picks unless others are as good, and drops those that they beat.
+// Keeps the picks unless they miss a due day or others are as good, and drops those that they beat.
 pub fn Frontier.offer(edit self, network: Network, take picks: List<Size>) {
   claim if network.achieves_each(old @picks, old @rows) { network.achieves_each(@picks, @rows) }
 
-  row = network.outcome(picks)
+  row = network.outcome(picks) else return
   if @rows.get(@position(row.days)) is some(rival) and rival.cost <= row.cost { return }
 
   first_beaten = @rows.partition_point(other => other.cost < row.cost)

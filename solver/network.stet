@@ -9,12 +9,33 @@ pub const max_total = 1_000_000_000_000_000_000
 // One way to do a task, or a group of tasks.
 pub data Row { days: Int, cost: Int } where days >= 0
 
+// The first day on which a task may start, and the last on which it may end.
+pub data Dates { not_before: Int = 0, due: Int? = none } where 0 <= not_before <= max_total
+
 // `after[task]` lists the tasks that must finish before it starts, which all have lower numbers.
 // `ways[task]` lists the ways to do it. A list of "picks" has an index into each task's ways.
-pub data Network { after: List<List<Size>>, ways: List<List<Row>> }
+// `dates` is empty, or has an item for each task.
+pub data Network { after: List<List<Size>>, ways: List<List<Row>>, dates: List<Dates> = [] }
   where every task, needs in after {
     every need in needs { need < task }
   }
+
+pub fn Network.dates_of(self, task: Size) -> Dates {
+  claim result.not_before == @not_before(task) and result.due == @due(task)
+
+  @dates.get(task) else Dates {}
+}
+
+// The last day on which the task may end, if the network has this deadline.
+pub fn Network.last_day(self, task: Size, deadline: Int) -> Int {
+  min(deadline, @dates_of(task).due else deadline)
+}
+
+pub fn Network.latest_not_before(self) -> Int {
+  claim result == largest(@dates.map(dates => dates.not_before))
+
+  @dates.map(dates => dates.not_before).max() else 0
+}
 
 pub fn Network.days_of(self, picks: [Size]) -> List<Int> {
   require picks.size == @ways.size, every task, pick in picks { pick < @ways[task].size }
@@ -37,30 +58,47 @@ pub fn Network.cost_of(self, picks: [Size]) -> Int {
   total
 }
 
-pub fn Network.outcome(self, picks: [Size]) -> Row {
+// How long the picks take and what they cost, or none if they miss a due day.
+pub fn Network.outcome(self, picks: [Size]) -> Row? {
   require picks.size == @ways.size
 
-  claim @achieves(picks, result.days, result.cost)
+  claim if result is some(row) { @achieves(picks, row.days, row.cost) }
 
   days = @days_of(picks)
   starts = @earliest_starts(days)
+  if not @is_on_time(days, starts) { return none }
   finish = finish_of(starts, days)
   prove days == @picked_days(picks) and @is_schedule(days, starts, finish)
   Row { days: finish, cost: @cost_of(picks) }
 }
 
+fn Network.is_on_time(self, days: [Int], starts: [Int]) -> Bool {
+  require days.size == starts.size
+
+  claim result == @keeps_due_days(days, starts)
+
+  for task, start in starts {
+    if @dates_of(task).due is some(due) and start + days[task] > due { return false }
+  }
+
+  true
+}
+
 // When each task starts if none waits longer than it has to. The project starts at 0.
 pub fn Network.earliest_starts(self, days: [Int]) -> List<Int> {
-  require days.size == @after.size, days.all(length => length >= 0), days.sum() <= max_total
+  require days.size == @after.size, days.all(length => length >= 0)
+  require days.sum() <= max_total - @latest_not_before()
 
   claim never panics
-  claim @never_idles(days, result) and @is_schedule(days, result, max_total)
+  claim @never_idles(days, result) and @waits_enough(days, result, max_total)
 
   var starts = List<Int>()
   for task, needs in @after {
-    invariant every done in 0..task { starts[done] + days[done] <= days[..task].sum() }
+    invariant every done in 0..task {
+      starts[done] + days[done] <= @latest_not_before() + days[..task].sum()
+    }
 
-    var start = 0
+    var start = @dates_of(task).not_before
     for need in needs { start = max(start, starts[need] + days[need]) }
 
     starts.push(start)
@@ -84,23 +122,26 @@ pub fn finish_of(starts: [Int], days: [Int]) -> Int {
 // How long the whole network takes.
 pub fn Network.length(self, days: [Int]) -> Int { finish_of(@earliest_starts(days), days) }
 
-// The latest that each task can end without the network missing the deadline.
+// The latest that each task can end without the network missing the deadline or a due day.
 pub inline fn Network.latest_ends(self, days: [Int], deadline: Int) -> List<Int> {
   require days.size == @after.size
 
+  spec is_small = are_small(days) and every task in 0..days.size { @is_in_time(task, 0, deadline) }
+
   claim @are_latest_ends(days, result, deadline)
-  claim if are_small(days) {
-    every end in result { end >= deadline - max_total }
+  claim if is_small {
+    every end in result { end >= -max_total }
   }
 
-  var ends = List.filled(days.size, deadline)
+  var ends = List.filled_by(days.size, task => @last_day(task, deadline))
   for task in reverse 0..days.size {
-    invariant if are_small(days) {
-      every end in ends { end >= deadline - days.sum() + days[..task].sum() }
+    invariant if is_small {
+      every end in ends { end >= days[..task].sum() - days.sum() }
     }
 
     invariant every other in 0..days.size {
-      ends[other] <= deadline and @ends_last_moment(days, ends, deadline, other, task)
+      @is_in_time(other, ends[other], deadline)
+        and @ends_last_moment(days, ends, deadline, other, task)
     }
 
     invariant every done in task..days.size {
@@ -126,8 +167,8 @@ pub inline fn Network.latest_ends(self, days: [Int], deadline: Int) -> List<Int>
   ends
 }
 
-// Switches tasks to cheaper ways for as long as the deadline allows. The picks have to meet the
-// deadline to begin with.
+// Switches tasks to cheaper ways for as long as the deadline and the due days allow. The picks have
+// to meet those to begin with.
 pub inline fn Network.ease(self, edit picks: List<Size>, deadline: Int) {
   claim terminates
   claim @has_picks(picks) and @is_unhurried(picks, deadline)
@@ -158,11 +199,12 @@ fn Network.ease_once(
 ) -> Bool {
   require deadline >= 0,
     days.size == starts.size,
-    every task in 0..days.size { starts[task] + days[task] <= deadline }
+    every task in 0..days.size { starts[task] + days[task] <= @last_day(task, deadline) }
   proved require @has_picks(picks), days == @picked_days(picks)
   proved require @never_idles(days, starts),
     every task, start in starts {
-      start >= 0 and every need in @after[task] { starts[need] + days[need] <= start }
+      start >= @not_before(task)
+        and every need in @after[task] { starts[need] + days[need] <= start }
     }
 
   claim never panics
@@ -172,7 +214,7 @@ fn Network.ease_once(
     0 <= @better_counts(picks).sum() < @better_counts(old picks).sum()
   }
 
-  var ends = List.filled(picks.size, deadline), has_changed = false
+  var ends = List.filled_by(picks.size, task => @last_day(task, deadline)), has_changed = false
   for task in reverse 0..picks.size {
     invariant @are_eased(picks, old picks)
       and every waiting in 0..task { picks[waiting] == (old picks)[waiting] }
@@ -180,7 +222,9 @@ fn Network.ease_once(
       any done in task..picks.size { picks[done] != (old picks)[done] }
     }
 
-    invariant every other in 0..days.size { starts[other] + days[other] <= ends[other] <= deadline }
+    invariant every other in 0..days.size {
+      starts[other] + days[other] <= ends[other] and @is_in_time(other, ends[other], deadline)
+    }
 
     invariant if not has_changed { picks == old picks }
     invariant if not has_changed {
@@ -255,8 +299,10 @@ pub fn Network.shortest_length(self) -> Int {
     if @is_schedule(days, starts, deadline) and @can_take(days) { result <= deadline }
   }
 
-  claim any days: List<Int>, starts: List<Int> {
-    @can_take(days) and @is_schedule(days, starts, result)
+  claim if @can_keep_dates() {
+    any days: List<Int>, starts: List<Int> {
+      @can_take(days) and @is_schedule(days, starts, result)
+    }
   }
 
   fastest = List.filled_by(@ways.size, task => fewest_days(@ways[task]))
@@ -288,8 +334,25 @@ fn fewest_days(ways: [Row]) -> Int {
 pub spec fn Network.is_valid(self) -> Bool {
   @after.size == @ways.size
     and (every ways in @ways { ways.size > 0 })
-    and @ways.sum(ways => longest(ways)) <= max_total
+    and @ways.sum(ways => longest(ways)) <= max_total - @latest_not_before()
     and @ways.sum(ways => dearest(ways)) <= max_total
+}
+
+pub spec fn Network.can_keep_dates(self) -> Bool {
+  any days: List<Int>, starts: List<Int> {
+    @can_take(days) and @is_schedule(days, starts, max_total)
+  }
+}
+
+pub spec fn Network.not_before(self, task: Int) -> Int { @dates.get(task)?.not_before else 0 }
+pub spec fn Network.due(self, task: Int) -> Int? { @dates.get(task)?.due }
+
+pub spec fn Network.has_no_dates(self) -> Bool {
+  every dates in @dates { dates.not_before == 0 and dates.due is none }
+}
+
+pub spec fn Network.is_in_time(self, task: Int, end: Int, deadline: Int) -> Bool {
+  end <= deadline and if @due(task) is some(due) { end <= due }
 }
 
 // No run of these days is negative, or longer than `max_total`.
@@ -303,23 +366,36 @@ pub spec fn longest(ways: [Row]) -> Int { largest(ways.map(way => way.days)) }
 // The largest cost, ignoring sign.
 pub spec fn dearest(ways: [Row]) -> Int { largest(ways.map(way => max(way.cost, -way.cost))) }
 
-// Each task ends in time for the deadline and for the tasks that wait for it, but only just.
+// Each task ends in time for the deadline, its due day and the tasks that wait for it, but only
+// just.
 pub spec fn Network.are_latest_ends(self, days: [Int], ends: [Int], deadline: Int) -> Bool {
   days.size == @after.size and ends.size == @after.size and every task in 0..ends.size {
-    ends[task] <= deadline
+    @is_in_time(task, ends[task], deadline)
       and @ends_last_moment(days, ends, deadline, task, 0)
       and every need in @after[task] { need < task and ends[need] <= ends[task] - days[task] }
   }
 }
 
 pub spec fn Network.is_schedule(self, days: [Int], starts: [Int], deadline: Int) -> Bool {
-  links.is_schedule(@after, days, starts, deadline)
+  @waits_enough(days, starts, deadline) and @keeps_due_days(days, starts)
 }
 
-// Each task starts at 0, or just as a task that it waits for ends.
+// All that a schedule needs, apart from keeping the due days.
+pub spec fn Network.waits_enough(self, days: [Int], starts: [Int], deadline: Int) -> Bool {
+  links.is_schedule(@after, days, starts, deadline)
+    and every task, start in starts { start >= @not_before(task) }
+}
+
+pub spec fn Network.keeps_due_days(self, days: [Int], starts: [Int]) -> Bool {
+  days.size == starts.size and every task, start in starts {
+    if @due(task) is some(due) { start + days[task] <= due }
+  }
+}
+
+// Each task starts on its not-before day, or just as a task that it waits for ends.
 pub spec fn Network.never_idles(self, days: [Int], starts: [Int]) -> Bool {
   days.size == @after.size and starts.size == @after.size and every task in 0..starts.size {
-    starts[task] == 0
+    starts[task] == @not_before(task)
       or any need in @after[task] { need < task and starts[need] + days[need] == starts[task] }
   }
 }

@@ -42,3 +42,28 @@ test "easing takes the faster of two ways at one price" {
   network.ease(edit picks, 6)
   expect picks == [2]
 }
+
+// Task 1 is due on day 6, and task 2 can't start before day 4.
+fn dated_diamond() -> Network {
+  Network { ..diamond(), dates: [Dates {}, Dates { due: 6 }, Dates { not_before: 4 }, Dates {}] }
+}
+
+test "a task waits for its not-before day, and has to end by its due day" {
+  days = diamond().days_of([0, 0, 1, 0])
+  expect dated_diamond().earliest_starts(days) == [0, 2, 4, 6]
+  expect dated_diamond().latest_ends(days, 10) == [3, 6, 9, 10]
+  expect dated_diamond().shortest_length() == 6
+}
+
+test "picks that miss a due day have no outcome" {
+  expect dated_diamond().outcome([0, 0, 2, 0]) == way(9, 99)
+  expect dated_diamond().outcome([0, 1, 2, 0]) is none
+}
+
+test "easing keeps the dates" {
+  var picks: List<Size> = [0, 0, 0, 0]
+  dated_diamond().ease(edit picks, 6)
+  expect picks == [0, 0, 0, 0]
+  dated_diamond().ease(edit picks, 100)
+  expect picks == [0, 0, 2, 1]
+}

@@ -1,8 +1,8 @@
 // Why earliest starts and latest ends say all that there is to know about every schedule.
 part of network
 
-// A task ends at the deadline, or just as a task that waits for it, numbered `from` or more,
-// starts.
+// A task ends at the deadline, on its due day, or just as a task that waits for it, numbered `from`
+// or more, starts.
 spec fn Network.ends_last_moment(
   self,
   days: [Int],
@@ -11,7 +11,7 @@ spec fn Network.ends_last_moment(
   task: Int,
   from: Int,
 ) -> Bool {
-  ends[task] == deadline or any later in from..ends.size {
+  ends[task] == deadline or @due(task) == ends[task] or any later in from..ends.size {
     later > task and @after[later].has(task) and ends[later] - days[later] == ends[task]
   }
 }
@@ -27,7 +27,7 @@ proof fn none_starts_sooner(
   deadline: Int,
   count: Int,
 ) {
-  require network.never_idles(days, earliest), network.is_schedule(other_days, starts, deadline)
+  require network.never_idles(days, earliest), network.waits_enough(other_days, starts, deadline)
   require 0 <= count <= days.size, every task in 0..count - 1 { days[task] <= other_days[task] }
   claim every task in 0..count { earliest[task] <= starts[task] }
   decreases count
@@ -221,7 +221,9 @@ proof fn latest_starts_will_do(network: Network, picks: [Size], ends: [Int], dea
   require 0 <= deadline <= Int.max_value()
   require every task, end in ends {
     start = end - network.ways[task][picks[task]].days
-    start >= 0 and end <= deadline and every need in network.after[task] { ends[need] <= start }
+    start >= network.not_before(task)
+      and network.is_in_time(task, end, deadline)
+      and every need in network.after[task] { ends[need] <= start }
   }
 
   claim network.can_meet(picks, deadline)
