@@ -26,14 +26,13 @@ pub fn Frontier.new(network: Network) -> Frontier {
 }
 
 pub fn Frontier.shortest(self) -> Int { @rows[@rows.size - 1].days }
-pub fn Frontier.longest(self) -> Int { @rows[0].days }
 pub fn Frontier.to_table(self) -> Table { Table.of_ordered(@rows.reversed()) }
 
 pub fn Frontier.best(self, deadline: Int) -> Row { @rows[@position(deadline)] }
 pub fn Frontier.best_picks(self, deadline: Int) -> [Size] { @picks[@position(deadline)] }
 
-// The first deadline after this one that has a cheaper plan. There has to be one.
-pub fn Frontier.next_days(self, deadline: Int) -> Int { @rows[@position(deadline) - 1].days }
+// The first deadline after this one that has a cheaper plan.
+pub fn Frontier.next_days(self, deadline: Int) -> Int? { @rows.get(@position(deadline) - 1)?.days }
 
 // The cheapest row that meets the deadline. It's past the last row if none does.
 fn Frontier.position(self, deadline: Int) -> Size {

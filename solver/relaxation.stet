@@ -18,6 +18,9 @@ pub type Relaxation {
   flow: Flow,
   deadline_arc: Size,
   deadline: Int,
+
+  // The arc that holds each date, and the days that it takes.
+  date_arcs: List<(Size, Int)>,
   scale: Scale,
 
   // Each task's ways, with the grains that they cost beyond its cheapest.
@@ -38,13 +41,14 @@ pub type Snapshot { times: List<Int>, flows: List<i128> }
 
 // Each task's ways have to be the rows of a table.
 pub fn Relaxation.new(network: Network) -> Relaxation {
-  scale = Scale.of(network.ways)
-  (flow, deadline_arc) = event_network(network)
+  scale = Scale.of(network)
+  (flow, deadline_arc, date_arcs) = event_network(network)
   var relaxation = Relaxation {
     ranges: List.filled(network.ways.size, Range { fastest: 0, slowest: 0 }),
     flow,
     deadline_arc,
     deadline: 0,
+    date_arcs,
     scale,
     ways: network.ways.map(ways => ways.map(way => {
       Row { days: way.days, cost: (way.cost - ways[ways.size - 1].cost) / scale.grain }
@@ -60,9 +64,9 @@ pub fn all_ways(network: Network) -> List<Range> {
   network.ways.map(ways => Range { fastest: 0, slowest: ways.size - 1 })
 }
 
-fn Scale.of(tables: [List<Row>]) -> Scale {
-  var cheapest = 0, grain = 0, days = 0
-  for ways in tables {
+fn Scale.of(network: Network) -> Scale {
+  var cheapest = 0, grain = 0, days = network.latest_not_before()
+  for ways in network.ways {
     slowest = ways[ways.size - 1]
     cheapest += slowest.cost
     days += slowest.days
@@ -70,7 +74,7 @@ fn Scale.of(tables: [List<Row>]) -> Scale {
   }
 
   if grain == 0 { return Scale { cheapest, grain: 1, units_per_grain: 1 } }
-  most_grains = tables.sum(ways => at_steepest_rate(ways, days)) / grain
+  most_grains = network.ways.sum(ways => at_steepest_rate(ways, days)) / grain
   Scale { cheapest, grain, units_per_grain: max(1, most_units / most_grains) }
 }
 
@@ -92,30 +96,38 @@ fn Scale.least_cost(self, units: i128) -> Int {
   @cheapest + @grain * Int((max(units, 0) + @units_per_grain - 1) / @units_per_grain)
 }
 
-// Turns each task into an arc between events, and returns the arc that holds the deadline too.
-// Event 0 is the start, 1 is the finish, and 2 + n is the end of task n. Tasks that wait for the
-// same tasks start at the same event.
-fn event_network(network: Network) -> (Flow, Size) {
+// Turns each task into an arc between events, and returns the arcs that hold the deadline and the
+// dates too. Event 0 is the start, 1 is the finish, and 2 + n is the end of task n. Tasks that wait
+// for the same tasks and the same day start at the same event.
+fn event_network(network: Network) -> (Flow, Size, List<(Size, Int)>) {
   days = network.ways.map(ways => ways[ways.size - 1].days)
   starts = network.earliest_starts(days)
   var times: List<Int> = [0, network.length(days)]
   for task, start in starts { times.push(start + days[task]) }
 
-  var junctions = Map<List<Size>, Size>(), start_events = List<Size>()
+  var junctions = Map<(List<Size>, Int), Size>(), start_events = List<Size>()
   for task, needs in network.after {
+    not_before = network.dates_of(task).not_before
     start_events.push(match needs {
-      [] => 0
-      [need] => 2 + need
-      else => junctions.get_or_insert(needs, times.size)
+      [] if not_before == 0 => 0
+      [need] if not_before == 0 => 2 + need
+      else => junctions.get_or_insert((needs, not_before), times.size)
     })
 
     if start_events[task] == times.size { times.push(starts[task]) }
   }
 
-  var flow = Flow(times)
+  var flow = Flow(times), date_arcs = List<(Size, Int)>()
   for task, start in start_events { _ = flow.add_arc(start, 2 + task, days[task]) }
-  for needs, junction in junctions {
+  for (needs, not_before), junction in junctions {
     for need in needs { _ = flow.add_arc(2 + need, junction, 0) }
+    if not_before > 0 {
+      date_arcs.push((flow.add_arc(0, junction, not_before), not_before))
+    }
+  }
+
+  for task, dates in network.dates {
+    if dates.due is some(due) { date_arcs.push((flow.add_arc(2 + task, 0, -due), -due)) }
   }
 
   for task, next in links.followers(network.after) {
@@ -123,7 +135,7 @@ fn event_network(network: Network) -> (Flow, Size) {
   }
 
   deadline_arc = flow.add_arc(1, 0, 0)
-  (flow, deadline_arc)
+  (flow, deadline_arc, date_arcs)
 }
 
 fn Relaxation.set_range(edit self, task: Size, range: Range) {
@@ -162,7 +174,7 @@ fn Scale.corners(self, hull: [Row]) -> List<Corner> {
   corners
 }
 
-// The deadline has to be possible with each task at the fastest end of its range.
+// The deadline and the due days have to be possible with each task at the fastest end of its range.
 pub fn Relaxation.solve(edit self, ranges: [Range], deadline: Int) {
   for task, range in ranges {
     if range != @ranges[task] { @set_range(task, range) }
@@ -191,8 +203,10 @@ pub fn Relaxation.lower_bound(self) -> Int { @scale.least_cost(@bound_in_units()
 // The flow runs along chains from the start to the finish, and no chain may pass the deadline. So
 // charging each task its flow for every day that it takes, and refunding the whole flow for every
 // day up to the deadline, can only make a plan cheaper. Each task can then choose its way alone.
+// Chains that begin or end at a date are charged or refunded up to that day in the same way.
 fn Relaxation.bound_in_units(self) -> i128 {
-  @least_charges.sum() - @flow.flows[@deadline_arc] * @deadline
+  for_dates = @date_arcs.sum(((arc, days)) => @flow.flows[arc] * days)
+  @least_charges.sum() + for_dates - @flow.flows[@deadline_arc] * @deadline
 }
 
 fn Relaxation.charge(self, task: Size, way: Row) -> i128 {

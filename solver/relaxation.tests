@@ -1,3 +1,4 @@
+import ./network { Dates }
 import ./samples
 
 test "half of a speed-up costs half as much" {
@@ -11,6 +12,17 @@ test "half of a speed-up costs half as much" {
 
   // No plan costs 13.5, since plans differ by multiples of 7.
   expect relaxation.lower_bound() == 17
+}
+
+test "a bound counts the hurrying that dates call for" {
+  ways: List<Row> = [Row { days: 2, cost: 40 }, Row { days: 6, cost: 0 }]
+  dates: List<Dates> = [Dates { not_before: 10, due: 12 }, Dates { not_before: 20 }]
+  network = Network { after: [[], [0]], ways: [ways, ways], dates }
+  var relaxation = Relaxation(network)
+  relaxation.solve(all_ways(network), 26)
+  expect relaxation.lower_bound() == 40
+  relaxation.solve(all_ways(network), 22)
+  expect relaxation.lower_bound() == 80
 }
 
 test "a way that lies above the line between two others isn't a corner" {

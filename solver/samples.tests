@@ -1,7 +1,7 @@
 // Small random tangles, and their true tables, for the tests of the solver.
 import random
 
-import ./network { Network, Row }
+import ./network { Dates, Network, Row }
 import ./table { Table }
 
 pub fn random_tangle(seed: Int, most_days: Int = 9, most_cost: Int = 40) -> Network {
@@ -23,6 +23,24 @@ pub fn random_tangle(seed: Int, most_days: Int = 9, most_cost: Int = 40) -> Netw
   network
 }
 
+// Gives some of the tasks dates, which their fastest ways keep.
+pub fn with_dates(network: Network, seed: Int) -> Network {
+  var rng = random.new(seed + 1), dated = copy network
+  fastest = network.ways.map(ways => ways[0].days)
+  slowest = network.ways.map(ways => ways[ways.size - 1].days)
+  dated.dates = network.earliest_starts(slowest).map(start => {
+    Dates { not_before: if rng.chance(0.3) { rng.below(start + 3) } else { 0 } }
+  })
+
+  earliest = dated.earliest_starts(fastest)
+  for task, latest in dated.earliest_starts(slowest) {
+    due = rng.between(earliest[task] + fastest[task], latest + slowest[task] + 1)
+    if rng.chance(0.4) { dated.dates[task].due = due }
+  }
+
+  dated
+}
+
 pub fn all_picks(network: Network) -> List<List<Size>> {
   var choices: List<List<Size>> = [[]]
   for ways in network.ways {
@@ -36,6 +54,16 @@ pub fn outcome(network: Network, picks: [Size]) -> Row {
   Row { days: network.length(network.days_of(picks)), cost: network.cost_of(picks) }
 }
 
+pub fn keeps_due_days(network: Network, picks: [Size]) -> Bool {
+  days = network.days_of(picks)
+  for task, start in network.earliest_starts(days) {
+    if network.dates_of(task).due is some(due) and start + days[task] > due { return false }
+  }
+
+  true
+}
+
 pub fn true_table(network: Network) -> Table {
-  Table.of(all_picks(network).map(picks => outcome(network, picks)))
+  allowed = all_picks(network).filter(picks => keeps_due_days(network, picks))
+  Table.of(allowed.map(picks => outcome(network, picks)))
 }

@@ -1,6 +1,6 @@
 // Traces a tangle's tradeoffs by branch and bound, one deadline at a time.
 import ./frontier { Frontier }
-import ./network { Network, Row }
+import ./network { Dates, Network, Row }
 import ./relaxation { Range, Relaxation, Snapshot }
 import ./table { Table }
 
@@ -16,8 +16,11 @@ type Search {
   // For each deadline that has been tried, a cost that no plan for it can beat.
   bounds: Map<Int, Int> = Map(),
 
-  // Every duration is a multiple of this.
+  // Every duration and not-before day is a multiple of this.
   grain: Int,
+
+  // No plan that keeps the due days takes longer than this.
+  horizon: Int,
 
   // Work is counted and not timed, so that a project gets the same answer on every machine.
   visit_count: Int = 0,
@@ -41,8 +44,9 @@ const steps_per_task = 9
 // A waiting branch takes about 90 bytes for each task, so this is about 120 MB.
 const most_waiting_tasks = 1_350_000
 
-// Each task's ways have to be the rows of a table. Up to `resolution` deadlines get a first answer
-// whatever the effort, which then limits the steps that go into improving on those.
+// Each task's ways have to be the rows of a table, and the fastest have to keep the due days. Up to
+// `resolution` deadlines get a first answer whatever the effort, which then limits the steps that
+// go into improving on those.
 pub fn trace_tradeoffs(network: Network, effort: Int, resolution: Int) -> Traced {
   claim network.achieves_each(result.picks, result.found.rows)
 
@@ -61,14 +65,34 @@ fn Search.new(network: Network) -> Search {
     for way in ways { grain = grain.gcd(way.days) }
   }
 
+  for dates in network.dates { grain = grain.gcd(dates.not_before) }
+  grain = max(grain, 1)
+  (dates, horizon) = tightened_dates(network, grain)
   Search {
     network,
-    relaxation: Relaxation(network),
+    relaxation: Relaxation(Network { ..network, dates }),
     frontier: Frontier(network),
-    grain: max(grain, 1),
+    grain,
+    horizon,
     steps_per_visit: network.ways.sum(ways => steps_per_task + ways.size),
     most_waiting: most_waiting_tasks / network.ways.size,
   }
+}
+
+// Dates that allow just the same plans, and the latest that those could finish. A due day is
+// dropped if it can't be missed, and otherwise moved back to a day on which its task could end.
+fn tightened_dates(network: Network, grain: Int) -> (List<Dates>, Int) {
+  var tightened = List<Dates>(), ends = List<Int>()
+  for task, needs in network.after {
+    not_before = network.dates_of(task).not_before
+    start = max(not_before, needs.map(need => ends[need]).max() else 0)
+    slowest_end = start + network.ways[task][network.ways[task].size - 1].days
+    end = network.last_day(task, slowest_end) / grain * grain
+    tightened.push(Dates { not_before, due: if end < slowest_end { end } else { none } })
+    ends.push(end)
+  }
+
+  (tightened, ends.max() else 0)
 }
 
 fn Search.steps(self) -> Int {
@@ -76,7 +100,7 @@ fn Search.steps(self) -> Int {
 }
 
 fn Search.run(edit self, effort: Int, resolution: Int) {
-  span = @frontier.longest() - @frontier.shortest()
+  span = @horizon - @frontier.shortest()
   survey_stride = @grain * max(1, (span / @grain).ceil_div(resolution))
   var stride = survey_stride, open_count = @sweep(stride, 0, Int.max_value())
 
@@ -97,17 +121,18 @@ fn Search.run(edit self, effort: Int, resolution: Int) {
 // the curve says, and not less.
 fn Search.use_spare_days(edit self, stride: Int) {
   var days = @frontier.shortest()
-  while days < @frontier.longest() {
-    next = @frontier.next_days(days)
+  past_horizon = @horizon + stride
+  while days <= @horizon {
+    next = @frontier.next_days(days) else past_horizon
     if next - stride >= days { @offer_eased(@frontier.best_picks(days), next - stride) }
-    if @frontier.next_days(days) == next { days = max(next, days + stride) }
+    if (@frontier.next_days(days) else past_horizon) == next { days = max(next, days + stride) }
   }
 }
 
 // Searches deadlines from the longest to the shortest, at least `stride` apart, for `allowance`
 // steps each, and stops early once the steps reach `limit`. Returns how many are still unsettled.
 fn Search.sweep(edit self, stride: Int, allowance: Int, limit: Int) -> Int {
-  var deadline = @frontier.longest(), open_count = 0, bound = Int.min_value()
+  var deadline = @horizon, open_count = 0, bound = Int.min_value()
   loop {
     // A bound for a later deadline holds for this one too.
     if @bounds.get(deadline) is some(known) { bound = max(bound, known) }

@@ -44,3 +44,42 @@ test "a search that's cut short has a true floor" (
     expect floor.within(row.days) is some(bound) and bound.cost <= row.cost
   }
 }
+
+test "with dates, the search finds the true table of the picks that keep them" (
+  seed: u32,
+  sizes: Sizes,
+) {
+  network = samples.with_dates(sample(seed, sizes), seed)
+  traced = trace_tradeoffs(network, Int.max_value(), 20)
+  expect traced.found == samples.true_table(network)
+  expect traced.floor == traced.found
+  expect traced.picks.all(picks => samples.keeps_due_days(network, picks))
+}
+
+test "with dates, a search that's cut short has a true floor" (
+  seed: u32,
+  sizes: Sizes,
+  effort: u8,
+  coarse: u8,
+) {
+  network = samples.with_dates(sample(seed, sizes), seed)
+  traced = trace_tradeoffs(network, Int(effort) * 16, Int(coarse) % 20 + 1)
+  exact = samples.true_table(network)
+  expect traced.found.fastest().days == exact.fastest().days
+  expect traced.floor.fastest().days == exact.fastest().days
+  for row in exact.rows {
+    expect traced.floor.within(row.days) is some(bound) and bound.cost <= row.cost
+  }
+}
+
+test "a due day between two possible ends doesn't weaken the first bound" {
+  ways: List<Row> = [Row { days: 7, cost: 10 }, Row { days: 14, cost: 0 }]
+  network = Network {
+    after: [[], []],
+    ways: [ways, [Row { days: 14, cost: 0 }, Row { days: 21, cost: -1 }]],
+    dates: [Dates { due: 13 }, Dates { due: Int.max_value() }],
+  }
+
+  expect tightened_dates(network, 7) == ([Dates { due: 7 }, Dates {}], 21)
+  expect trace_tradeoffs(network, 0, 1).floor.cheapest().cost == 9
+}
