@@ -2,6 +2,7 @@
 part network_lemmas
 
 import ./links
+import ./partition { Partition }
 
 // The most that a network's days, or its costs, may add up to.
 pub const max_total = 1_000_000_000_000_000_000
@@ -35,6 +36,25 @@ pub fn Network.latest_not_before(self) -> Int {
   claim result == largest(@dates.map(dates => dates.not_before))
 
   @dates.map(dates => dates.not_before).max() else 0
+}
+
+// The network of just one set's tasks, which are numbered by their places in it.
+pub fn Network.only(self, partition: Partition, set: Size) -> Network {
+  require partition.set_of.size == @after.size, @ways.size == @after.size, set < partition.sets.size
+
+  claim result.after.size == partition.sets[set].size and result.ways.size == result.after.size
+  claim every place, task in partition.sets[set] {
+    result.ways[place] == @ways[task] and every need in @after[task] {
+      if partition.set_of[need] == set { result.after[place].has(partition.place_of[need]) }
+    }
+  }
+
+  tasks = partition.sets[set]
+  Network {
+    after: tasks.map(task => partition.places_in(set, @after[task])),
+    ways: tasks.map(task => @ways[task]),
+    dates: tasks.map(task => @dates_of(task)),
+  }
 }
 
 pub fn Network.days_of(self, picks: [Size]) -> List<Int> {

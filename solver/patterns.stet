@@ -62,7 +62,7 @@ pub fn find_cut(after: Links) -> Cut? {
 }
 
 // Sorts the nodes into sets that have no links to each other.
-fn components_in(after: Links) -> Partition {
+pub fn components_in(after: Links) -> Partition {
   proved require are_ordered(after)
 
   claim result.set_of.size == after.size

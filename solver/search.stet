@@ -52,9 +52,15 @@ pub fn trace_tradeoffs(network: Network, effort: Int, resolution: Int) -> Traced
 
   var search = Search(network)
   search.run(effort, resolution)
-  found = search.frontier.to_table()
   floor = search.floor()
-  var picks = search.frontier.picks
+  Traced.of(search.frontier, floor)
+}
+
+pub fn Traced.of(take frontier: Frontier, take floor: Table) -> Traced {
+  claim result.picks == frontier.picks.reversed() and result.found.rows == frontier.rows.reversed()
+
+  found = frontier.to_table()
+  var picks = frontier.picks
   picks.reverse()
   Traced { found, picks, floor }
 }

@@ -32,6 +32,9 @@ pub fn Table.of(rows: [Row]) -> Table {
 // Takes rows that are already in a table's order.
 pub fn Table.of_ordered(take rows: List<Row>) -> Table { Table { rows } }
 
+// Just this many days, for nothing.
+pub fn Table.fixed(days: Int) -> Table { Table { rows: [Row { days, cost: 0 }] } }
+
 fn keep_if_cheaper(edit rows: List<Row>, row: Row) {
   if rows.last() is some(last) and last.cost <= row.cost { return }
   rows.push(row)
@@ -175,10 +178,13 @@ pub fn share_days(a: Table, b: Table, days: Int) -> (Row, Row) {
 
   proof rows_are_ordered(a)
   proof rows_are_ordered(b)
-  var best = (a.fastest(), b.fastest()), j = b.rows.size - 1
+
+  // Skipping b's slow rows at once matters where it has far more rows than a.
+  var j: Int = b.position_within(days - a.fastest().days) else never
+  var best = (a.fastest(), b.fastest())
   for i, x in a.rows {
     invariant none_is_cheaper(a.rows[..i], b.rows, days, best.0.cost + best.1.cost)
-    invariant j == b.rows.size - 1 or (i > 0 and a.rows[i - 1].days + b.rows[j + 1].days > days)
+    invariant j == b.rows.size - 1 or a.rows[max(i - 1, 0)].days + b.rows[j + 1].days > days
 
     while j >= 0 and x.days + b.rows[j].days > days { j -= 1 }
 
