@@ -28,7 +28,7 @@ pub type Breakdown { shape: Shape, tables: List<Tables?> }
 
 // `network.after` has to hold only essential links.
 pub fn Breakdown.new(network: Network, effort: Int, resolution: Int) -> Breakdown {
-  proved require network.is_valid()
+  proved require network.after.size == network.ways.size, network.has_no_dates()
 
   claim result.is_sound(network)
 
@@ -244,9 +244,11 @@ pub spec fn Breakdown.floor_rows(self) -> [Row] {
   if @tables.get(@shape.root) is some(some(own)) { (own.lower else own.found).rows } else { [] }
 }
 
-// The shape has all of the network's tasks and links, and every row of every table can be had.
+// The shape has all of the network's tasks and links, no date is ignored, and every row of every
+// table can be had.
 pub spec fn Breakdown.is_sound(self, network: Network) -> Bool {
   network.after.size == network.ways.size
+    and network.has_no_dates()
     and @shape.is_tree(network.ways.size)
     and @shape.implies(network.after)
     and @is_built_from(network, 0)

@@ -177,7 +177,7 @@ proof fn picks_achieve(breakdown: Breakdown, network: Network, allowed: [Int], p
 
 // It's just as sound for a network that has more links, if they follow from the essential ones.
 pub proof fn stays_sound(breakdown: Breakdown, essential: Network, network: Network) {
-  require breakdown.is_sound(essential), essential.ways == network.ways
+  require breakdown.is_sound(essential), essential.ways == network.ways, network.has_no_dates()
   require links.are_essential(essential.after, network.after)
   claim breakdown.is_sound(network)
 

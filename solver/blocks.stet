@@ -1,0 +1,66 @@
+// Solves a network that has dates. The tasks between the dates form blocks, each with a breakdown
+// of its own, and the dates are kept in an outline that has one task for each block.
+import ./breakdown { Breakdown }
+import ./grouping
+import ./network { Dates, Network }
+import ./outline
+import ./partition { Partition }
+import ./search { Traced }
+import ./table { Table }
+
+// Some of the tasks, without their dates.
+type Block { network: Network, breakdown: Breakdown }
+
+// `traced` picks a row of each block's table.
+pub type Blocks { partition: Partition, blocks: List<Block>, traced: Traced }
+
+// `network.after` has to hold only essential links, and the fastest ways have to keep the due days.
+pub fn Blocks.new(network: Network, effort: Int, resolution: Int) -> Blocks {
+  partition = grouping.between_dates(network)
+  blocks = List.filled_by(partition.sets.size, set => {
+    undated = Network { ..network.only(partition, set), dates: [] }
+    Block { breakdown: Breakdown(undated, effort, resolution), network: undated }
+  })
+
+  found = Network {
+    after: List.filled_by(blocks.size, set => needs_of(network, partition, set)),
+    ways: blocks.map(block => block.breakdown.found().rows),
+    dates: partition.sets.map(tasks => strictest_dates(network, tasks)),
+  }
+
+  lowest = Network { ..found, ways: blocks.map(block => block.breakdown.floor().rows) }
+  Blocks { partition, blocks, traced: outline.trace_tradeoffs(found, lowest, effort, resolution) }
+}
+
+// The other sets that any task of this one waits for.
+fn needs_of(network: Network, partition: Partition, set: Size) -> List<Size> {
+  needs = partition.sets[set].flat_map(task => network.after[task])
+  partition.sets_of(needs).filter(other => other != set)
+}
+
+fn strictest_dates(network: Network, tasks: [Size]) -> Dates {
+  var strictest = Dates {}
+  for task in tasks {
+    dates = network.dates_of(task)
+    strictest.not_before = max(strictest.not_before, dates.not_before)
+    if dates.due is some(due) { strictest.due = min(due, strictest.due else due) }
+  }
+
+  strictest
+}
+
+pub fn Blocks.found(self) -> read Table { @traced.found }
+pub fn Blocks.floor(self) -> read Table { @traced.floor }
+
+// A way for each task, at no more than `found` charges for the deadline.
+pub fn Blocks.picks(self, deadline: Int) -> List<Size> {
+  rows = @traced.picks[@traced.found.position_within(deadline) else never]
+  inner = List.filled_by(@blocks.size, set => @blocks[set].picks(rows[set]))
+  List.filled_by(@partition.set_of.size, task => {
+    inner[@partition.set_of[task]][@partition.place_of[task]]
+  })
+}
+
+fn Block.picks(self, row: Size) -> List<Size> {
+  @breakdown.picks(@network, @breakdown.found().rows[row].days)
+}
