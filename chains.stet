@@ -1,4 +1,4 @@
-// The chains of tasks that set a plan's finish.
+// The chains of tasks that set a plan's finish, or the end of one task.
 part of sooner
 
 // Gives each chain as a list of task names. Chains can multiply at every fork, so they're only
@@ -6,7 +6,7 @@ part of sooner
 pub type Chains {
   names: List<Text>,
 
-  // For each task, those without slack that start the moment that it ends.
+  // For each task, those on a chain that start the moment that it ends.
   held_up: List<List<Size>>,
 
   // The chain so far, and the tasks that are still to try, each with the place that it would take.
@@ -26,28 +26,91 @@ pub fn Plan.chains(self) -> Chains {
   claim result.task_names() == @choices.map(choice => choice.task)
   claim every chain: List<Size> { result.is_to_come(chain) == @has_chain(chain) }
 
-  chains = Chains {
-    names: @choices.map(choice => choice.task),
-    held_up: @held_up(),
-    pending: @first_steps(),
+  is_last = @choices.map(choice => choice.end == @finish)
+  is_on_chain = @leading_to(is_last)
+  proof chains_reach_finish(self, is_last, is_on_chain)
+  @chains_through(is_on_chain)
+}
+
+// The chains that set the end of the task with this name, or none if there's no such task. Each
+// ends with that task, and there's always at least one.
+pub fn Plan.chains_to(self, task: Str) -> Chains? {
+  claim never panics
+  claim terminates
+  claim (result is none) == every choice in @choices { choice.task != task }
+  claim if result is some(chains) {
+    chains.task_names() == @choices.map(choice => choice.task) and any last in 0..@choices.size {
+      @choices[last].task == task
+        and every chain: List<Size> { chains.is_to_come(chain) == @has_chain_to(last, chain) }
+    }
   }
 
-  prove every chain: List<Size> { chains.is_to_come(chain) == @has_chain(chain) } by {
-    all_are_to_come(self, chains, chain)
+  last = try @choices.find_where(choice => choice.task == task)
+  is_last = List.filled_by(@choices.size, other => other == last)
+  is_on_chain = @leading_to(is_last)
+  proof chains_reach_task(self, last, is_last, is_on_chain)
+  @chains_through(is_on_chain)
+}
+
+// Marks the last tasks, and each that ends the moment that a marked one starts. Slack can't tell
+// which those are, since a due day can take it away.
+fn Plan.leading_to(self, is_last: [Bool]) -> List<Bool> {
+  proved require is_last.size == @choices.size
+
+  claim never panics
+  claim @leads_to(result, is_last, 0)
+
+  var marks = copy is_last
+  for task, choice in reverse @choices {
+    invariant @leads_to(marks, is_last, task)
+
+    if not marks[task] { continue }
+    spec before = marks
+    for at, need in @essential[task] {
+      invariant every other, mark in marks {
+        mark == (before[other] or (@essential[task][..at].has(other) and @holds_up(other, task)))
+      }
+
+      if @choices[need].end == choice.start { marks[need] = true }
+    }
+  }
+
+  marks
+}
+
+fn Plan.chains_through(self, marks: [Bool]) -> Chains {
+  proved require marks.size == @choices.size
+
+  claim never panics
+  claim result.task_names() == @choices.map(choice => choice.task)
+  claim every chain: List<Size> { result.is_to_come(chain) == @has_chain_through(marks, chain) }
+
+  chains = Chains {
+    names: @choices.map(choice => choice.task),
+    held_up: @held_up(marks),
+    pending: @first_steps(marks),
+  }
+
+  prove every chain: List<Size> {
+    chains.is_to_come(chain) == @has_chain_through(marks, chain)
+  } by {
+    all_are_to_come(self, marks, chains, chain)
   }
 
   chains
 }
 
-fn Plan.held_up(self) -> List<List<Size>> {
+fn Plan.held_up(self, marks: [Bool]) -> List<List<Size>> {
+  proved require marks.size == @choices.size
+
   claim never panics
-  claim @lists_held_up(result, 0)
+  claim @lists_held_up(marks, result, 0)
 
   var held_up = List.filled(@choices.size, List<Size>())
   for task, choice in reverse @choices {
-    invariant @lists_held_up(held_up, task)
+    invariant @lists_held_up(marks, held_up, task)
 
-    if choice.slack != 0 { continue }
+    if not marks[task] { continue }
     spec before = held_up
     for at, need in @essential[task] {
       invariant every other, followers in held_up {
@@ -65,12 +128,14 @@ fn Plan.held_up(self) -> List<List<Size>> {
   held_up
 }
 
-fn Plan.first_steps(self) -> List<(Size, Size)> {
-  claim @lists_first_steps(result, 0)
+fn Plan.first_steps(self, marks: [Bool]) -> List<(Size, Size)> {
+  proved require marks.size == @choices.size
+
+  claim @lists_first_steps(marks, result, 0)
 
   var steps = List<(Size, Size)>()
-  for task, choice in reverse @choices {
-    if choice.slack == 0 and @essential[task].is_empty() { steps.push((task, 0)) }
+  for task, is_marked in reverse marks {
+    if is_marked and @essential[task].is_empty() { steps.push((task, 0)) }
   }
 
   steps
@@ -108,7 +173,7 @@ pub Chains is Iterator {
 }
 
 // Puts the next pending task on the path, and returns whether that completes a chain. A task
-// without slack either ends the project or holds up another, so there are no dead ends.
+// on a chain is either a last one or holds up another, so there are no dead ends.
 fn Chains.step(edit self) -> Bool {
   require @pending.size > 0
 
@@ -145,8 +210,12 @@ pub spec fn Chains.is_to_come(self, chain: [Size]) -> Bool {
 
 // `Tradeoffs.plan` claims that these are just the chains that set the finish.
 pub spec fn Plan.has_chain(self, chain: [Size]) -> Bool {
-  chain.size > 0
-    and @opens_chain(chain[0])
-    and (every place in 1..chain.size { @holds_up(chain[place - 1], chain[place]) })
+  @has_run(chain)
+    and @choices[chain[chain.size - 1]].end == @finish
     and every task in 0..@choices.size { not @holds_up(chain[chain.size - 1], task) }
+}
+
+// It claims that these are just the chains that set the end of the last task.
+pub spec fn Plan.has_chain_to(self, last: Int, chain: [Size]) -> Bool {
+  @has_run(chain) and chain[chain.size - 1] == last
 }

@@ -19,6 +19,7 @@ pub type Plan {
 }
   claim @essential.size == @choices.size and links.are_ordered(@essential)
   claim every needs in @essential { links.are_ascending(needs) }
+  claim every choice in @choices { choice.start <= choice.end <= @finish }
 
 // The deadline can't be met, even with every task done its fastest way.
 pub data TooSoon { deadline: Int, soonest: Int }
@@ -54,9 +55,7 @@ pub fn Tradeoffs.plan(self, deadline: Int) -> Plan fails TooSoon {
   }
 
   claim if succeeds { result.has_true_slacks(tasks) }
-  claim if succeeds {
-    every chain: List<Size> { result.has_chain(chain) == result.is_set_by(tasks, chain) }
-  }
+  claim if succeeds { result.has_true_chains(tasks) }
 
   claim if fails {
     every days: List<Int>, starts: List<Int> {
@@ -112,7 +111,7 @@ fn Project.plan_of(self, picks: [Size], lower_bound: Int, essential: Links) -> P
   claim result.cost == result.choices.sum(choice => choice.way.cost)
   claim result.finishes_with_last_task() and result.never_idles(@tasks)
   claim result.has_true_slacks(@tasks)
-  claim every chain: List<Size> { result.has_chain(chain) == result.is_set_by(@tasks, chain) }
+  claim result.has_true_chains(@tasks)
   claim result.cost == @network.picked_costs(picks).sum()
   claim every starts: List<Int>, deadline: Int {
     if @network.is_schedule(@network.picked_days(picks), starts, deadline) {
@@ -156,7 +155,7 @@ fn Project.plan_of(self, picks: [Size], lower_bound: Int, essential: Links) -> P
   proof schedules_agree(@network, @tasks, days, starts, finish)
   plan = Plan { choices, finish, cost, lower_bound, essential }
   proof slacks_are_true(@network, @tasks, plan, latest_ends)
-  proof chains_are_true(@network, @tasks, plan, latest_ends)
+  proof chains_are_true(@network, @tasks, plan)
   plan
 }
 

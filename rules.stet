@@ -103,18 +103,32 @@ pub spec fn Plan.has_true_slacks(self, tasks: [Task]) -> Bool {
     }
 }
 
-// The chain, given as positions, runs without a gap from day 0 to the finish, and has no room for
-// another task at either end or in between.
+// The chains that the plan has to give are just those that set its finish, or a task's end.
+pub spec fn Plan.has_true_chains(self, tasks: [Task]) -> Bool {
+  (every chain: List<Size> { @has_chain(chain) == @is_set_by(tasks, chain) })
+    and every last: Int, chain: List<Size> {
+      @has_chain_to(last, chain) == @sets_end_of(tasks, last, chain)
+    }
+}
+
+// The chain runs to the finish, and has no room for another task at its end.
 pub spec fn Plan.is_set_by(self, tasks: [Task], chain: [Size]) -> Bool {
+  last = chain.last() else return false
+  @sets_end_of(tasks, last, chain)
+    and @choices[last].end == @finish
+    and every task in tasks { not task.after.has(tasks[last].name) }
+}
+
+// The chain, given as positions, runs without a gap from day 0 to the end of the last task, and has
+// no room for another task at its start or in between.
+pub spec fn Plan.sets_end_of(self, tasks: [Task], last: Int, chain: [Size]) -> Bool {
   if chain.size == 0 or @choices.size != tasks.size or chain.any(n => n >= tasks.size) {
     return false
   }
 
-  last = chain[chain.size - 1]
   @choices[chain[0]].start == 0
     and tasks[chain[0]].after.size == 0
-    and @choices[last].end == @finish
-    and (every task in tasks { not task.after.has(tasks[last].name) })
+    and chain[chain.size - 1] == last
     and every place in 1..chain.size {
       directly_follows(tasks, chain[place], chain[place - 1])
         and @choices[chain[place]].start == @choices[chain[place - 1]].end

@@ -15,6 +15,21 @@ test "hurrying one chain brings another level with it" {
   expect tradeoffs.plan(7).chains().list() == [["dig", "walls", "floor"], ["dig", "pipes", "floor"]]
 }
 
+test "a task's end is set by chains that stop at it, and an unknown name gets none" {
+  plan = Project([
+    task("dig", [(2, 1)]),
+    task("pipes", [(4, 1)], ["dig"]),
+    task("sign off", [(0, 1)], ["pipes"]),
+    task("walls", [(9, 1)], ["dig"]),
+  ])
+    .solve()
+    .plan(20)
+
+  expect plan.chains_to("pipes")?.list() == [["dig", "pipes"]]
+  expect plan.chains_to("sign off")?.list() == [["dig", "pipes", "sign off"]]
+  expect plan.chains_to("roof") is none
+}
+
 expect Project([]).solve().plan(0).chains().count() == 0
 
 test "the first few of 2^100 chains come at once" {
@@ -26,9 +41,12 @@ test "the first few of 2^100 chains come at once" {
     }
   }
 
-  expect Project(tasks).solve().plan(100).chains().get(1) is some(second)
+  plan = Project(tasks).solve().plan(100)
+  expect plan.chains().get(1) is some(second)
     and second.size == 100
     and second[98..] == ["left 98", "right 99"]
+  expect plan.chains_to("left 90")?.get(1) is some(second)
+    and second[89..] == ["right 89", "left 90"]
 }
 
 test "the chains are those that trying every run of tasks gives" (seed: u32, flavor: Flavor) {
@@ -38,5 +56,9 @@ test "the chains are those that trying every run of tasks gives" (seed: u32, fla
     plan = tradeoffs.plan(point.days + Int(seed) % 2)
     ways = tasks.filter_map(given => plan.choice(given.name)?.way)
     expect plan.chains().list().sorted() == model.chains(tasks, ways).sorted()
+    for given in tasks {
+      expect plan.chains_to(given.name)?.list().sorted()
+        == model.chains_to(tasks, ways, given.name).sorted()
+    }
   }
 }

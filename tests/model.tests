@@ -75,20 +75,35 @@ pub fn random_tasks(seed: Int, count: Size, flavor: Flavor) -> List<Task> {
 
 // Every run of dependent tasks that takes the whole time, and that no other task could be added to.
 pub fn chains(tasks: [Task], ways: [Way]) -> List<List<Text>> {
-  var runs: List<(List<Text>, Int)> = [([], 0)], done = 0
-  while done < runs.size {
-    (names, days) = copy runs[done]
+  whole_time = finish(tasks, ways)
+  fullest(runs(tasks, ways).filter(run => run.1 == whole_time).map(run => run.0))
+}
+
+// The same for the runs that end with this task, and take until its end.
+pub fn chains_to(tasks: [Task], ways: [Way], last: Str) -> List<List<Text>> {
+  end = ends(tasks, ways).get(last) else panic("no task is named {last}")
+  fullest(runs(tasks, ways).filter(run => run.0.last() == last and run.1 == end).map(run => run.0))
+}
+
+// Every run of dependent tasks, and when it would end if its tasks waited for no others.
+fn runs(tasks: [Task], ways: [Way]) -> List<(List<Text>, Int)> {
+  var found = List<(List<Text>, Int)>(), done = 0
+  for index, task in tasks { found.push(([task.name], ways[index].days)) }
+  while done < found.size {
+    (names, days) = copy found[done]
     for index, task in tasks {
-      if names.last() is some(last) and not task.after.has(last) { continue }
-      runs.push((names + [task.name], days + ways[index].days))
+      if not task.after.has(names[names.size - 1]) { continue }
+      found.push((names + [task.name], days + ways[index].days))
     }
 
     done += 1
   }
 
-  whole_time = finish(tasks, ways)
-  longest = Set.of(runs.filter(run => run.0.size > 0 and run.1 == whole_time).map(run => run.0))
-  longest.keys().filter(names => {
-    not longest.any(other => other.size > names.size and names.all(name => other.has(name)))
+  found
+}
+
+fn fullest(all_runs: [List<Text>]) -> List<List<Text>> {
+  all_runs.filter(names => {
+    not all_runs.any(other => other.size > names.size and names.all(name => other.has(name)))
   })
 }
