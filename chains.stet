@@ -18,8 +18,8 @@ pub type Chains {
   }
   claim is_walk(@path, @pending, @names.size)
 
-// Every run of tasks, each waiting for the one before, that takes from day 0 to the finish. To
-// finish sooner, each of them has to be shortened.
+// Every run of tasks, each waiting for the one before, that takes from day 0, or from its first
+// task's not-before day, to the finish. To finish sooner, each of them has to be shortened.
 pub fn Plan.chains(self) -> Chains {
   claim never panics
   claim terminates
@@ -135,7 +135,7 @@ fn Plan.first_steps(self, marks: [Bool]) -> List<(Size, Size)> {
 
   var steps = List<(Size, Size)>()
   for task, is_marked in reverse marks {
-    if is_marked and @essential[task].is_empty() { steps.push((task, 0)) }
+    if is_marked and @may_begin[task] { steps.push((task, 0)) }
   }
 
   steps

@@ -1,9 +1,7 @@
 // Why the chains that a plan gives are just those that set its finish, or a task's end.
 part of sooner
 
-spec fn Plan.opens_chain(self, task: Int) -> Bool {
-  0 <= task < @choices.size and @essential[task].size == 0
-}
+spec fn Plan.opens_chain(self, task: Int) -> Bool { 0 <= task < @choices.size and @may_begin[task] }
 
 spec fn Plan.holds_up(self, need: Int, task: Int) -> Bool {
   0 <= need < task < @choices.size
@@ -143,13 +141,22 @@ spec fn Plan.has_times_of(self, after: [List<Size>]) -> Bool {
   links.are_ordered(after)
     and links.are_essential(@essential, after)
     and every n, choice in @choices {
-      (after[n].size > 0 or choice.start == 0)
-        and every need in after[n] { @choices[need].end <= choice.start }
+      every need in after[n] { @choices[need].end <= choice.start }
     }
 }
 
+spec fn Plan.begins_chains_for(self, tasks: [Task]) -> Bool {
+  tasks.size == @choices.size and every n, task in tasks {
+    @may_begin[n]
+      == (@choices[n].start == max(task.not_before, 0)
+        and (@essential[n].size == 0 or task.not_before > 0))
+  }
+}
+
 proof fn chains_are_true(network: Network, tasks: [Task], plan: Plan) {
-  require has_same_links(network.after, tasks), plan.has_times_of(network.after)
+  require has_same_links(network.after, tasks),
+    plan.has_times_of(network.after),
+    plan.begins_chains_for(tasks)
   claim plan.has_true_chains(tasks)
 
   prove every last: Int, chain: List<Size> {
@@ -167,7 +174,7 @@ proof fn chains_are_true(network: Network, tasks: [Task], plan: Plan) {
 }
 
 proof fn runs_agree(after: [List<Size>], tasks: [Task], plan: Plan, last: Int, chain: [Size]) {
-  require has_same_links(after, tasks), plan.has_times_of(after)
+  require has_same_links(after, tasks), plan.has_times_of(after), plan.begins_chains_for(tasks)
   claim plan.has_chain_to(last, chain) == plan.sets_end_of(tasks, last, chain)
 
   if chain.size > 0 and every task in chain { task < tasks.size } {

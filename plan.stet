@@ -14,9 +14,11 @@ pub type Plan {
   // No plan that meets the same deadline costs less than this.
   pub readonly lower_bound: Int,
 
-  // The dependencies that chains follow.
+  // The dependencies that chains follow, and whether one may begin at each task.
   essential: Links,
+  may_begin: List<Bool>,
 }
+  claim @may_begin.size == @choices.size
   claim @essential.size == @choices.size and links.are_ordered(@essential)
   claim every needs in @essential { links.are_ascending(needs) }
   claim every choice in @choices { choice.start <= choice.end <= @finish }
@@ -30,7 +32,7 @@ TooSoon is Shown {
   }
 }
 
-// A plan that starts on day 0 and finishes by the deadline, for no more than the curve says.
+// A plan that keeps every date and finishes by the deadline, for no more than the curve says.
 pub fn Tradeoffs.plan(self, deadline: Int) -> Plan fails TooSoon {
   spec tasks = @project.tasks
 
@@ -67,7 +69,7 @@ pub fn Tradeoffs.plan(self, deadline: Int) -> Plan fails TooSoon {
     refusal.deadline == deadline and is_soonest(tasks, refusal.soonest)
   }
 
-  proof table.price_is_least(@breakdown.found(), deadline)
+  proof table.price_is_least(@solution.found(), deadline)
   proof later_is_possible(tasks, @soonest, deadline)
   if deadline < @soonest { fail TooSoon { deadline, soonest: @soonest } }
 
@@ -82,11 +84,11 @@ fn Tradeoffs.picks(self, deadline: Int) -> List<Size> {
 
   claim never panics
   claim terminates
-  claim @project.network.achieves(result, deadline, table.price(@breakdown.rows(), deadline))
+  claim @project.network.achieves(result, deadline, table.price(@solution.rows(), deadline))
   claim @project.network.is_unhurried(result, deadline)
 
   // Tables that were rounded can leave days unused, which easing takes up.
-  var picks = @breakdown.picks(@project.network, deadline)
+  var picks = @solution.picks(@project.network, deadline)
   @project.network.ease(edit picks, deadline)
   picks
 }
@@ -153,7 +155,11 @@ fn Project.plan_of(self, picks: [Size], lower_bound: Int, essential: Links) -> P
     and choices.map(choice => choice.start) == starts
   prove @network.is_schedule(days, starts, finish)
   proof schedules_agree(@network, @tasks, days, starts, finish)
-  plan = Plan { choices, finish, cost, lower_bound, essential }
+  may_begin = List.filled_by(starts.size, task => {
+    essential[task].is_empty() or (starts[task] > 0 and starts[task] == @tasks[task].not_before)
+  })
+
+  plan = Plan { choices, finish, cost, lower_bound, essential, may_begin }
   proof slacks_are_true(@network, @tasks, plan, latest_ends)
   proof chains_are_true(@network, @tasks, plan)
   plan

@@ -13,7 +13,7 @@ proof fn schedules_agree(
   starts: [Int],
   deadline: Int,
 ) {
-  require has_same_links(network.after, tasks)
+  require has_same_links(network.after, tasks), has_same_dates(network, tasks)
   claim meets_deadline(tasks, days, starts, deadline) == network.is_schedule(days, starts, deadline)
 }
 
@@ -31,7 +31,8 @@ proof fn stays_unhurried(
 }
 
 proof fn slacks_are_true(network: Network, tasks: [Task], plan: Plan, ends: [Int]) {
-  require has_same_links(network.after, tasks), network.never_idles(plan.days(), plan.starts())
+  require has_same_links(network.after, tasks), has_same_dates(network, tasks)
+  require network.never_idles(plan.days(), plan.starts())
   require network.is_schedule(plan.days(), plan.starts(), plan.finish)
   require network.are_latest_ends(plan.days(), ends, plan.finish)
   require every n, choice in plan.choices {

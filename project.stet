@@ -1,15 +1,24 @@
 // The tasks that a caller gives, and the checks on them.
 part of sooner
 
-// The most that a project's days, or its costs, may add up to, taking each task's largest. It
-// leaves room in an Int for the solver's sums and differences.
+// The most that a project's days, or its costs, may add up to, taking each task's largest, and
+// counting the days from its latest not-before day. It leaves room in an Int for the solver's sums
+// and differences.
 pub const max_total = network.max_total
 
 // One way to do a task. Days and costs are whole numbers of any unit, such as hours and cents.
 pub data Way { name: Text = "", days: Int, cost: Int }
 
-// `after` names the tasks that must finish before this one starts.
-pub data Task { name: Text, ways: List<Way>, after: List<Text> = [] }
+pub data Task {
+  name: Text,
+  ways: List<Way>,
+
+  // The names of the tasks that must finish before this one starts.
+  after: List<Text> = [],
+
+  // The first day on which it may start. A day of 0 or less changes nothing.
+  not_before: Int = 0,
+}
 
 pub type Problem =
   | repeated_name(Text)
@@ -64,6 +73,7 @@ pub fn Project.new(tasks: [Task]) -> Project fails Problem {
   network = Network {
     after: numbered_dependencies(sorted),
     ways: sorted.map(task => task.ways.map(way => Row { days: way.days, cost: way.cost })),
+    dates: sorted.map(task => Dates { not_before: max(task.not_before, 0) }),
   }
 
   proof mirror_is_valid(network, sorted)
@@ -94,11 +104,12 @@ fn check_ways(tasks: [Task]) fails Problem {
   claim if fails problem { has_problem(tasks, problem) }
   claim if succeeds { has_usable_ways(tasks) }
 
-  var total_days: i128 = 0, total_cost: i128 = 0
+  var total_days: i128 = 0, total_cost: i128 = 0, latest_date = 0
   for done, task in tasks {
     invariant has_usable_ways(tasks[..done])
     invariant 0 <= total_days and total_days == tasks[..done].sum(each_task => most_days(each_task))
     invariant 0 <= total_cost and total_cost == tasks[..done].sum(each_task => most_cost(each_task))
+    invariant latest_date == latest_not_before(tasks[..done])
 
     if task.ways.is_empty() { fail :no_ways(task.name) }
     if task.ways.any(way => way.days < 0) { fail :negative_days(task.name) }
@@ -113,7 +124,8 @@ fn check_ways(tasks: [Task]) fails Problem {
 
     total_days += days
     total_cost += cost
-    if total_days > max_total { fail :too_many_days }
+    latest_date = max(latest_date, task.not_before)
+    if total_days + latest_date > max_total { fail :too_many_days }
     if total_cost > max_total { fail :too_costly }
   }
 }

@@ -5,7 +5,7 @@ spec fn has_usable_ways(tasks: [Task]) -> Bool {
   (every task in tasks {
     task.ways.size > 0 and every way in task.ways { way.days >= 0 }
   })
-    and tasks.sum(task => most_days(task)) <= max_total
+    and latest_not_before(tasks) + tasks.sum(task => most_days(task)) <= max_total
     and tasks.sum(task => most_cost(task)) <= max_total
 }
 
@@ -20,16 +20,24 @@ spec fn are_in_order(tasks: [Task]) -> Bool {
   }
 }
 
-// The network has the same ways as the tasks, and its links are their names turned into positions.
+// The network has the same ways and dates as the tasks, and its links are their names turned into
+// positions.
 spec fn mirrors(network: Network, tasks: [Task]) -> Bool {
   network.ways.size == tasks.size
     and has_same_links(network.after, tasks)
+    and has_same_dates(network, tasks)
     and every n in 0..tasks.size {
       network.ways[n].size == tasks[n].ways.size and every k in 0..tasks[n].ways.size {
         network.ways[n][k].days == tasks[n].ways[k].days
           and network.ways[n][k].cost == tasks[n].ways[k].cost
       }
     }
+}
+
+spec fn has_same_dates(network: Network, tasks: [Task]) -> Bool {
+  network.dates.size == tasks.size and every n, task in tasks {
+    network.dates[n].not_before == max(task.not_before, 0) and network.dates[n].due is none
+  }
 }
 
 spec fn has_same_links(after: [List<Size>], tasks: [Task]) -> Bool {

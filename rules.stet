@@ -14,7 +14,7 @@ pub spec fn has_problem(tasks: [Task], problem: Problem) -> Bool {
     :unknown_task(name, missing) => waits_for(tasks, name, missing)
       and every task in tasks { task.name != missing }
     :cycle(names) => is_circle(tasks, names)
-    :too_many_days => tasks.sum(task => most_days(task)) > max_total
+    :too_many_days => latest_not_before(tasks) + tasks.sum(task => most_days(task)) > max_total
     :too_costly => tasks.sum(task => most_cost(task)) > max_total
   }
 }
@@ -31,19 +31,23 @@ pub spec fn waits_for(tasks: [Task], name: Str, need: Str) -> Bool {
   }
 }
 
+pub spec fn latest_not_before(tasks: [Task]) -> Int { largest(tasks.map(task => task.not_before)) }
 pub spec fn most_days(task: Task) -> Int { largest(task.ways.map(way => way.days)) }
 pub spec fn most_cost(task: Task) -> Int { largest(task.ways.map(way => max(way.cost, -way.cost))) }
 
-// If task n takes days[n] and starts on starts[n], nothing starts before day 0 or before a task
-// that it comes after has ended, and everything has ended by the deadline.
+// If task n takes days[n] and starts on starts[n], nothing starts before day 0, before its
+// not-before day or before a task that it comes after has ended, and everything has ended by the
+// deadline.
 pub spec fn meets_deadline(tasks: [Task], days: [Int], starts: [Int], deadline: Int) -> Bool {
   days.size == tasks.size
     and starts.size == tasks.size
     and deadline >= 0
     and every n in 0..tasks.size {
-      starts[n] >= 0 and starts[n] + days[n] <= deadline and every other in 0..tasks.size {
-        if tasks[n].after.has(tasks[other].name) { starts[other] + days[other] <= starts[n] }
-      }
+      starts[n] >= max(tasks[n].not_before, 0)
+        and starts[n] + days[n] <= deadline
+        and every other in 0..tasks.size {
+          if tasks[n].after.has(tasks[other].name) { starts[other] + days[other] <= starts[n] }
+        }
     }
 }
 
@@ -83,10 +87,10 @@ pub spec fn Plan.finishes_with_last_task(self) -> Bool {
     and (@finish == 0 or any choice in @choices { choice.end == @finish })
 }
 
-// Each task starts on day 0, or just as one that it comes after ends.
+// Each task starts on day 0, on its not-before day, or just as one that it comes after ends.
 pub spec fn Plan.never_idles(self, tasks: [Task]) -> Bool {
   @choices.size == tasks.size and every n in 0..tasks.size {
-    @choices[n].start == 0 or any other in 0..n {
+    @choices[n].start == max(tasks[n].not_before, 0) or any other in 0..n {
       tasks[n].after.has(tasks[other].name) and @choices[other].end == @choices[n].start
     }
   }
@@ -119,15 +123,17 @@ pub spec fn Plan.is_set_by(self, tasks: [Task], chain: [Size]) -> Bool {
     and every task in tasks { not task.after.has(tasks[last].name) }
 }
 
-// The chain, given as positions, runs without a gap from day 0 to the end of the last task, and has
-// no room for another task at its start or in between.
+// The chain, given as positions, runs without a gap to the end of the last task, and has no room
+// for another task in between. It begins on day 0 with a task that waits for none, or with a task
+// that starts on its not-before day.
 pub spec fn Plan.sets_end_of(self, tasks: [Task], last: Int, chain: [Size]) -> Bool {
   if chain.size == 0 or @choices.size != tasks.size or chain.any(n => n >= tasks.size) {
     return false
   }
 
-  @choices[chain[0]].start == 0
-    and tasks[chain[0]].after.size == 0
+  first = tasks[chain[0]]
+  @choices[chain[0]].start == max(first.not_before, 0)
+    and (first.after.size == 0 or first.not_before > 0)
     and chain[chain.size - 1] == last
     and every place in 1..chain.size {
       directly_follows(tasks, chain[place], chain[place - 1])

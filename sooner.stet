@@ -5,11 +5,11 @@ pub module
 
 part project, tradeoffs, plan, chains, rules, project_lemmas, plan_lemmas, chains_lemmas
 
-import ./solver/breakdown { Breakdown, stays_sound }
 import ./solver/links { Links }
 import ./solver/network {
-  Network, Row, are_small, dearest, finish_of, largest, longest, none_finishes_sooner,
+  Dates, Network, Row, are_small, dearest, finish_of, largest, longest, none_finishes_sooner,
   picks_are_small, schedules_lie_between,
 }
 import ./solver/order
+import ./solver/solution { Solution, stays_sound }
 import ./solver/table

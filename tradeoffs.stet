@@ -19,13 +19,13 @@ pub data Limits {
 pub type Tradeoffs {
   pub readonly project: Project,
   essential: Links,
-  breakdown: Breakdown,
+  solution: Solution,
   soonest: Int,
 }
   claim links.are_essential(@essential, @project.network.after)
-  claim @breakdown.is_sound(@project.network) and is_soonest(@project.tasks, @soonest)
-  claim @breakdown.rows().first()?.days == @soonest
-    and @breakdown.floor_rows().first()?.days == @soonest
+  claim @solution.is_sound(@project.network) and is_soonest(@project.tasks, @soonest)
+  claim @solution.rows().first()?.days == @soonest
+    and @solution.floor_rows().first()?.days == @soonest
 
 // The project can be done within `days` for `cost`, and can't for less than `lower_bound`.
 // `days_saved` and `extra_cost` compare it with the point before, and are 0 for the first.
@@ -35,17 +35,17 @@ pub fn Project.solve(self, limits: Limits = Limits {}) -> Tradeoffs {
   claim result.project.tasks == @tasks
 
   essential = links.essential(@network.after)
-  network = Network { after: essential, ways: @network.ways }
-  breakdown = Breakdown(network, limits.effort, limits.resolution)
-  proof stays_sound(breakdown, network, @network)
+  network = Network { ..@network, after: essential }
+  solution = Solution(network, limits.effort, limits.resolution)
+  proof stays_sound(solution, network, @network)
 
   // It isn't proved that the shape adds no needless links, so this is checked.
   soonest = @soonest()
-  if breakdown.found().fastest().days != soonest or breakdown.floor().fastest().days != soonest {
+  if solution.found().fastest().days != soonest or solution.floor().fastest().days != soonest {
     panic("the tables don't reach the soonest finish")
   }
 
-  Tradeoffs { project: self, essential, breakdown, soonest }
+  Tradeoffs { project: self, essential, solution, soonest }
 }
 
 // The points at which the cost changes, from the cheapest to the soonest possible finish.
@@ -62,10 +62,10 @@ pub fn Tradeoffs.curve(self) -> List<Point> {
       and result[n].extra_cost > 0
   }
 
-  proof table.rows_are_ordered(@breakdown.found())
-  var points = List<Point>(), before = @breakdown.found().cheapest()
-  spec rows = @breakdown.rows()
-  for at, row in reverse @breakdown.found().rows {
+  proof table.rows_are_ordered(@solution.found())
+  var points = List<Point>(), before = @solution.found().cheapest()
+  spec rows = @solution.rows()
+  for at, row in reverse @solution.found().rows {
     invariant points.size == rows.size - at and before == rows[min(at, rows.size - 1)]
     invariant every n, point in points {
       own = rows[rows.size - 1 - n]
@@ -94,7 +94,7 @@ pub fn Tradeoffs.curve(self) -> List<Point> {
 pub fn Tradeoffs.is_exact(self) -> Bool {
   claim never panics
 
-  @breakdown.floor() == @breakdown.found()
+  @solution.floor() == @solution.found()
 }
 
 fn Tradeoffs.lower_bound(self, deadline: Int) -> Int {
@@ -102,10 +102,10 @@ fn Tradeoffs.lower_bound(self, deadline: Int) -> Int {
 
   claim never panics
 
-  @breakdown.floor().within(deadline)?.cost else never
+  @solution.floor().within(deadline)?.cost else never
 }
 
 // The solver's table has this row.
 pub spec fn Tradeoffs.offers(self, days: Int, cost: Int) -> Bool {
-  any row in @breakdown.rows() { row.days == days and row.cost == cost }
+  any row in @solution.rows() { row.days == days and row.cost == cost }
 }

@@ -1,8 +1,11 @@
 // Solves a network that has dates. The tasks between the dates form blocks, each with a breakdown
 // of its own, and the dates are kept in an outline that has one task for each block.
+part blocks_lemmas
+
 import ./breakdown { Breakdown }
 import ./grouping
-import ./network { Dates, Network }
+import ./links { Links, Timetable, Window }
+import ./network { Dates, Network, Row }
 import ./outline
 import ./partition { Partition }
 import ./search { Traced }
@@ -11,11 +14,24 @@ import ./table { Table }
 // Some of the tasks, without their dates.
 type Block { network: Network, breakdown: Breakdown }
 
-// `traced` picks a row of each block's table.
-pub type Blocks { partition: Partition, blocks: List<Block>, traced: Traced }
+pub type Blocks {
+  partition: Partition,
+  blocks: List<Block>,
+
+  // Its picks are a row of each block's table.
+  traced: Traced,
+
+  // The network that those picks are for, and the links that the blocks were made from.
+  outline: ProofOnly<Network>,
+  after: ProofOnly<Links>,
+}
 
 // `network.after` has to hold only essential links, and the fastest ways have to keep the due days.
 pub fn Blocks.new(network: Network, effort: Int, resolution: Int) -> Blocks {
+  proved require network.after.size == network.ways.size
+
+  claim result.is_sound(network)
+
   partition = grouping.between_dates(network)
   blocks = List.filled_by(partition.sets.size, set => {
     undated = Network { ..network.only(partition, set), dates: [] }
@@ -29,7 +45,8 @@ pub fn Blocks.new(network: Network, effort: Int, resolution: Int) -> Blocks {
   }
 
   lowest = Network { ..found, ways: blocks.map(block => block.breakdown.floor().rows) }
-  Blocks { partition, blocks, traced: outline.trace_tradeoffs(found, lowest, effort, resolution) }
+  traced = outline.trace_tradeoffs(found, lowest, effort, resolution)
+  Blocks { partition, blocks, traced, outline: proof_only(found), after: proof_only(network.after) }
 }
 
 // The other sets that any task of this one waits for.
@@ -53,7 +70,13 @@ pub fn Blocks.found(self) -> read Table { @traced.found }
 pub fn Blocks.floor(self) -> read Table { @traced.floor }
 
 // A way for each task, at no more than `found` charges for the deadline.
-pub fn Blocks.picks(self, deadline: Int) -> List<Size> {
+pub fn Blocks.picks(self, network: ProofOnly<Network>, deadline: Int) -> List<Size> {
+  proved require @is_sound(network), @found().rows[0].days <= deadline
+
+  claim never panics
+  claim terminates
+  claim network.achieves(result, deadline, table.price(@found().rows, deadline))
+
   rows = @traced.picks[@traced.found.position_within(deadline) else never]
   inner = List.filled_by(@blocks.size, set => @blocks[set].picks(rows[set]))
   List.filled_by(@partition.set_of.size, task => {
@@ -63,4 +86,19 @@ pub fn Blocks.picks(self, deadline: Int) -> List<Size> {
 
 fn Block.picks(self, row: Size) -> List<Size> {
   @breakdown.picks(@network, @breakdown.found().rows[row].days)
+}
+
+// The claims above are written in terms of these definitions.
+
+// The blocks and the outline have all of the network's tasks, links and dates, and every row of
+// every table can be had.
+pub spec fn Blocks.is_sound(self, network: Network) -> Bool {
+  network.after.size == network.ways.size
+    and @divides(network.ways)
+    and @has_links()
+    and (every times: Timetable {
+      if times.keeps(@after) { times.keeps(network.after) }
+    })
+    and (every task, set in @partition.set_of { @outline.is_stricter(set, network, task) })
+    and @outline.achieves_each(@traced.picks, @traced.found.rows)
 }

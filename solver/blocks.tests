@@ -11,7 +11,7 @@ test "the table is the true one, and each row leads back to picks that keep the 
   blocks = Blocks(network, Int.max_value(), 100)
   expect blocks.found() == samples.true_table(network) and blocks.floor() == blocks.found()
   for row in blocks.found().rows {
-    picks = blocks.picks(row.days)
+    picks = blocks.picks(proof_only(network), row.days)
     expect samples.outcome(network, picks) == row and samples.keeps_due_days(network, picks)
   }
 }
@@ -20,7 +20,7 @@ test "coarse tables still keep their promises" (seed: u32, effort: u8, resolutio
   network = sample(seed, 100)
   blocks = Blocks(network, Int(effort) * 16, Int(resolution) % 4 + 1)
   for row in blocks.found().rows {
-    picks = blocks.picks(row.days)
+    picks = blocks.picks(proof_only(network), row.days)
     outcome = samples.outcome(network, picks)
     expect outcome.days <= row.days and outcome.cost <= row.cost
     expect samples.keeps_due_days(network, picks)

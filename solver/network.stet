@@ -371,6 +371,12 @@ pub spec fn Network.has_no_dates(self) -> Bool {
   every dates in @dates { dates.not_before == 0 and dates.due is none }
 }
 
+// Keeping this task's dates keeps those of the other network's task.
+pub spec fn Network.is_stricter(self, task: Int, other: Network, other_task: Int) -> Bool {
+  @not_before(task) >= other.not_before(other_task)
+    and if other.due(other_task) is some(due) { @due(task) is some(own) and own <= due }
+}
+
 pub spec fn Network.is_in_time(self, task: Int, end: Int, deadline: Int) -> Bool {
   end <= deadline and if @due(task) is some(due) { end <= due }
 }

@@ -50,7 +50,14 @@ test "the first few of 2^100 chains come at once" {
 }
 
 test "the chains are those that trying every run of tasks gives" (seed: u32, flavor: Flavor) {
-  tasks = model.random_tasks(seed, Int(seed) % 11, flavor)
+  expect_true_chains(model.random_tasks(seed, Int(seed) % 11, flavor), seed)
+}
+
+test "so are the chains of a project with dates" (seed: u32, flavor: Flavor) {
+  expect_true_chains(model.random_dated_tasks(seed, Int(seed) % 11, flavor), seed)
+}
+
+fn expect_true_chains(tasks: [Task], seed: u32) {
   tradeoffs = Project(tasks).solve()
   for point in tradeoffs.curve() {
     plan = tradeoffs.plan(point.days + Int(seed) % 2)

@@ -9,8 +9,8 @@ pub fn ends(tasks: [Task], ways: [Way]) -> Map<Text, Int> {
   while found.size < tasks.size {
     for index, task in tasks {
       if found.has(task.name) or not task.after.all(name => found.has(name)) { continue }
-      start = task.after.filter_map(name => found.get(name)).max() else 0
-      found[task.name] = start + ways[index].days
+      ready = task.after.filter_map(name => found.get(name)).max() else 0
+      found[task.name] = max(ready, task.not_before) + ways[index].days
     }
   }
 
@@ -73,27 +73,55 @@ pub fn random_tasks(seed: Int, count: Size, flavor: Flavor) -> List<Task> {
   tasks
 }
 
-// Every run of dependent tasks that takes the whole time, and that no other task could be added to.
+// The same, with dates on some of them. Many fall just where a task could start or end.
+pub fn random_dated_tasks(seed: Int, count: Size, flavor: Flavor) -> List<Task> {
+  var rng = random.new(seed + 1), tasks = random_tasks(seed, count, flavor)
+  some_ends = ends(tasks, random_ways(tasks, edit rng)).values()
+  for edit task in tasks {
+    if rng.chance(0.3) {
+      task.not_before = some_ends[rng.below(count)] + rng.between(-2, 1)
+    }
+  }
+
+  tasks
+}
+
+fn random_ways(tasks: [Task], edit rng: random.Rng) -> List<Way> {
+  tasks.map(task => task.ways[rng.below(task.ways.size)])
+}
+
+// Every run of dependent tasks that takes until the finish, and that no other task could be added
+// to.
 pub fn chains(tasks: [Task], ways: [Way]) -> List<List<Text>> {
   whole_time = finish(tasks, ways)
-  fullest(runs(tasks, ways).filter(run => run.1 == whole_time).map(run => run.0))
+  fullest(runs(tasks, ways).filter(run => run.end == whole_time))
 }
 
 // The same for the runs that end with this task, and take until its end.
 pub fn chains_to(tasks: [Task], ways: [Way], last: Str) -> List<List<Text>> {
   end = ends(tasks, ways).get(last) else panic("no task is named {last}")
-  fullest(runs(tasks, ways).filter(run => run.0.last() == last and run.1 == end).map(run => run.0))
+  fullest(runs(tasks, ways).filter(run => run.names.last() == last and run.end == end))
 }
 
-// Every run of dependent tasks, and when it would end if its tasks waited for no others.
-fn runs(tasks: [Task], ways: [Way]) -> List<(List<Text>, Int)> {
-  var found = List<(List<Text>, Int)>(), done = 0
-  for index, task in tasks { found.push(([task.name], ways[index].days)) }
+// Dependent tasks, and when they'd end if they waited for nothing else. They begin on day 0, or on
+// the not-before day of the first, whose name is then in `from_date_of`.
+type Run { names: List<Text>, end: Int, from_date_of: Text? = none }
+
+fn runs(tasks: [Task], ways: [Way]) -> List<Run> {
+  var found = List<Run>(), done = 0
+  for index, task in tasks {
+    alone = Run { names: [task.name], end: ways[index].days }
+    found.push(alone)
+    if task.not_before > 0 {
+      found.push(Run { ..alone, end: task.not_before + alone.end, from_date_of: task.name })
+    }
+  }
+
   while done < found.size {
-    (names, days) = copy found[done]
+    run = copy found[done]
     for index, task in tasks {
-      if not task.after.has(names[names.size - 1]) { continue }
-      found.push((names + [task.name], days + ways[index].days))
+      if not task.after.has(run.names[run.names.size - 1]) { continue }
+      found.push(Run { ..run, names: run.names + [task.name], end: run.end + ways[index].days })
     }
 
     done += 1
@@ -102,8 +130,12 @@ fn runs(tasks: [Task], ways: [Way]) -> List<(List<Text>, Int)> {
   found
 }
 
-fn fullest(all_runs: [List<Text>]) -> List<List<Text>> {
-  all_runs.filter(names => {
-    not all_runs.any(other => other.size > names.size and names.all(name => other.has(name)))
-  })
+fn fullest(all_runs: [Run]) -> List<List<Text>> {
+  all_runs.filter(run => not all_runs.any(other => other.extends(run))).map(run => run.names)
+}
+
+fn Run.extends(self, other: Run) -> Bool {
+  @from_date_of == other.from_date_of
+    and @names.size > other.names.size
+    and other.names.all(name => @names.has(name))
 }

@@ -73,9 +73,17 @@ fn expect_sound(tasks: [Task], plan: Plan, deadline: Int) {
 }
 
 test "every deadline gets the cheapest plan that there is" (seed: u32, flavor: Flavor) {
-  tasks = model.random_tasks(seed, Int(seed) % 7, flavor)
+  expect_cheapest_plans(model.random_tasks(seed, Int(seed) % 7, flavor))
+}
+
+test "every deadline gets the cheapest plan that keeps the dates" (seed: u32, flavor: Flavor) {
+  expect_cheapest_plans(model.random_dated_tasks(seed, Int(seed) % 8, flavor))
+}
+
+fn expect_cheapest_plans(tasks: [Task]) {
   tradeoffs = Project(tasks).solve()
   truth = model.curve(tasks)
+  expect tradeoffs.is_exact() and tradeoffs.curve().map(point => (point.days, point.cost)) == truth
   for deadline in truth.flat_map(((days, _)) => [days - 1, days, days + 1]) {
     (days, cost) = truth.first_where(best => best.0 <= deadline) else {
       expect tradeoffs.plan(deadline) fails TooSoon { .. }
