@@ -2,7 +2,7 @@
 part of sooner
 
 // How and when to do one task. It starts as soon as it can, and could slip by `slack` days without
-// delaying the plan's finish.
+// delaying the plan's finish or making any task miss its due day.
 pub data Choice { task: Text, way: Way, start: Int, end: Int, slack: Int }
 
 pub type Plan {
@@ -11,7 +11,7 @@ pub type Plan {
   pub readonly finish: Int,
   pub readonly cost: Int,
 
-  // No plan that meets the same deadline costs less than this.
+  // No plan that keeps the dates and meets the same deadline costs less than this.
   pub readonly lower_bound: Int,
 
   // The dependencies that chains follow, and whether one may begin at each task.

@@ -18,6 +18,18 @@ pub data Task {
 
   // The first day on which it may start. A day of 0 or less changes nothing.
   not_before: Int = 0,
+
+  // The last day on which it may end.
+  due: Int? = none,
+}
+
+// A task that can't end by its due day, even with every task done its fastest way.
+pub data Overdue { task: Text, due: Int, soonest: Int }
+
+Overdue is Shown {
+  fn text(self) -> Text {
+    "'{@task}' is due on day {@due}, but can't end before day {@soonest}"
+  }
 }
 
 pub type Problem =
@@ -28,6 +40,7 @@ pub type Problem =
   | cycle(List<Text>)         // Each of these waits for the next, and the last for the first.
   | too_many_days
   | too_costly
+  | impossible_dates(List<Overdue>)  // In the order of a plan's choices.
 
 Problem is Shown {
   fn text(self) -> Text {
@@ -39,6 +52,7 @@ Problem is Shown {
       :cycle(names) => "these tasks wait for each other in a circle: {names.join(", ")}"
       :too_many_days => "the tasks' days could add up to more than {max_total}"
       :too_costly => "the tasks' costs could add up to more than {max_total}"
+      :impossible_dates(late) => late.map(overdue => "{overdue}").join("; ")
     }
   }
 }
@@ -46,7 +60,7 @@ Problem is Shown {
 // Tasks that can all be done. They keep the order that they were given in, except that a task is
 // moved ahead of the first one that waits for it.
 pub type Project { pub readonly tasks: List<Task>, network: Network }
-  claim mirrors(@network, @tasks) and @network.is_valid()
+  claim mirrors(@network, @tasks) and @network.is_valid() and @network.can_keep_dates()
 
 pub fn Project.new(tasks: [Task]) -> Project fails Problem {
   claim never panics
@@ -56,6 +70,11 @@ pub fn Project.new(tasks: [Task]) -> Project fails Problem {
   claim if fails problem { has_problem(tasks, problem) }
   claim if succeeds {
     every problem: Problem { not has_problem(tasks, problem) }
+  }
+
+  // Impossible dates are only named if nothing else is wrong.
+  claim if fails named {
+    if named is :impossible_dates(_) { has_only_date_problems(tasks) }
   }
 
   claim if succeeds {
@@ -69,15 +88,38 @@ pub fn Project.new(tasks: [Task]) -> Project fails Problem {
   check_ways(tasks)
   sorted = in_order(tasks)
   proof stay_usable(tasks, sorted)
-  proof has_no_problem(tasks, sorted)
+  proof has_no_other_problem(tasks, sorted)
   network = Network {
     after: numbered_dependencies(sorted),
     ways: sorted.map(task => task.ways.map(way => Row { days: way.days, cost: way.cost })),
-    dates: sorted.map(task => Dates { not_before: max(task.not_before, 0) }),
+    dates: sorted.map(task => Dates { not_before: max(task.not_before, 0), due: task.due }),
   }
 
   proof mirror_is_valid(network, sorted)
+  late = overdue_in(sorted, network)
+  proof overdue_in_any_order(sorted, tasks, late)
+  if not late.is_empty() { fail :impossible_dates(late) }
+
   Project { tasks: sorted, network }
+}
+
+fn overdue_in(tasks: [Task], network: Network) -> List<Overdue> {
+  proved require mirrors(network, tasks), network.is_valid()
+
+  claim never panics
+  claim are_all_overdue(tasks, result)
+  claim if result.is_empty() { network.can_keep_dates() }
+
+  ends = network.soonest_ends()
+  proof ends_are_soonest(network, tasks, ends)
+  var late = List<Overdue>()
+  for index, task in tasks {
+    if task.due is some(due) and due < ends[index] {
+      late.push(Overdue { task: task.name, due, soonest: ends[index] })
+    }
+  }
+
+  late
 }
 
 fn in_order(tasks: [Task]) -> List<Task> fails Problem {

@@ -36,7 +36,7 @@ spec fn mirrors(network: Network, tasks: [Task]) -> Bool {
 
 spec fn has_same_dates(network: Network, tasks: [Task]) -> Bool {
   network.dates.size == tasks.size and every n, task in tasks {
-    network.dates[n].not_before == max(task.not_before, 0) and network.dates[n].due is none
+    network.dates[n].not_before == max(task.not_before, 0) and network.dates[n].due == task.due
   }
 }
 
@@ -90,12 +90,14 @@ proof fn stay_usable(tasks: [Task], sorted: [Task]) {
   claim has_usable_ways(sorted) and has_unique_names(sorted)
 }
 
-proof fn has_no_problem(tasks: [Task], sorted: [Task]) {
+proof fn has_no_other_problem(tasks: [Task], sorted: [Task]) {
   require is_permutation(sorted, tasks), are_in_order(sorted), has_unique_names(sorted)
   require has_usable_ways(tasks), has_unique_names(tasks)
-  claim every problem: Problem { not has_problem(tasks, problem) }
+  claim has_only_date_problems(tasks)
 
-  prove every problem: Problem { not has_problem(tasks, problem) } by {
+  prove every problem: Problem {
+    problem is :impossible_dates(_) or not has_problem(tasks, problem)
+  } by {
     if problem is :cycle(names) and is_circle(tasks, names) {
       none_is_on_circle(sorted, names, sorted.size)
     }
@@ -126,4 +128,16 @@ proof fn mirror_is_valid(network: Network, tasks: [Task]) {
   }
 
   prove network.ways.map(ways => longest(ways)) == tasks.map(task => most_days(task))
+}
+
+proof fn ends_are_soonest(network: Network, tasks: [Task], ends: [Int]) {
+  require mirrors(network, tasks), network.are_soonest_ends(ends)
+  claim every n in 0..tasks.size {
+    every day: Int { can_end_by(tasks, tasks[n].name, day) == (ends[n] <= day) }
+  }
+}
+
+proof fn overdue_in_any_order(sorted: [Task], tasks: [Task], late: [Overdue]) {
+  require is_permutation(sorted, tasks), are_all_overdue(sorted, late)
+  claim are_all_overdue(tasks, late)
 }

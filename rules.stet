@@ -16,6 +16,7 @@ pub spec fn has_problem(tasks: [Task], problem: Problem) -> Bool {
     :cycle(names) => is_circle(tasks, names)
     :too_many_days => latest_not_before(tasks) + tasks.sum(task => most_days(task)) > max_total
     :too_costly => tasks.sum(task => most_cost(task)) > max_total
+    :impossible_dates(late) => late.size > 0 and are_all_overdue(tasks, late)
   }
 }
 
@@ -35,10 +36,47 @@ pub spec fn latest_not_before(tasks: [Task]) -> Int { largest(tasks.map(task => 
 pub spec fn most_days(task: Task) -> Int { largest(task.ways.map(way => way.days)) }
 pub spec fn most_cost(task: Task) -> Int { largest(task.ways.map(way => max(way.cost, -way.cost))) }
 
-// If task n takes days[n] and starts on starts[n], nothing starts before day 0, before its
-// not-before day or before a task that it comes after has ended, and everything has ended by the
-// deadline.
+// Each of these tasks is due before the first day on which it could end, and no other task is.
+pub spec fn are_all_overdue(tasks: [Task], late: [Overdue]) -> Bool {
+  (every overdue in late {
+    (any task in tasks { task.name == overdue.task and task.due == overdue.due })
+      and overdue.due < overdue.soonest
+      and can_end_by(tasks, overdue.task, overdue.soonest)
+      and not can_end_by(tasks, overdue.task, overdue.soonest - 1)
+  })
+    and every task in tasks {
+      if task.due is some(due) and not can_end_by(tasks, task.name, due) {
+        any overdue in late { overdue.task == task.name }
+      }
+    }
+}
+
+// Some choice of ways, with some start days, ends the task by this day, even if others are late.
+pub spec fn can_end_by(tasks: [Task], name: Str, day: Int) -> Bool {
+  any days: List<Int>, starts: List<Int>, deadline: Int {
+    are_offered(tasks, days)
+      and waits_enough(tasks, days, starts, deadline)
+      and every n, task in tasks { task.name != name or starts[n] + days[n] <= day }
+  }
+}
+
+pub spec fn has_only_date_problems(tasks: [Task]) -> Bool {
+  every problem: Problem {
+    problem is :impossible_dates(_) or not has_problem(tasks, problem)
+  }
+}
+
+// If task n takes days[n] and starts on starts[n], nothing starts too soon, and everything has
+// ended by its due day and by the deadline.
 pub spec fn meets_deadline(tasks: [Task], days: [Int], starts: [Int], deadline: Int) -> Bool {
+  waits_enough(tasks, days, starts, deadline) and every n, task in tasks {
+    if task.due is some(due) { starts[n] + days[n] <= due }
+  }
+}
+
+// The same, apart from the due days. Nothing starts before day 0, before its not-before day or
+// before a task that it comes after has ended.
+pub spec fn waits_enough(tasks: [Task], days: [Int], starts: [Int], deadline: Int) -> Bool {
   days.size == tasks.size
     and starts.size == tasks.size
     and deadline >= 0
@@ -58,7 +96,7 @@ pub spec fn are_offered(tasks: [Task], days: [Int]) -> Bool {
   }
 }
 
-// Some choice of ways, with some start days, meets the deadline.
+// Some choice of ways, with some start days, keeps every date and meets the deadline.
 pub spec fn is_possible(tasks: [Task], deadline: Int) -> Bool {
   any days: List<Int>, starts: List<Int> {
     are_offered(tasks, days) and meets_deadline(tasks, days, starts, deadline)
@@ -96,8 +134,8 @@ pub spec fn Plan.never_idles(self, tasks: [Task]) -> Bool {
   }
 }
 
-// The finish is kept if every task slips by all of its slack. With the same ways, it can't be kept
-// if any task slips further, and no task can start sooner.
+// The finish and the due days are kept if every task slips by all of its slack. With the same ways,
+// they can't all be kept if any task slips further, and no task can start sooner.
 pub spec fn Plan.has_true_slacks(self, tasks: [Task]) -> Bool {
   meets_deadline(tasks, @days(), @choices.map(choice => choice.start + choice.slack), @finish)
     and every starts: List<Int> {
@@ -160,7 +198,8 @@ pub spec fn directly_follows(tasks: [Task], n: Size, other: Size) -> Bool {
     }
 }
 
-// If any one task is switched to a cheaper way, then no start days at all meet the deadline.
+// If any one task is switched to a cheaper way, then no start days at all meet the deadline and
+// every due day.
 pub spec fn Plan.hurries_nothing_needlessly(self, tasks: [Task], deadline: Int) -> Bool {
   @choices.size == tasks.size and every n in 0..tasks.size {
     every way in tasks[n].ways {

@@ -48,7 +48,8 @@ pub fn Project.solve(self, limits: Limits = Limits {}) -> Tradeoffs {
   Tradeoffs { project: self, essential, solution, soonest }
 }
 
-// The points at which the cost changes, from the cheapest to the soonest possible finish.
+// The points at which the cost changes, from the cheapest to the soonest possible finish. They all
+// keep the dates, so even the first may pay for some hurrying.
 pub fn Tradeoffs.curve(self) -> List<Point> {
   claim never panics
   claim terminates

@@ -313,8 +313,22 @@ fn cheapest_within(ways: [Row], days: Int, current: Size) -> Size {
   best
 }
 
+// The first day on which each task could end, whatever is due.
+pub fn Network.soonest_ends(self) -> List<Int> {
+  proved require @is_valid()
+
+  claim never panics
+  claim @are_soonest_ends(result)
+
+  fastest = List.filled_by(@ways.size, task => fewest_days(@ways[task]))
+  earliest = @earliest_starts(fastest)
+  List.filled_by(fastest.size, task => earliest[task] + fastest[task])
+}
+
 // The least time that any picks take.
 pub fn Network.shortest_length(self) -> Int {
+  proved require @is_valid()
+
   claim every days: List<Int>, starts: List<Int>, deadline: Int {
     if @is_schedule(days, starts, deadline) and @can_take(days) { result <= deadline }
   }
@@ -325,18 +339,7 @@ pub fn Network.shortest_length(self) -> Int {
     }
   }
 
-  fastest = List.filled_by(@ways.size, task => fewest_days(@ways[task]))
-  earliest = @earliest_starts(fastest)
-  finish = finish_of(earliest, fastest)
-  prove every days: List<Int>, starts: List<Int>, deadline: Int {
-    if @is_schedule(days, starts, deadline) and @can_take(days) { finish <= deadline }
-  } by {
-    if @is_schedule(days, starts, deadline) and @can_take(days) {
-      none_starts_sooner(self, fastest, earliest, days, starts, deadline, days.size)
-    }
-  }
-
-  finish
+  @soonest_ends().max() else 0
 }
 
 fn fewest_days(ways: [Row]) -> Int {
@@ -379,6 +382,21 @@ pub spec fn Network.is_stricter(self, task: Int, other: Network, other_task: Int
 
 pub spec fn Network.is_in_time(self, task: Int, end: Int, deadline: Int) -> Bool {
   end <= deadline and if @due(task) is some(due) { end <= due }
+}
+
+// One choice of ways ends every task on just these days, and none ends any task sooner.
+pub spec fn Network.are_soonest_ends(self, ends: [Int]) -> Bool {
+  ends.size == @ways.size
+    and (any days: List<Int>, starts: List<Int> {
+      @can_take(days)
+        and @waits_enough(days, starts, max_total)
+        and every task, end in ends { starts[task] + days[task] == end }
+    })
+    and every days: List<Int>, starts: List<Int>, deadline: Int {
+      if @can_take(days) and @waits_enough(days, starts, deadline) {
+        every task, end in ends { end <= starts[task] + days[task] }
+      }
+    }
 }
 
 // No run of these days is negative, or longer than `max_total`.

@@ -52,6 +52,7 @@ test "a task waits for its not-before day, and has to end by its due day" {
   days = diamond().days_of([0, 0, 1, 0])
   expect dated_diamond().earliest_starts(days) == [0, 2, 4, 6]
   expect dated_diamond().latest_ends(days, 10) == [3, 6, 9, 10]
+  expect dated_diamond().soonest_ends() == [2, 5, 5, 6]
   expect dated_diamond().shortest_length() == 6
 }
 

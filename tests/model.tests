@@ -1,7 +1,7 @@
 // A slow, plain model of a project, which calls nothing of the package's.
 import random
 
-import sooner { Task, Way }
+import sooner { Overdue, Task, Way }
 
 // When each task ends, by name, if task n is done in ways[n]. The tasks may be in any order.
 pub fn ends(tasks: [Task], ways: [Way]) -> Map<Text, Int> {
@@ -19,14 +19,37 @@ pub fn ends(tasks: [Task], ways: [Way]) -> Map<Text, Int> {
 
 pub fn finish(tasks: [Task], ways: [Way]) -> Int { ends(tasks, ways).values().max() else 0 }
 
-// The (days, cost) of every choice of ways that no other beats, from the cheapest to the soonest.
-pub fn curve(tasks: [Task]) -> List<(Int, Int)> {
+pub fn meets(tasks: [Task], ways: [Way], deadline: Int) -> Bool {
+  found = ends(tasks, ways)
+  tasks.all(
+    task => found.get(task.name) is some(end) and end <= deadline and end <= (task.due else end)
+  )
+}
+
+fn all_choices(tasks: [Task]) -> List<List<Way>> {
   var choices: List<List<Way>> = [[]]
   for task in tasks {
     choices = choices.flat_map(ways => task.ways.map(way => ways + [way]))
   }
 
+  choices
+}
+
+// The tasks that no choice of ways ends by their due days.
+pub fn overdue(tasks: [Task]) -> List<Overdue> {
+  all_ends = all_choices(tasks).map(ways => ends(tasks, ways))
+  tasks.filter_map(task => {
+    due = try task.due
+    soonest = try all_ends.filter_map(found => found.get(task.name)).min()
+    if due < soonest { Overdue { task: task.name, due, soonest } } else { none }
+  })
+}
+
+// The (days, cost) of every choice of ways that keeps the dates and that no other beats, from the
+// cheapest to the soonest.
+pub fn curve(tasks: [Task]) -> List<(Int, Int)> {
   var points = List<(Int, Int)>()
+  choices = all_choices(tasks).filter(ways => meets(tasks, ways, Int.max_value()))
   outcomes = choices.map(ways => (ways.sum(way => way.cost), finish(tasks, ways)))
   for (cost, days) in outcomes.sorted() {
     if points.all(point => days < point.0) { points.push((days, cost)) }
@@ -73,13 +96,20 @@ pub fn random_tasks(seed: Int, count: Size, flavor: Flavor) -> List<Task> {
   tasks
 }
 
-// The same, with dates on some of them. Many fall just where a task could start or end.
+// The same, with dates that can all be kept. Many fall just where a task could start or end.
 pub fn random_dated_tasks(seed: Int, count: Size, flavor: Flavor) -> List<Task> {
   var rng = random.new(seed + 1), tasks = random_tasks(seed, count, flavor)
   some_ends = ends(tasks, random_ways(tasks, edit rng)).values()
   for edit task in tasks {
     if rng.chance(0.3) {
       task.not_before = some_ends[rng.below(count)] + rng.between(-2, 1)
+    }
+  }
+
+  kept_ends = ends(tasks, random_ways(tasks, edit rng))
+  for edit task in tasks {
+    if rng.chance(0.3) {
+      task.due = kept_ends.get(task.name).map(end => end + rng.below(3))
     }
   }
 

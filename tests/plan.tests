@@ -57,17 +57,20 @@ fn expect_sound(tasks: [Task], plan: Plan, deadline: Int) {
   ways = choices.map(choice => choice.way)
   ends = model.ends(tasks, ways)
   expect plan.finish == model.finish(tasks, ways) and plan.finish <= deadline
+  expect model.meets(tasks, ways, plan.finish)
   expect plan.cost == ways.sum(way => way.cost) and plan.lower_bound <= plan.cost
   for index, choice in choices {
     expect tasks[index].ways.has(choice.way)
     expect ends.get(choice.task) == choice.end and choice.start == choice.end - choice.way.days
 
     var changed = copy ways
-    changed[index].days += choice.slack + 1
-    expect model.finish(tasks, changed) == plan.finish + 1
+    changed[index].days += choice.slack
+    expect choice.slack >= 0 and model.meets(tasks, changed, plan.finish)
+    changed[index].days += 1
+    expect not model.meets(tasks, changed, plan.finish)
     for way in tasks[index].ways {
       changed[index] = way
-      if way.cost < choice.way.cost { expect model.finish(tasks, changed) > deadline }
+      if way.cost < choice.way.cost { expect not model.meets(tasks, changed, deadline) }
     }
   }
 }
@@ -138,5 +141,40 @@ test "tasks of wildly different sizes get sound plans" (seed: u32) {
     plan = tradeoffs.plan(point.days)
     expect plan.cost <= point.cost
     expect_sound(tasks, plan, point.days)
+  }
+}
+
+test "a plan keeps the dates however tight the limits are" (
+  seed: u32,
+  flavor: Flavor,
+  resolution: u8,
+) {
+  tasks = model.random_dated_tasks(seed, 16, flavor)
+  tradeoffs = Project(tasks).solve(Limits { effort: 0, resolution: Int(resolution) % 5 + 1 })
+  expect_sound(tasks, tradeoffs.plan(Int.max_value()), Int.max_value())
+  for point in tradeoffs.curve() {
+    deadline = point.days + max(0, point.days_saved - 1)
+    plan = tradeoffs.plan(deadline)
+    expect plan.cost <= point.cost
+    expect_sound(tasks, plan, deadline)
+  }
+}
+
+test "with dates and tight limits, the bounds are true" (
+  seed: u32,
+  flavor: Flavor,
+  resolution: u8,
+) {
+  tasks = model.random_dated_tasks(seed, 7, flavor)
+  limits = Limits { effort: Int(seed) % 3 * 500, resolution: Int(resolution) % 5 + 1 }
+  _ = bounds.expect_honest(Project(tasks).solve(limits), bounds.at_each_step(model.curve(tasks)))
+}
+
+test "with dates too, a plan costs just what the curve says" (seed: u32) {
+  tradeoffs = Project(model.random_dated_tasks(seed, 40, :ordinary)).solve(Limits { effort: 0 })
+  expect tradeoffs.plan(Int.max_value()).cost == tradeoffs.curve()[0].cost
+  for point in tradeoffs.curve() {
+    expect tradeoffs.plan(point.days).finish == point.days
+    expect tradeoffs.plan(point.days + max(0, point.days_saved - 1)).cost == point.cost
   }
 }
