@@ -1,7 +1,8 @@
 // Solves a generated project, and prints how long that took and how good the curve is. It takes a
-// layout, a number of tasks and, if the days should be finer, how many units make one.
+// layout, a number of tasks, how many units make a day, and how many tasks have dates.
 //
 //     bench tangle 1000
+//     bench tangle 2000 1 20
 import random
 
 import sooner { Point, Project, Task, Way }
@@ -59,34 +60,62 @@ fn random_ways(units_per_day: Int, edit rng: random.Rng) -> List<Way> {
   ways
 }
 
+// Spreads dates evenly over the tasks, due days and not-before days by turns. Each falls between
+// the task's times with the fastest ways and with the slowest, so it can be kept, but it matters.
+fn add_dates(edit tasks: List<Task>, date_count: Int) {
+  count = tasks.size
+  var fast_ends = Map<Text, Int>(), slow_ends = Map<Text, Int>(), added = 0
+  for index, edit task in tasks {
+    var fast = task.after.filter_map(need => fast_ends.get(need)).max() else 0
+    var slow = task.after.filter_map(need => slow_ends.get(need)).max() else 0
+    has_date = added < date_count and (index + 1) * (date_count + 1) > (added + 1) * count
+    if has_date { added += 1 }
+    if has_date and added % 2 == 0 {
+      task.not_before = max(1, fast + (slow - fast) / 3)
+      fast = task.not_before
+      slow = max(slow, fast)
+    }
+
+    fast += task.ways[task.ways.size - 1].days
+    slow += task.ways[0].days
+    if has_date and added % 2 == 1 { task.due = fast + (slow - fast) * 2 / 3 }
+    fast_ends[task.name] = fast
+    slow_ends[task.name] = slow
+  }
+}
+
 // How much of what the curve spends on hurrying might be needless, over all of its points.
-fn percent_in_doubt(curve: [Point]) -> F64 {
+fn percent_in_doubt(tasks: [Task], curve: [Point]) -> F64 {
   doubt = curve.sum(point => point.cost - point.lower_bound)
   if doubt == 0 { return 0.0 }
-  100.0 * F64(doubt) / F64(curve.sum(point => point.cost - curve[0].cost))
+  unhurried = tasks.sum(task => task.ways[0].cost)
+  100.0 * F64(doubt) / F64(curve.sum(point => point.cost - unhurried))
 }
 
 fn usage() -> u8 {
   Log.line(
-    "usage: bench chain|parallel|comb|phases|tangle|strands|flat|doubling TASKS [UNITS_PER_DAY]"
+    "usage: bench chain|parallel|comb|phases|tangle|strands|flat|doubling TASKS [UNITS [DATES]]"
   )
   2
 }
 
 fn main() -> u8 {
   args = Env.args()
-  if not 2 <= args.size <= 3 { return usage() }
+  if not 2 <= args.size <= 4 { return usage() }
   layout = Layout.from_name(args[0]) else return usage()
   count = args[1].to_int() else return usage()
-  units_per_day = if args.size == 3 { args[2].to_int() else return usage() } else { 1 }
-  if count < 1 or units_per_day < 1 { return usage() }
+  units_per_day = if args.size >= 3 { args[2].to_int() else return usage() } else { 1 }
+  date_count = if args.size == 4 { args[3].to_int() else return usage() } else { 0 }
+  if count < 1 or units_per_day < 1 or date_count < 0 { return usage() }
 
   var rng = random.new(1)
-  tasks = List.filled_by(count, task => Task {
+  var tasks = List.filled_by(count, task => Task {
     name: "task {task}",
     ways: ways_for(layout, task, units_per_day, edit rng),
     after: dependencies(layout, task, count, edit rng).map(need => "task {need}"),
   })
+
+  if date_count > 0 { add_dates(edit tasks, date_count) }
 
   start = Clock.monotonic()
   tradeoffs = Project(tasks).solve()
@@ -103,7 +132,7 @@ fn main() -> u8 {
   quality = if tradeoffs.is_exact() {
     "exact"
   } else {
-    "within {percent_in_doubt(curve).to_fixed(1)}%"
+    "within {percent_in_doubt(tasks, curve).to_fixed(1)}%"
   }
 
   Console.print("{layout.name} of {count}: {curve.size} points, {quality}")

@@ -1,5 +1,5 @@
 #!/bin/sh
-# Checks that the default effort limits the time that a small tangle takes.
+# Checks that the default effort limits the time that a tangle takes.
 set -e
 
 mkdir -p tmp
@@ -22,3 +22,6 @@ for layout in tangle flat doubling; do
   expect_in_time $layout 40 86400
   expect_in_time $layout 80 86400
 done
+
+# A few dates don't make a tangle much slower.
+expect_in_time tangle 2000 1 20
