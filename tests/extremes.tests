@@ -1,7 +1,9 @@
 // `solve` isn't proved to return, so these look for a project on which it panics or never ends.
 import random
 
-import sooner { Effort, Limits, Project, Task, Way, max_total }
+import sooner { Effort, Limits, Project, Task, Tradeoffs, Way, max_total }
+
+import ./model
 
 // How a task's days, or its costs, are spread between 0 and its share of the most that's allowed.
 type Spread = even | ends | near_the_top | powers_of_two | few_and_small
@@ -39,6 +41,23 @@ fn extreme_tasks(seed: Int, days: Spread, costs: Spread) -> List<Task> {
   })
 }
 
+// Gives half of the days to not-before days. The due days are kept by some random ways.
+fn with_extreme_dates(take tasks: List<Task>, seed: Int, days: Spread) -> List<Task> {
+  var rng = random.new(seed + 1)
+  for edit task in tasks {
+    for edit way in task.ways { way.days /= 2 }
+    if rng.chance(0.2) { task.not_before = days.draw(max_total / 2, edit rng) }
+  }
+
+  ends = model.ends(tasks, model.random_ways(tasks, edit rng))
+  for edit task in tasks {
+    if rng.chance(0.3) { task.due = ends.get(task.name) }
+    if rng.chance(0.05) { task.due = Int.max_value() }
+  }
+
+  tasks
+}
+
 type Brief = Effort where it <= 300_000
 type Coarse = Int where 1 <= it <= 60
 
@@ -51,11 +70,24 @@ test "tangles at the largest totals are solved, with bounds that no plan beats" 
 ) {
   project = Project(extreme_tasks(seed, days, costs))
   first = project.solve(Limits { effort, resolution })
-  second = project.solve(Limits { effort: 300_000, resolution: 25 })
   expect first.plan(Int.max_value()).is_cheapest()
+  expect_no_plan_beats_a_bound(first)
+}
 
-  // The truth isn't known here, but each plan is proved to be real, and so limits the other's
-  // bound.
+test "so are tangles with dates at the largest totals" (
+  seed: u32,
+  days: Spread,
+  costs: Spread,
+  effort: Brief,
+  resolution: Coarse,
+) {
+  project = Project(with_extreme_dates(extreme_tasks(seed, days, costs), seed, days))
+  expect_no_plan_beats_a_bound(project.solve(Limits { effort, resolution }))
+}
+
+// The truth isn't known here, but each plan is proved to be real, and so limits the other's bound.
+fn expect_no_plan_beats_a_bound(first: Tradeoffs) {
+  second = first.project.solve(Limits { effort: 300_000, resolution: 25 })
   curve = first.curve() + second.curve()
   for n in 0..12 {
     deadline = curve[n * (curve.size - 1) / 11].days

@@ -5,10 +5,18 @@ import random
 import sooner { Limits, Project, Task, Way }
 
 import ./bounds
+import ./model
 
 // Two rails of tasks. Each task waits for the one before it on its rail, and may wait for the one
 // before it on the other rail too.
-type Rung { left: List<Way>, right: List<Way>, left_waits: Bool, right_waits: Bool }
+type Rung {
+  left: List<Way>,
+  right: List<Way>,
+  left_waits: Bool,
+  right_waits: Bool,
+  left_not_before: Int = 0,
+  right_due: Int? = none,
+}
 
 fn random_ways(edit rng: random.Rng) -> List<Way> {
   var ways = List<Way>(), cost = 0
@@ -23,8 +31,8 @@ fn random_ways(edit rng: random.Rng) -> List<Way> {
 fn tasks_of(rungs: [Rung]) -> List<Task> {
   var tasks = List<Task>()
   for n, rung in rungs {
-    var left = Task { name: "left {n}", ways: rung.left }
-    var right = Task { name: "right {n}", ways: rung.right }
+    var left = Task { name: "left {n}", ways: rung.left, not_before: rung.left_not_before }
+    var right = Task { name: "right {n}", ways: rung.right, due: rung.right_due }
     if n > 0 {
       left.after.push("left {n - 1}")
       right.after.push("right {n - 1}")
@@ -44,10 +52,12 @@ fn plain_curve(rungs: [Rung]) -> List<(Int, Int)> {
   for rung in rungs {
     var next = Map<(Int, Int), Int>()
     for (left, right), cost in least {
-      left_start = if rung.left_waits { max(left, right) } else { left }
+      left_ready = if rung.left_waits { max(left, right) } else { left }
+      left_start = max(left_ready, rung.left_not_before)
       right_start = if rung.right_waits { max(left, right) } else { right }
       for a in rung.left {
         for b in rung.right {
+          if rung.right_due is some(due) and right_start + b.days > due { continue }
           total = cost + a.cost + b.cost
           edit known = next.get_or_insert((left_start + a.days, right_start + b.days), total)
           known = min(known, total)
@@ -79,6 +89,27 @@ fn random_rungs(seed: Int, count: Size) -> List<Rung> {
   })
 }
 
+// Its dates are near the times of some random ways, which keep them.
+fn random_dated_rungs(seed: Int, count: Size) -> List<Rung> {
+  var rng = random.new(seed + 1), rungs = random_rungs(seed, count)
+  ways = model.random_ways(tasks_of(rungs), edit rng)
+  for n in 0..count {
+    if rng.chance(0.15) {
+      rungs[n].left_not_before = end_of("left {n}", rungs, ways) - 4
+    }
+
+    if rng.chance(0.15) {
+      rungs[n].right_due = end_of("right {n}", rungs, ways) + rng.below(3)
+    }
+  }
+
+  rungs
+}
+
+fn end_of(name: Str, rungs: [Rung], ways: [Way]) -> Int {
+  model.ends(tasks_of(rungs), ways).get(name) else panic("no task is named {name}")
+}
+
 fn in_finer_units(rungs: [Rung], units_per_day: Int) -> List<Rung> {
   rungs.map(rung => Rung {
     ..rung,
@@ -95,6 +126,10 @@ fn expect_true_curve(rungs: [Rung]) {
 
 test "ladders of 40 tasks get their true curves" {
   expect_true_curve(random_rungs(each(0..30), 20))
+}
+
+test "ladders of 40 tasks with dates get their true curves" {
+  expect_true_curve(random_dated_rungs(each(0..30), 20))
 }
 
 test "a ladder that's timed in nanoseconds gets its true curve" {
@@ -126,7 +161,15 @@ test "a ladder gets its true curve, whatever its unit of time and its highest pr
 
 test "ladders of 60 tasks get true bounds for every deadline, wherever the search is cut short" {
   set_time_limit(120s)
-  rungs = random_rungs(each(0..8), 30)
+  expect_true_bounds(random_rungs(each(0..8), 30))
+}
+
+test "so do ladders of 60 tasks with dates" {
+  set_time_limit(120s)
+  expect_true_bounds(random_dated_rungs(each(0..8), 30))
+}
+
+fn expect_true_bounds(rungs: [Rung]) {
   project = Project(tasks_of(rungs))
   truth = bounds.every_deadline(plain_curve(rungs))
   var dearer_count = 0

@@ -116,7 +116,7 @@ pub fn random_dated_tasks(seed: Int, count: Size, flavor: Flavor) -> List<Task> 
   tasks
 }
 
-fn random_ways(tasks: [Task], edit rng: random.Rng) -> List<Way> {
+pub fn random_ways(tasks: [Task], edit rng: random.Rng) -> List<Way> {
   tasks.map(task => task.ways[rng.below(task.ways.size)])
 }
 
