@@ -52,6 +52,11 @@ pub fn Plan.chains_to(self, task: Str) -> Chains? {
   @chains_through(is_on_chain)
 }
 
+// A chain begins where nothing holds a task up but the project's start, or where its own date does.
+fn may_begin_chain(task: Task, needs: [Size], start: Int) -> Bool {
+  if task.not_before > 0 { start == task.not_before } else { start == 0 and needs.is_empty() }
+}
+
 // Marks the last tasks, and each that ends the moment that a marked one starts. Slack can't tell
 // which those are, since a due day can take it away.
 fn Plan.leading_to(self, is_last: [Bool]) -> List<Bool> {

@@ -50,6 +50,13 @@ pub fn Tradeoffs.plan(self, deadline: Int) -> Plan fails TooSoon {
     meets_deadline(tasks, result.days(), result.starts(), result.finish)
   }
 
+  // Nothing starts before it may, or ends after it was promised.
+  claim if succeeds {
+    every n, choice in result.choices {
+      choice.start >= tasks[n].not_before and choice.end <= (tasks[n].due else choice.end)
+    }
+  }
+
   claim if succeeds { result.cost == result.choices.sum(choice => choice.way.cost) }
   claim if succeeds { result.hurries_nothing_needlessly(tasks, deadline) }
   claim if succeeds {
@@ -74,7 +81,7 @@ pub fn Tradeoffs.plan(self, deadline: Int) -> Plan fails TooSoon {
   if deadline < @soonest { fail TooSoon { deadline, soonest: @soonest } }
 
   picks = @picks(deadline)
-  plan = @project.plan_of(picks, @lower_bound(deadline), @essential)
+  plan = @project.plan_of(picks, @lower_bound(deadline), @essential, proof_only(deadline))
   proof stays_unhurried(@project.network, tasks, picks, plan, deadline)
   plan
 }
@@ -104,7 +111,14 @@ fn Project.soonest(self) -> Int {
   @network.shortest_length()
 }
 
-fn Project.plan_of(self, picks: [Size], lower_bound: Int, essential: Links) -> Plan {
+fn Project.plan_of(
+  self,
+  picks: [Size],
+  lower_bound: Int,
+  essential: Links,
+  allowed: ProofOnly<Int>,
+) -> Plan {
+  proved require @network.can_meet(picks, allowed)
   proved require @network.has_picks(picks), links.are_essential(essential, @network.after)
 
   claim result.covers(@tasks)
@@ -129,6 +143,8 @@ fn Project.plan_of(self, picks: [Size], lower_bound: Int, essential: Links) -> P
   starts = @network.earliest_starts(days)
   finish = finish_of(starts, days)
   proof none_finishes_sooner(@network, days, starts)
+  prove @network.is_schedule(days, starts, finish)
+  prove every task in 0..days.size { @network.is_in_time(task, 0, finish) }
   prove are_small(days) and 0 <= finish <= max_total
   latest_ends = @network.latest_ends(days, finish)
   var choices = List<Choice>(), cost = 0
@@ -153,13 +169,14 @@ fn Project.plan_of(self, picks: [Size], lower_bound: Int, essential: Links) -> P
 
   prove choices.map(choice => choice.way.days) == days
     and choices.map(choice => choice.start) == starts
-  prove @network.is_schedule(days, starts, finish)
   proof schedules_agree(@network, @tasks, days, starts, finish)
-  may_begin = List.filled_by(starts.size, task => {
-    essential[task].is_empty() or (starts[task] > 0 and starts[task] == @tasks[task].not_before)
-  })
+  may_begin = List.filled_by(
+    starts.size,
+    task => may_begin_chain(@tasks[task], essential[task], starts[task]),
+  )
 
   plan = Plan { choices, finish, cost, lower_bound, essential, may_begin }
+  proof stays_busy(@network, @tasks, plan)
   proof slacks_are_true(@network, @tasks, plan, latest_ends)
   proof chains_are_true(@network, @tasks, plan)
   plan

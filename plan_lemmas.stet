@@ -30,6 +30,12 @@ proof fn stays_unhurried(
   claim plan.hurries_nothing_needlessly(tasks, deadline)
 }
 
+proof fn stays_busy(network: Network, tasks: [Task], plan: Plan) {
+  require has_same_links(network.after, tasks), has_same_dates(network, tasks)
+  require network.never_idles(plan.days(), plan.starts()), plan.covers(tasks)
+  claim plan.never_idles(tasks)
+}
+
 proof fn slacks_are_true(network: Network, tasks: [Task], plan: Plan, ends: [Int]) {
   require has_same_links(network.after, tasks), has_same_dates(network, tasks)
   require network.never_idles(plan.days(), plan.starts())

@@ -89,6 +89,7 @@ pub fn Project.new(tasks: [Task]) -> Project fails Problem {
   sorted = in_order(tasks)
   proof stay_usable(tasks, sorted)
   proof has_no_other_problem(tasks, sorted)
+  proof dates_are_small(sorted)
   network = Network {
     after: numbered_dependencies(sorted),
     ways: sorted.map(task => task.ways.map(way => Row { days: way.days, cost: way.cost })),
@@ -99,6 +100,7 @@ pub fn Project.new(tasks: [Task]) -> Project fails Problem {
   late = overdue_in(sorted, network)
   proof overdue_in_any_order(sorted, tasks, late)
   if not late.is_empty() { fail :impossible_dates(late) }
+  proof has_no_problem(tasks, late)
 
   Project { tasks: sorted, network }
 }

@@ -130,14 +130,76 @@ proof fn mirror_is_valid(network: Network, tasks: [Task]) {
   prove network.ways.map(ways => longest(ways)) == tasks.map(task => most_days(task))
 }
 
+proof fn dates_are_small(tasks: [Task]) {
+  require has_usable_ways(tasks)
+  claim every task in tasks { task.not_before <= max_total }
+}
+
+proof fn networks_agree(network: Network, tasks: [Task]) {
+  require mirrors(network, tasks)
+  claim every days: List<Int> { are_offered(tasks, days) == network.can_take(days) }
+  claim every days: List<Int>, starts: List<Int>, deadline: Int {
+    waits_enough(tasks, days, starts, deadline) == network.waits_enough(days, starts, deadline)
+  }
+}
+
 proof fn ends_are_soonest(network: Network, tasks: [Task], ends: [Int]) {
   require mirrors(network, tasks), network.are_soonest_ends(ends)
   claim every n in 0..tasks.size {
     every day: Int { can_end_by(tasks, tasks[n].name, day) == (ends[n] <= day) }
   }
+
+  networks_agree(network, tasks)
 }
 
 proof fn overdue_in_any_order(sorted: [Task], tasks: [Task], late: [Overdue]) {
   require is_permutation(sorted, tasks), are_all_overdue(sorted, late)
   claim are_all_overdue(tasks, late)
+
+  prove every overdue in late {
+    can_end_by(tasks, overdue.task, overdue.soonest)
+      and not can_end_by(tasks, overdue.task, overdue.soonest - 1)
+  } by {
+    ends_in_any_order(sorted, tasks, overdue.task, overdue.soonest)
+    ends_in_any_order(tasks, sorted, overdue.task, overdue.soonest - 1)
+  }
+
+  prove every task in tasks {
+    if task.due is some(due) and not can_end_by(tasks, task.name, due) {
+      any overdue in late { overdue.task == task.name }
+    }
+  } by {
+    prove sorted.has(task)
+    if task.due is some(day) { ends_in_any_order(sorted, tasks, task.name, day) }
+  }
+}
+
+proof fn ends_in_any_order(tasks: [Task], others: [Task], name: Str, day: Int) {
+  require is_permutation(tasks, others)
+  claim if can_end_by(tasks, name, day) { can_end_by(others, name, day) }
+
+  places = others.map(task => tasks.find(task) else 0)
+  prove every n, place in places { place < tasks.size and tasks[place] == others[n] }
+  prove every days: List<Int>, starts: List<Int>, deadline: Int {
+    if are_offered(tasks, days)
+        and waits_enough(tasks, days, starts, deadline)
+        and every n, task in tasks { task.name != name or starts[n] + days[n] <= day } {
+      can_end_by(others, name, day)
+    }
+  } by {
+    other_days = places.map(place => days.get(place) else 0)
+    other_starts = places.map(place => starts.get(place) else 0)
+    prove are_offered(others, other_days)
+    prove waits_enough(others, other_days, other_starts, deadline)
+    prove every n, task in others { task.name != name or other_starts[n] + other_days[n] <= day }
+  }
+}
+
+proof fn has_no_problem(tasks: [Task], late: [Overdue]) {
+  require has_only_date_problems(tasks), are_all_overdue(tasks, late), late.size == 0
+  claim every problem: Problem { not has_problem(tasks, problem) } by {
+    if problem is :impossible_dates(listed) and listed.size > 0 and are_all_overdue(tasks, listed) {
+      prove not can_end_by(tasks, listed[0].task, listed[0].due)
+    }
+  }
 }

@@ -51,11 +51,21 @@ pub fn Blocks.new(network: Network, effort: Int, resolution: Int) -> Blocks {
 
 // The other sets that any task of this one waits for.
 fn needs_of(network: Network, partition: Partition, set: Size) -> List<Size> {
+  proved require partition.set_of.size == network.after.size, set < partition.sets.size
+
+  claim every task in partition.sets[set] {
+    every need in network.after[task] {
+      partition.set_of[need] == set or result.has(partition.set_of[need])
+    }
+  }
+
   needs = partition.sets[set].flat_map(task => network.after[task])
   partition.sets_of(needs).filter(other => other != set)
 }
 
 fn strictest_dates(network: Network, tasks: [Size]) -> Dates {
+  claim every task in tasks { result.are_within(network, task) }
+
   var strictest = Dates {}
   for task in tasks {
     dates = network.dates_of(task)
@@ -79,12 +89,24 @@ pub fn Blocks.picks(self, network: ProofOnly<Network>, deadline: Int) -> List<Si
 
   rows = @traced.picks[@traced.found.position_within(deadline) else never]
   inner = List.filled_by(@blocks.size, set => @blocks[set].picks(rows[set]))
-  List.filled_by(@partition.set_of.size, task => {
+  picks = List.filled_by(@partition.set_of.size, task => {
     inner[@partition.set_of[task]][@partition.place_of[task]]
   })
+
+  proof costs_add_up(self, network, rows, inner, picks)
+  proof days_add_up(self, network, rows, inner, picks, deadline)
+  picks
 }
 
 fn Block.picks(self, row: Size) -> List<Size> {
+  proved require @breakdown.is_sound(@network), row < @breakdown.rows().size
+
+  claim never panics
+  claim terminates
+  claim @network.achieves(result, @breakdown.rows()[row].days, @breakdown.rows()[row].cost)
+
+  proof table.rows_are_ordered(@breakdown.found())
+  proof table.price_is_least(@breakdown.found(), @breakdown.rows()[row].days)
   @breakdown.picks(@network, @breakdown.found().rows[row].days)
 }
 
@@ -96,9 +118,10 @@ pub spec fn Blocks.is_sound(self, network: Network) -> Bool {
   network.after.size == network.ways.size
     and @divides(network.ways)
     and @has_links()
+    and @outline.dates.size == @blocks.size
     and (every times: Timetable {
       if times.keeps(@after) { times.keeps(network.after) }
     })
-    and (every task, set in @partition.set_of { @outline.is_stricter(set, network, task) })
+    and (every task, set in @partition.set_of { @outline.dates[set].are_within(network, task) })
     and @outline.achieves_each(@traced.picks, @traced.found.rows)
 }

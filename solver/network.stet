@@ -33,7 +33,7 @@ pub fn Network.last_day(self, task: Size, deadline: Int) -> Int {
 }
 
 pub fn Network.latest_not_before(self) -> Int {
-  claim result == largest(@dates.map(dates => dates.not_before))
+  claim result == @latest_date()
 
   @dates.map(dates => dates.not_before).max() else 0
 }
@@ -115,7 +115,7 @@ pub fn Network.earliest_starts(self, days: [Int]) -> List<Int> {
   var starts = List<Int>()
   for task, needs in @after {
     invariant every done in 0..task {
-      starts[done] + days[done] <= @latest_not_before() + days[..task].sum()
+      starts[done] + days[done] <= @latest_date() + days[..task].sum()
     }
 
     var start = @dates_of(task).not_before
@@ -321,6 +321,7 @@ pub fn Network.soonest_ends(self) -> List<Int> {
   claim @are_soonest_ends(result)
 
   fastest = List.filled_by(@ways.size, task => fewest_days(@ways[task]))
+  proof offered_days_are_small(self, fastest)
   earliest = @earliest_starts(fastest)
   List.filled_by(fastest.size, task => earliest[task] + fastest[task])
 }
@@ -357,7 +358,7 @@ fn fewest_days(ways: [Row]) -> Int {
 pub spec fn Network.is_valid(self) -> Bool {
   @after.size == @ways.size
     and (every ways in @ways { ways.size > 0 })
-    and @ways.sum(ways => longest(ways)) <= max_total - @latest_not_before()
+    and @ways.sum(ways => longest(ways)) <= max_total - @latest_date()
     and @ways.sum(ways => dearest(ways)) <= max_total
 }
 
@@ -370,14 +371,16 @@ pub spec fn Network.can_keep_dates(self) -> Bool {
 pub spec fn Network.not_before(self, task: Int) -> Int { @dates.get(task)?.not_before else 0 }
 pub spec fn Network.due(self, task: Int) -> Int? { @dates.get(task)?.due }
 
+pub spec fn Network.latest_date(self) -> Int { largest(@dates.map(dates => dates.not_before)) }
+
 pub spec fn Network.has_no_dates(self) -> Bool {
   every dates in @dates { dates.not_before == 0 and dates.due is none }
 }
 
-// Keeping this task's dates keeps those of the other network's task.
-pub spec fn Network.is_stricter(self, task: Int, other: Network, other_task: Int) -> Bool {
-  @not_before(task) >= other.not_before(other_task)
-    and if other.due(other_task) is some(due) { @due(task) is some(own) and own <= due }
+// Keeping these dates keeps those of the task.
+pub spec fn Dates.are_within(self, network: Network, task: Int) -> Bool {
+  @not_before >= network.not_before(task)
+    and if network.due(task) is some(due) { @due is some(own) and own <= due }
 }
 
 pub spec fn Network.is_in_time(self, task: Int, end: Int, deadline: Int) -> Bool {

@@ -136,7 +136,9 @@ pub proof fn none_finishes_sooner(network: Network, days: [Int], earliest: [Int]
   require network.never_idles(days, earliest)
   claim every starts: List<Int>, deadline: Int {
     if network.is_schedule(days, starts, deadline) {
-      every task in 0..days.size { earliest[task] + days[task] <= deadline }
+      every task in 0..days.size {
+        network.is_in_time(task, earliest[task] + days[task], deadline)
+      }
     }
   } by {
     none_starts_sooner(network, days, earliest, days, starts, deadline, days.size)
@@ -147,6 +149,7 @@ pub proof fn none_finishes_sooner(network: Network, days: [Int], earliest: [Int]
 pub proof fn picks_are_small(network: Network, picks: [Size]) {
   require network.is_valid(), network.has_picks(picks)
   claim are_small(network.picked_days(picks))
+  claim network.picked_days(picks).sum() <= max_total - network.latest_date()
   claim every count in 0..=picks.size {
     -max_total <= network.picked_costs(picks)[..count].sum() <= max_total
   }
@@ -156,6 +159,13 @@ pub proof fn picks_are_small(network: Network, picks: [Size]) {
 
   sums_stay_within(days, network.ways.map(ways => longest(ways)))
   sums_stay_within(costs, network.ways.map(ways => dearest(ways)))
+}
+
+proof fn offered_days_are_small(network: Network, days: [Int]) {
+  require network.is_valid(), network.can_take(days)
+  claim days.sum() <= max_total - network.latest_date()
+
+  sums_stay_within(days, network.ways.map(ways => longest(ways)))
 }
 
 proof fn sums_stay_within(amounts: [Int], limits: [Int]) {
