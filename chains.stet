@@ -67,6 +67,7 @@ fn Plan.leading_to(self, is_last: [Bool]) -> List<Bool> {
 
   var marks = copy is_last
   for task, choice in reverse @choices {
+    // A task's followers all come later, so its mark is settled by the time that it's reached.
     invariant @leads_to(marks, is_last, task)
 
     if not marks[task] { continue }

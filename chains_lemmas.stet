@@ -167,7 +167,6 @@ proof fn chains_are_true(network: Network, tasks: [Task], plan: Plan) {
 
   prove every chain: List<Size> { plan.has_chain(chain) == plan.is_set_by(tasks, chain) } by {
     if chain.last() is some(last) and last < tasks.size and plan.choices[last].end == plan.finish {
-      runs_agree(network.after, tasks, plan, last, chain)
       last_tasks_agree(network.after, tasks, plan, last)
     }
   }
@@ -200,12 +199,6 @@ proof fn last_tasks_agree(after: [List<Size>], tasks: [Task], plan: Plan, last: 
   require last < tasks.size, plan.choices[last].end == plan.finish
   claim (every task in tasks { not task.after.has(tasks[last].name) })
     == every task in 0..tasks.size { not plan.holds_up(last, task) }
-
-  prove every task in 0..tasks.size {
-    tasks[task].after.has(tasks[last].name) == after[task].has(last)
-  } by {
-    links_agree(after, tasks, task, last)
-  }
 
   prove every task in 0..tasks.size {
     if after[task].has(last) {

@@ -160,20 +160,11 @@ proof fn overdue_in_any_order(sorted: [Task], tasks: [Task], late: [Overdue]) {
     can_end_by(tasks, overdue.task, overdue.soonest)
       and not can_end_by(tasks, overdue.task, overdue.soonest - 1)
   } by {
-    ends_in_any_order(sorted, tasks, overdue.task, overdue.soonest)
     ends_in_any_order(tasks, sorted, overdue.task, overdue.soonest - 1)
-  }
-
-  prove every task in tasks {
-    if task.due is some(due) and not can_end_by(tasks, task.name, due) {
-      any overdue in late { overdue.task == task.name }
-    }
-  } by {
-    prove sorted.has(task)
-    if task.due is some(day) { ends_in_any_order(sorted, tasks, task.name, day) }
   }
 }
 
+// A schedule for the tasks can be put in any other order along with them.
 proof fn ends_in_any_order(tasks: [Task], others: [Task], name: Str, day: Int) {
   require is_permutation(tasks, others)
   claim if can_end_by(tasks, name, day) { can_end_by(others, name, day) }
@@ -197,9 +188,5 @@ proof fn ends_in_any_order(tasks: [Task], others: [Task], name: Str, day: Int) {
 
 proof fn has_no_problem(tasks: [Task], late: [Overdue]) {
   require has_only_date_problems(tasks), are_all_overdue(tasks, late), late.size == 0
-  claim every problem: Problem { not has_problem(tasks, problem) } by {
-    if problem is :impossible_dates(listed) and listed.size > 0 and are_all_overdue(tasks, listed) {
-      prove not can_end_by(tasks, listed[0].task, listed[0].due)
-    }
-  }
+  claim every problem: Problem { not has_problem(tasks, problem) }
 }

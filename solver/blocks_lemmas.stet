@@ -114,7 +114,6 @@ proof fn one_set_adds_up(partition: Partition, amounts: [Int], set: Int, limit: 
 
   if limit > 0 {
     if partition.set_of[limit - 1] == set {
-      prove partition.place_of[limit - 1] == place - 1
       one_set_adds_up(partition, amounts, set, limit - 1, place - 1)
     } else {
       one_set_adds_up(partition, amounts, set, limit - 1, place)
@@ -196,9 +195,7 @@ proof fn can_place(solved: Blocks, days: [Int], lengths: [Int], count: Int) {
   claim any offsets: List<Int> { solved.are_placed(days, lengths, offsets, count) }
   decreases count
 
-  if count == 0 {
-    prove solved.are_placed(days, lengths, solved.after.map(_ => 0), 0)
-  } else {
+  if count > 0 {
     set = count - 1
     can_place(solved, days, lengths, set)
     prove every offsets: List<Int>, starts: List<Int> {
@@ -250,7 +247,6 @@ proof fn placing_is_enough(
   }
 
   prove times.keeps(solved.after)
-  prove times.keeps(network.after)
   prove network.is_schedule(days, starts, deadline)
 }
 

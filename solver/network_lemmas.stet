@@ -164,8 +164,6 @@ pub proof fn picks_are_small(network: Network, picks: [Size]) {
 proof fn offered_days_are_small(network: Network, days: [Int]) {
   require network.is_valid(), network.can_take(days)
   claim days.sum() <= max_total - network.latest_date()
-
-  sums_stay_within(days, network.ways.map(ways => longest(ways)))
 }
 
 proof fn sums_stay_within(amounts: [Int], limits: [Int]) {
