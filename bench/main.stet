@@ -85,11 +85,10 @@ fn add_dates(edit tasks: List<Task>, date_count: Int) {
 }
 
 // How much of what the curve spends on hurrying might be needless, over all of its points.
-fn percent_in_doubt(tasks: [Task], curve: [Point]) -> F64 {
+fn percent_in_doubt(curve: [Point], unhurried_cost: Int) -> F64 {
   doubt = curve.sum(point => point.cost - point.lower_bound)
   if doubt == 0 { return 0.0 }
-  unhurried = tasks.sum(task => task.ways[0].cost)
-  100.0 * F64(doubt) / F64(curve.sum(point => point.cost - unhurried))
+  100.0 * F64(doubt) / F64(curve.sum(point => point.cost - unhurried_cost))
 }
 
 fn usage() -> u8 {
@@ -116,6 +115,7 @@ fn main() -> u8 {
   })
 
   if date_count > 0 { add_dates(edit tasks, date_count) }
+  unhurried_cost = tasks.sum(task => task.ways[0].cost)
 
   start = Clock.monotonic()
   tradeoffs = Project(tasks).solve()
@@ -132,7 +132,7 @@ fn main() -> u8 {
   quality = if tradeoffs.is_exact() {
     "exact"
   } else {
-    "within {percent_in_doubt(tasks, curve).to_fixed(1)}%"
+    "within {percent_in_doubt(curve, unhurried_cost).to_fixed(1)}%"
   }
 
   Console.print("{layout.name} of {count}: {curve.size} points, {quality}")
