@@ -40,20 +40,57 @@ set by walls > roof
 
 demo/main.stet is a fuller example. `stet build demo/main.stet -o tmp/demo && tmp/demo` runs it.
 
+## Fixed dates
+
+Any task may have a `not_before` day, a `due` day or both, counted from day 0 like the deadline.
+
+```stet
+tradeoffs = Project([
+  Task { name: "shell", ways: [Way { days: 6, cost: 60 }, Way { days: 4, cost: 90 }] },
+  Task {
+    name: "fit",
+    ways: [Way { days: 5, cost: 50 }, Way { days: 3, cost: 60 }],
+    after: ["shell"],
+    not_before: 6,
+  },
+  Task { name: "signs", ways: [Way { days: 4, cost: 10 }, Way { days: 2, cost: 15 }], due: 3 },
+]).solve()
+
+for point in tradeoffs.curve() { Console.print("{point.days} days cost {point.cost}") }
+chains = tradeoffs.plan(11).chains_to("fit") else panic("no such task")
+for chain in chains { Console.print("fit's end is set by {chain.join(" > ")}") }
+```
+```text
+11 days cost 125
+9 days cost 135
+fit's end is set by shell > fit
+fit's end is set by fit
+```
+
+Every plan keeps every date, so even the curve's first point may pay for hurrying, as this one does
+for the signs. Bounds, "cheapest", "exact" and the soonest finish are all about such plans. A chain
+may begin at a task that starts on its not-before day. Here fit also starts just as the shell ends, so
+both chains are listed: hurrying the shell alone would save nothing.
+
+If no choice of ways keeps the due days, `Project(tasks)` fails with `:impossible_dates(late)`. That
+lists an `Overdue { task, due, soonest }` for each task that can't end in time, and prints as
+`'signs' is due on day 1, but can't end before day 2`.
+
 ## The calls
 
 | Call | What it does |
 |-|-|
-| `Project(tasks)` | Checks the tasks, which may be in any order. It fails with a `Problem`, such as an unknown name or a circle of dependencies. |
+| `Project(tasks)` | Checks the tasks, which may be in any order. It fails with a `Problem`, such as an unknown name, a circle of dependencies or impossible dates. |
 | `project.solve()` | Does the searching, once for all deadlines. It can take `Limits`. |
 | `tradeoffs.plan(deadline)` | Gives a `Plan`, or fails with `TooSoon`, which has the soonest possible finish. |
 | `tradeoffs.curve()` | Lists the points at which the cost changes, from the cheapest to the soonest. Each has the `days_saved` and `extra_cost` against the one before. |
 | `tradeoffs.is_exact()`, `plan.is_cheapest()` | Say whether it's known that nothing cheaper exists. If not, `lower_bound` says how much cheaper it could be. |
-| `plan.choices`, `plan.choice(name)` | Each task's way, start, end and slack. |
-| `plan.chains()` | Yields the chains that set the finish, one at a time, since there can be exponentially many. The tasks on them are those with no slack. |
+| `plan.choices`, `plan.choice(name)` | Each task's way, start, end and slack, which is how far it can slip without delaying the finish or making any task miss its due day. |
+| `plan.chains()` | Yields the chains that set the finish, one at a time, since there can be exponentially many. The tasks on them have no slack. |
+| `plan.chains_to(name)` | The same for the chains that set that task's end. It's none if there's no such task. |
 
 Days and costs are whole numbers in any unit, such as hours and cents. Any number of tasks can run
-at once, and each starts as soon as those in its `after` have ended.
+at once, and each starts as soon as those in its `after` have ended and its `not_before` day has come.
 
 ## How it works, and how large it goes
 
@@ -100,6 +137,31 @@ Nothing limits the total time or memory of `solve`, and these grow whatever the 
 - Nested branches take time in the square of their depth, and up to about 350 KB for each level.
 - Past some 100,000 tasks, any layout takes time in the square of their number.
 
+### With dates
+
+The tasks between the dates collapse as before. If what's left is a chain, it's worked out directly.
+Otherwise each connected part of it is searched as one tangle, with one share of `effort`.
+
+The benchmark spreads twenty dates over the tasks, ten of each kind, and all within the times that
+hurrying can change. This table is from a machine two to three times faster than the last one's.
+
+| Layout | Tasks | Time without dates | Time | Memory | Doubt |
+|-|-:|-:|-:|-:|-:|
+| One chain | 1,000 | 0.04 s | 0.04 s | | none |
+| One chain | 100,000 | 9 s | 13 s | 300 MB | 0.8% |
+| All in parallel | 100,000 | 0.3 s | 0.3 s | 130 MB | none |
+| Tangles of 20, in turn | 10,000 | 0.8 s | 1.5 s | 50 MB | 0.2% |
+| One tangle | 80 | 0.1 s | 0.02 s | | none |
+| One tangle | 2,000 | 1.7 s | 1.5 s | | 1.9% |
+| One tangle | 10,000 | 13 s | 4 s | 80 MB | 3.6% |
+| Branches nested 1,000 deep | 2,000 | 0.3 s | 1.6 s | 50 MB | 0.1% |
+
+Thousands of dates are another matter, since a task with a date can't be collapsed, even if the date
+never binds. Time and memory grow with the number of dates times the curve's length, and rounding
+adds up at each date. With a date on every task, the tangle of 2,000 has 18% doubt, and a chain of
+10,000 took up to 200 s and 2.8 GB, with 60%. So give a shared not-before day to just the first tasks
+that wait for it, and a shared due day to just the last.
+
 ## What's proved
 
 The claims are on the calls themselves, in the terms that rules.stet defines, and hold whatever the
@@ -107,44 +169,55 @@ limits. **They stop at two places:** that `solve` returns, and how low its costs
 
 **A project**
 - Tasks are refused only for a `Problem` that they really have, and accepted only if they have none.
+- A refusal for impossible dates has just the tasks that no choice of ways ends by their due days, each
+  with its true soonest end. It's only given if nothing else is wrong.
 - A project holds exactly the tasks that it was given.
 
 **A plan,** once `solve` has returned
-- A deadline gets a plan if any choice of ways can meet it. Otherwise `TooSoon` has the true soonest day.
+- A deadline gets a plan if any choice of ways can meet it and keep the dates. Otherwise `TooSoon` has
+  the true soonest day.
 - The plan finishes by the deadline, picks one of each task's own ways, and costs exactly their sum.
+- No task starts before its not-before day, or ends after its due day.
 - It costs no more than any point of the curve that's within the deadline.
-- If any one task is switched to a cheaper way, no schedule meets the deadline.
-- Each task starts just as the last that it depends on ends, or on day 0 if there's none. The finish
-  is when the last task ends.
-- Each slack is exactly how far the task can slip without delaying the finish.
-- `chains` gives every run of dependent tasks that takes from day 0 to the finish and has no room for
-  another task. It gives each once, and gives nothing else.
+- If any one task is switched to a cheaper way, no schedule meets the deadline and every due day.
+- Each task starts on day 0, on its not-before day, or just as the last that it depends on ends,
+  whichever is latest. The finish is when the last task ends.
+- Each slack is exactly how far the task can slip without delaying the finish or making any task miss
+  its due day.
+- `chains` gives every run of dependent tasks that takes from day 0, or from its first task's
+  not-before day, to the finish, and has no room for another task. It gives each once, and gives
+  nothing else.
+- `chains_to` does the same for the end of the named task, and is none just if the name is unknown.
 
 **The curve**
 - Each point is sooner and dearer than the last, by just the amounts that it gives.
 
-`Project(tasks)`, `plan`, `curve`, `chains` and each step through the chains always end and never
-panic, unless memory runs out. `stet add` still counts their guards and loops, as its count doesn't
-use these claims.
+`Project(tasks)`, `plan`, `curve`, `chains`, `chains_to` and each step through the chains always end
+and never panic, unless memory runs out. `stet add` still counts their guards and loops, as its count
+doesn't use these claims.
 
 ### Checked on every call of `solve`
 
 It would panic if its tables didn't reach the soonest possible finish, were out of order, or passed
-10^18. The proofs above rely on those checks.
+10^18, or if the groups of tasks between the dates waited for each other in a circle. Each choice
+that a search proposes is timed, and dropped if it misses a due day. The proofs above rely on those
+checks.
 
 ### Only tested
 
-- **That `solve` ends and doesn't panic.** This is tried on random tangles with days and costs up to
-  the largest totals, and on projects of up to 100,000 tasks. Its first stage, taking the project
-  apart, is proved to end, but the tables' arithmetic and the search of a tangle are not covered.
+- **That `solve` ends and doesn't panic.** This is tried on random tangles with days, dates and costs
+  up to the largest totals, and on projects of up to 100,000 tasks. Taking a project apart is proved
+  to end, but grouping it by its dates, the tables' arithmetic and the search are not covered.
 - **That `lower_bound`, `is_cheapest` and `is_exact` are true,** of plans and of the curve. Under
   limits that cut the search short too, they're compared with:
-  - trying every choice, on small random projects
-  - a separate plain method, on narrow tangles of 40 and 60 tasks
+  - trying every choice, on small random projects, with and without dates
+  - a separate plain method, on narrow tangles of 40 and 60 tasks, with and without dates
   - buildings of 20 floors and 15 trades, priced so that their least costs are known
 - **That the costs are low.** The proofs would allow a curve with only its soonest point. Tests show
-  that it starts at the least cost, and that it's the true curve for small projects and narrow
-  tangles, even with a very fine unit of time or one huge price.
+  that it's the true curve for small projects and narrow tangles, even with dates, a very fine unit
+  of time or one huge price. Without due days, they show that it starts at the least cost whatever the
+  limits. With them, its first point is searched for like any other.
 - That `effort` limits the time that a small tangle takes.
 - That a plan costs no less than the curve says, unless `resolution` made a table coarser.
-- The order of the choices and the chains, and which of two equal ways is picked.
+- The order of the choices, the chains and the overdue tasks, that each of those tasks is listed
+  once, and which of two equal ways is picked.
