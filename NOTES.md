@@ -27,21 +27,21 @@
   largest costs ignoring sign, add up to more than 10^18. A due day may be any whole number.
 - A not-before day of 0 or less changes nothing: it makes no room under that limit, and no chain
   begins at it.
-- If due days can't be kept, the refusal lists every task that can't end in time, in the order of the
-  choices. A task's soonest end is with every task done its fastest way, whatever else is late.
+- If due days can't be kept, the refusal lists every task that can't end in time, in the order of
+  the choices. A task's soonest end is with every task done its fastest way, whatever else is late.
 - Names are compared exactly, and each task needs its own. A repeated dependency is harmless.
 - If tasks have several problems, or several circles of dependencies, just one is named. Impossible
   dates are only reported if there's no other problem.
 - A project with no tasks finishes on day 0 for nothing. A negative deadline is always too soon.
-- Choices are listed in the order that the tasks were given, except that a task is moved ahead of the
-  first one that waits for it.
+- Choices are listed in the order that the tasks were given, except that a task is moved ahead of
+  the first one that waits for it.
 - Of two ways at one price the faster is chosen, and of two equal ways the first.
 - Slack is measured against the plan's finish, which may be before the deadline, and every due day.
   Chains take no notice of due days, so a task with no slack needn't be on one.
-- A chain may begin at a task that starts on its not-before day. If that task also starts just as one
-  that it depends on ends, the longer chain is listed too.
+- A chain may begin at a task that starts on its not-before day. If that task also starts just as
+  one that it depends on ends, the longer chain is listed too.
 - A chain that sets a task's end stops at that task, even if tasks of 0 days follow it.
 - A chain is listed once, with every task that's on it, even those that take 0 days.
-- A plan costs just what the curve says for its deadline. Where `resolution` made a table coarser, it
-  may cost less, and so the plan for a later deadline may cost more than that for a sooner one.
+- A plan costs just what the curve says for its deadline. Where `resolution` made a table coarser,
+  it may cost less, and so the plan for a later deadline may cost more than that for a sooner one.
 - The same tasks and limits give the same answers on every machine.

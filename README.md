@@ -69,8 +69,8 @@ fit's end is set by fit
 
 Every plan keeps every date, so even the curve's first point may pay for hurrying, as this one does
 for the signs. Bounds, "cheapest", "exact" and the soonest finish are all about such plans. A chain
-may begin at a task that starts on its not-before day. Here fit also starts just as the shell ends, so
-both chains are listed: hurrying the shell alone would save nothing.
+may begin at a task that starts on its not-before day. Here fit also starts just as the shell ends,
+so both chains are listed: hurrying the shell alone would save nothing.
 
 If no choice of ways keeps the due days, `Project(tasks)` fails with `:impossible_dates(late)`. That
 lists an `Overdue { task, due, soonest }` for each task that can't end in time, and prints as
@@ -90,7 +90,8 @@ lists an `Overdue { task, due, soonest }` for each task that can't end in time, 
 | `plan.chains_to(name)` | The same for the chains that set that task's end. It's none if there's no such task. |
 
 Days and costs are whole numbers in any unit, such as hours and cents. Any number of tasks can run
-at once, and each starts as soon as those in its `after` have ended and its `not_before` day has come.
+at once, and each starts as soon as those in its `after` have ended and its `not_before` day has
+come.
 
 ## How it works, and how large it goes
 
@@ -159,8 +160,8 @@ hurrying can change. This table is from a machine two to three times faster than
 Thousands of dates are another matter, since a task with a date can't be collapsed, even if the date
 never binds. Time and memory grow with the number of dates times the curve's length, and rounding
 adds up at each date. With a date on every task, the tangle of 2,000 has 18% doubt, and a chain of
-10,000 took up to 200 s and 2.8 GB, with 60%. So give a shared not-before day to just the first tasks
-that wait for it, and a shared due day to just the last.
+10,000 whose dates don't bind takes 200 s and 2.8 GB, with 60%. So give a shared not-before day to
+just the first tasks that wait for it, and a shared due day to just the last.
 
 ## What's proved
 
@@ -169,21 +170,21 @@ limits. **They stop at two places:** that `solve` returns, and how low its costs
 
 **A project**
 - Tasks are refused only for a `Problem` that they really have, and accepted only if they have none.
-- A refusal for impossible dates has just the tasks that no choice of ways ends by their due days, each
-  with its true soonest end. It's only given if nothing else is wrong.
+- A refusal for impossible dates has just the tasks that no choice of ways ends by their due days,
+  each with its true soonest end. It's only given if nothing else is wrong.
 - A project holds exactly the tasks that it was given.
 
 **A plan,** once `solve` has returned
-- A deadline gets a plan if any choice of ways can meet it and keep the dates. Otherwise `TooSoon` has
-  the true soonest day.
+- A deadline gets a plan if any choice of ways can meet it and keep the dates. Otherwise `TooSoon`
+  has the true soonest day.
 - The plan finishes by the deadline, picks one of each task's own ways, and costs exactly their sum.
 - No task starts before its not-before day, or ends after its due day.
 - It costs no more than any point of the curve that's within the deadline.
 - If any one task is switched to a cheaper way, no schedule meets the deadline and every due day.
 - Each task starts on day 0, on its not-before day, or just as the last that it depends on ends,
   whichever is latest. The finish is when the last task ends.
-- Each slack is exactly how far the task can slip without delaying the finish or making any task miss
-  its due day.
+- Each slack is exactly how far the task can slip without delaying the finish or making any task
+  miss its due day.
 - `chains` gives every run of dependent tasks that takes from day 0, or from its first task's
   not-before day, to the finish, and has no room for another task. It gives each once, and gives
   nothing else.
@@ -193,8 +194,8 @@ limits. **They stop at two places:** that `solve` returns, and how low its costs
 - Each point is sooner and dearer than the last, by just the amounts that it gives.
 
 `Project(tasks)`, `plan`, `curve`, `chains`, `chains_to` and each step through the chains always end
-and never panic, unless memory runs out. `stet add` still counts their guards and loops, as its count
-doesn't use these claims.
+and never panic, unless memory runs out. `stet add` still counts their guards and loops, as its
+count doesn't use these claims.
 
 ### Checked on every call of `solve`
 
@@ -205,9 +206,10 @@ checks.
 
 ### Only tested
 
-- **That `solve` ends and doesn't panic.** This is tried on random tangles with days, dates and costs
-  up to the largest totals, and on projects of up to 100,000 tasks. Taking a project apart is proved
-  to end, but grouping it by its dates, the tables' arithmetic and the search are not covered.
+- **That `solve` ends and doesn't panic.** This is tried on random tangles with days, dates and
+  costs up to the largest totals, and on projects of up to 100,000 tasks. Taking a project apart is
+  proved to end, but grouping it by its dates, the tables' arithmetic and the search are not
+  covered.
 - **That `lower_bound`, `is_cheapest` and `is_exact` are true,** of plans and of the curve. Under
   limits that cut the search short too, they're compared with:
   - trying every choice, on small random projects, with and without dates
@@ -215,8 +217,8 @@ checks.
   - buildings of 20 floors and 15 trades, priced so that their least costs are known
 - **That the costs are low.** The proofs would allow a curve with only its soonest point. Tests show
   that it's the true curve for small projects and narrow tangles, even with dates, a very fine unit
-  of time or one huge price. Without due days, they show that it starts at the least cost whatever the
-  limits. With them, its first point is searched for like any other.
+  of time or one huge price. Without due days, they show that it starts at the least cost whatever
+  the limits. With them, its first point is searched for like any other.
 - That `effort` limits the time that a small tangle takes.
 - That a plan costs no less than the curve says, unless `resolution` made a table coarser.
 - The order of the choices, the chains and the overdue tasks, that each of those tasks is listed
