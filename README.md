@@ -217,8 +217,8 @@ checks.
   - buildings of 20 floors and 15 trades, priced so that their least costs are known
 - **That the costs are low.** The proofs would allow a curve with only its soonest point. Tests show
   that it's the true curve for small projects and narrow tangles, even with dates, a very fine unit
-  of time or one huge price. Without due days, they show that it starts at the least cost whatever
-  the limits. With them, its first point is searched for like any other.
+  of time or one huge price. Without dates, they show that it starts at the least cost whatever
+  the limits. With due days, its first point is searched for like any other.
 - That `effort` limits the time that a small tangle takes.
 - That a plan costs no less than the curve says, unless `resolution` made a table coarser.
 - The order of the choices, the chains and the overdue tasks, that each of those tasks is listed
