@@ -1,10 +1,10 @@
 # Notes
 
 ## Open questions about the spec
-- **May a program that matches every case of `Problem` need one more arm?** Programs without dates
-  are to keep working unedited, but impossible dates are a new reason to refuse a project, and Stet
-  makes a `match` without `else` name every case. It's taken to be allowed, since the alternative is
-  to keep dates out of `Task` and `Project(tasks)`.
+- **What should a refused budget say if the curve's first price isn't known to be the least?** It's
+  meant to call that price the least that the project can cost. But with due days the first point is
+  searched for, and a cheaper plan may be missed, so that could break rule 7. Rule 7 is taken to
+  win. Such a budget is still refused with the first price, but the message gives a range.
 
 ## Rules that must always hold
 1. My plan meets my deadline, and no task starts before those that it depends on have finished.
@@ -19,6 +19,8 @@
    less than some amount, that's true.
 8. The chains that I'm shown are exactly those that set the finish, or the end of the task that I
    asked about.
+9. A plan that I ask for by budget never costs more than that budget.
+10. If any point of the curve is within my budget, I get a plan that finishes by that point's day.
 
 ## Other rules
 - "Low cost" is the lowest that's found within the effort, and comes with a true lower bound.
@@ -32,6 +34,8 @@
 - Names are compared exactly, and each task needs its own. A repeated dependency is harmless.
 - If tasks have several problems, or several circles of dependencies, just one is named. Impossible
   dates are only reported if there's no other problem.
+- A program that names every reason for refusing a project may need one more case when a reason is
+  added.
 - A project with no tasks finishes on day 0 for nothing. A negative deadline is always too soon.
 - Choices are listed in the order that the tasks were given, except that a task is moved ahead of
   the first one that waits for it.
@@ -44,4 +48,7 @@
 - A chain is listed once, with every task that's on it, even those that take 0 days.
 - A plan costs just what the curve says for its deadline. Where `resolution` made a table coarser,
   it may cost less, and so the plan for a later deadline may cost more than that for a sooner one.
+- A budget is for the whole cost, and may be any whole number. It gets the plan for the day of the
+  soonest point that it can pay for, and that day is the plan's deadline in the rules above.
+- A budget below the curve's first price is refused, even if that point's plan would cost less.
 - The same tasks and limits give the same answers on every machine.
