@@ -2,12 +2,8 @@ import random
 
 import sooner { Limits, Overdue, Plan, Problem, Project, Task, TooSoon, Tradeoffs, max_total }
 
-import ./helpers { task }
+import ./helpers { fit, long_dated_chain, shell, signs, task }
 import ./model { Flavor }
-
-fn shell() -> Task { task("shell", [(6, 60), (4, 90)]) }
-fn fit() -> Task { task("fit", [(5, 50), (3, 60)], ["shell"]) }
-fn signs() -> Task { task("signs", [(4, 10), (2, 15)]) }
 
 fn points(tradeoffs: Tradeoffs) -> List<(Int, Int)> {
   tradeoffs.curve().map(point => (point.days, point.cost))
@@ -147,16 +143,7 @@ test "it keeps them under the tightest limits" {
 }
 
 test "a chain of 300 tasks with three dates gets its true curve" {
-  var tasks = List<Task>()
-  for n in 1..=300 {
-    ways = [(10, 0), (9 - n % 3, 20 + 37 * n % 101)]
-    tasks.push(task("{n}", ways, if n == 1 { [] } else { ["{n - 1}"] }))
-  }
-
-  tasks[99].due = 900
-  tasks[199].due = 1880
-  tasks[150].not_before = 1420
-  tradeoffs = Project(tasks).solve()
+  tradeoffs = Project(long_dated_chain()).solve()
   curve = points(tradeoffs)
   expect curve.size == 257 and curve[0] == (2880, 2668) and curve[256] == (2620, 12_468)
   expect tradeoffs.plan(2800).cost == 4018 and tradeoffs.plan(2700).cost == 7328
