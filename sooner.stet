@@ -3,7 +3,7 @@
 
 pub module
 
-part project, tradeoffs, plan, chains, rules, project_lemmas, plan_lemmas, chains_lemmas
+part project, tradeoffs, plan, budget, chains, rules, project_lemmas, plan_lemmas, chains_lemmas
 
 import ./solver/links { Links }
 import ./solver/network {

@@ -59,6 +59,11 @@ pub fn Table.position_within(self, days: Int) -> Size? {
 
 pub fn Table.within(self, days: Int) -> Row? { @rows[try @position_within(days)] }
 
+// The fastest row that costs at most `budget`.
+pub fn Table.fastest_for(self, budget: Int) -> Row? {
+  @rows.get(@rows.partition_point(row => row.cost > budget))
+}
+
 // The table for doing both at the same time.
 pub fn side_by_side(a: Table, b: Table) -> Table {
   claim every row in result.rows { is_side_by_side(row, a.rows, b.rows) }

@@ -1,0 +1,125 @@
+import sooner { Limits, Plan, Project, Task, TooLittle, Tradeoffs, max_total }
+
+import ./helpers { fit, long_dated_chain, shell, signs, task }
+import ./model { Flavor }
+
+fn shop() -> Tradeoffs { Project([shell(), fit(), signs()]).solve() }
+
+// The finish and the cost of a budget's plan.
+fn bought(tradeoffs: Tradeoffs, budget: Int) -> (Int, Int) {
+  plan = tradeoffs.plan_for_budget(budget)
+  (plan.finish, plan.cost)
+}
+
+fn days_taken(plan: Plan) -> List<Int> { plan.choices.map(choice => choice.way.days) }
+
+fn refusal(tradeoffs: Tradeoffs, budget: Int) -> TooLittle {
+  _ = tradeoffs.plan_for_budget(budget) catch too_little { return too_little }
+  panic("a budget of {budget} got a plan")
+}
+
+fn expect_refused(tradeoffs: Tradeoffs, budget: Int, least_cost: Int) {
+  expect refusal(tradeoffs, budget) == TooLittle { budget, least_cost }
+}
+
+test "money that buys no sooner point stays unspent" {
+  plan = shop().plan_for_budget(each(130, 135, 159))
+  expect days_taken(plan) == [6, 3, 4]
+  expect plan.finish == 9 and plan.cost == 130 and plan.is_cheapest()
+  expect bought(shop(), each(120, 129)) == (11, 120)
+}
+
+test "an ample budget gets the soonest finish, and hurries nothing needlessly" {
+  plan = shop().plan_for_budget(each(160, Int.max_value()))
+  expect plan.finish == 7 and plan.cost == 160 and days_taken(plan) == [4, 3, 4]
+}
+
+test "a budget below the first price is refused with the least cost" {
+  expect_refused(shop(), each(119, Int.min_value()), 120)
+  expect "{refusal(shop(), 119)}" == "can't be done for 119: the least it can cost is 120"
+}
+
+test "a budget has to pay for keeping the due days" {
+  tradeoffs = Project([shell(), fit(), Task { ..signs(), due: 3 }]).solve()
+  expect bought(tradeoffs, 164) == (9, 135)
+  expect tradeoffs.plan_for_budget(164).choice("signs") is some(choice)
+    and (choice.start, choice.end) == (0, 2)
+  expect_refused(tradeoffs, 124, 125)
+}
+
+test "a budget isn't spent on days that a not-before day would waste" {
+  plan = Project([shell(), Task { ..fit(), not_before: 6 }, signs()]).solve().plan_for_budget(1000)
+  expect plan.finish == 9 and plan.cost == 130 and days_taken(plan) == [6, 3, 4]
+}
+
+test "rebates can meet a negative budget" {
+  tradeoffs = Project([task("a", [(5, -20), (3, -5), (2, 4)])]).solve()
+  expect bought(tradeoffs, each(0, -5)) == (3, -5)
+  expect bought(tradeoffs, -6) == (5, -20)
+  expect_refused(tradeoffs, -21, -20)
+}
+
+test "a project with no tasks needs a budget of 0" {
+  tradeoffs = Project([]).solve()
+  expect bought(tradeoffs, 0) == (0, 0)
+  expect_refused(tradeoffs, -1, 0)
+}
+
+test "a chain of 300 tasks with three dates is planned by budget" {
+  tradeoffs = Project(long_dated_chain()).solve()
+  expect bought(tradeoffs, 5000) == (2766, 4971)
+  expect bought(tradeoffs, 12_467) == (2621, 12_353)
+  expect_refused(tradeoffs, 2667, 2668)
+}
+
+test "a budget is compared exactly at the largest totals" {
+  tradeoffs = Project([task("a", [(max_total, -max_total), (0, max_total)])]).solve()
+  expect bought(tradeoffs, each(max_total, Int.max_value())) == (0, max_total)
+  expect bought(tradeoffs, each(-max_total, max_total - 1)) == (max_total, -max_total)
+  expect_refused(tradeoffs, each(-max_total - 1, Int.min_value()), -max_total)
+}
+
+fn random_tasks(seed: Int, count: Size, flavor: Flavor, has_dates: Bool) -> List<Task> {
+  if has_dates {
+    model.random_dated_tasks(seed, count, flavor)
+  } else {
+    model.random_tasks(seed, count, flavor)
+  }
+}
+
+test "a budget buys the soonest finish that trying every choice gives" (
+  seed: u32,
+  flavor: Flavor,
+  has_dates: Bool,
+) {
+  tasks = random_tasks(seed, 6, flavor, has_dates)
+  tradeoffs = Project(tasks).solve()
+  truth = model.curve(tasks)
+  for budget in truth.flat_map(((_, cost)) => [cost - 1, cost, cost + 1]) {
+    match truth.filter(((_, cost)) => cost <= budget).min() {
+      some(soonest) => expect bought(tradeoffs, budget) == soonest
+      none => expect_refused(tradeoffs, budget, truth[0].1)
+    }
+  }
+}
+
+test "a budget gets the same plan as its point's day, however tight the limits are" (
+  seed: u32,
+  flavor: Flavor,
+  has_dates: Bool,
+) {
+  limits = Limits { effort: Int(seed) % 3 * 500, resolution: Int(seed) % 5 + 1 }
+  tradeoffs = Project(random_tasks(seed, 16, flavor, has_dates)).solve(limits)
+  curve = tradeoffs.curve()
+  for n, point in curve {
+    by_day = tradeoffs.plan(point.days)
+    next_price = curve.get(n + 1)?.cost else Int.max_value()
+    for budget in [point.cost, next_price - 1] {
+      plan = tradeoffs.plan_for_budget(budget)
+      expect plan.choices == by_day.choices and plan.lower_bound == by_day.lower_bound
+      expect plan.cost <= budget and plan.finish <= point.days
+    }
+  }
+
+  expect refusal(tradeoffs, curve[0].cost - 1).least_cost == curve[0].cost
+}
