@@ -1,20 +1,34 @@
 // The soonest plan that a budget pays for.
 part of sooner
 
-// The budget is below `least_cost`, which is the price of the curve's first point.
-pub data TooLittle { budget: Int, least_cost: Int }
+// The budget is below `least_cost`, which is the price of the curve's first point. No plan that
+// keeps the dates costs less than `lower_bound`, however long it takes. If the two differ, the
+// search may have missed a cheaper plan, and the true least cost is only known to lie between them.
+pub data TooLittle { budget: Int, least_cost: Int, lower_bound: Int }
 
 TooLittle is Shown {
   fn text(self) -> Text {
-    "can't be done for {@budget}: the least it can cost is {@least_cost}"
+    verdict = if @budget < @lower_bound { "can't be done" } else { "found no plan" }
+    least = if @lower_bound == @least_cost {
+      "{@least_cost}"
+    } else {
+      "between {@lower_bound} and {@least_cost}"
+    }
+
+    "{verdict} for {@budget}: the least it can cost is {least}"
   }
 }
 
 // The plan for the day of the curve's soonest point that costs at most `budget`. The budget is for
 // the whole cost, and not only the hurrying.
 pub fn Tradeoffs.plan_for_budget(self, budget: Int) -> Plan fails TooLittle {
-  row = @solution.found().fastest_for(budget)
-    else fail TooLittle { budget, least_cost: @solution.found().cheapest().cost }
+  row = @solution.found().fastest_for(budget) else fail TooLittle {
+    budget,
+    least_cost: @solution.found().cheapest().cost,
+
+    // The first point's own bound won't do, since a cheaper plan may finish after that point's day.
+    lower_bound: @solution.floor().cheapest().cost,
+  }
 
   @plan(row.days) catch _ { never }
 }

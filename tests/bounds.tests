@@ -1,5 +1,5 @@
 // Compares all that a caller is told about the least cost with the truth, however that was found.
-import sooner { Tradeoffs }
+import sooner { TooLittle, Tradeoffs }
 
 // `truth` has the least cost for some deadlines. Returns how many of their plans cost more than
 // that, since a test in which none does can't catch a false `is_cheapest`.
@@ -18,6 +18,10 @@ pub fn expect_honest(tradeoffs: Tradeoffs, truth: Map<Int, Int>) -> Int {
     expect point.lower_bound <= least <= point.cost
     expect point.lower_bound == tradeoffs.plan(point.days).lower_bound
   }
+
+  // A refused budget's bound is for every deadline.
+  expect tradeoffs.plan_for_budget(Int.min_value()) fails TooLittle { lower_bound, .. }
+    and truth.values().all(least => lower_bound <= least)
 
   dearer_count
 }

@@ -18,8 +18,9 @@ fn refusal(tradeoffs: Tradeoffs, budget: Int) -> TooLittle {
   panic("a budget of {budget} got a plan")
 }
 
+// The least cost has to be known for certain.
 fn expect_refused(tradeoffs: Tradeoffs, budget: Int, least_cost: Int) {
-  expect refusal(tradeoffs, budget) == TooLittle { budget, least_cost }
+  expect refusal(tradeoffs, budget) == TooLittle { budget, least_cost, lower_bound: least_cost }
 }
 
 test "money that buys no sooner point stays unspent" {
@@ -122,4 +123,49 @@ test "a budget gets the same plan as its point's day, however tight the limits a
   }
 
   expect refusal(tradeoffs, curve[0].cost - 1).least_cost == curve[0].cost
+}
+
+test "a refusal doesn't call the first price the least if a cheaper plan may have been missed" {
+  project = Project([
+    Task { ..task("a", [(11, 84), (9, 91)]), not_before: 9 },
+    Task { ..task("b", [(12, 52), (7, 76)], ["a"]), due: 27 },
+  ])
+
+  expect_refused(project.solve(), 159, 160)
+
+  // This misses the plan for 160, which ends later than the one that it finds.
+  coarse = project.solve(Limits { resolution: 1 })
+  expect coarse.curve().map(point => (point.days, point.cost, point.lower_bound))
+    == [(25, 167, 167)]
+  expect refusal(coarse, 160) == TooLittle { budget: 160, least_cost: 167, lower_bound: 143 }
+  expect "{refusal(coarse, 143)}"
+    == "found no plan for 143: the least it can cost is between 143 and 167"
+  expect "{refusal(coarse, 142)}"
+    == "can't be done for 142: the least it can cost is between 143 and 167"
+}
+
+test "without due days, a refusal knows the least cost, however tight the limits are" (
+  seed: u32,
+  flavor: Flavor,
+  has_dates: Bool,
+) {
+  tasks = random_tasks(seed, 16, flavor, has_dates).map(given => Task { ..given, due: none })
+  limits = Limits { effort: 0, resolution: Int(seed) % 3 + 1 }
+  least = tasks.filter_map(given => given.ways.map(way => way.cost).min()).sum()
+  expect_refused(Project(tasks).solve(limits), least - 1, least)
+}
+
+test "with due days and tight limits, the true least cost is within a refusal's range" {
+  var missed_count = 0
+  for seed in 0..200 {
+    tasks = model.random_dated_tasks(seed, 5, Flavor.all[seed % 4])
+    least = model.curve(tasks)[0].1
+    for resolution in [1, 3, 10_000] {
+      told = refusal(Project(tasks).solve(Limits { effort: 0, resolution }), Int.min_value())
+      expect told.lower_bound <= least <= told.least_cost
+      if least < told.least_cost { missed_count += 1 }
+    }
+  }
+
+  expect missed_count > 0
 }
