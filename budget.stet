@@ -22,6 +22,35 @@ TooLittle is Shown {
 // The plan for the day of the curve's soonest point that costs at most `budget`. The budget is for
 // the whole cost, and not only the hurrying.
 pub fn Tradeoffs.plan_for_budget(self, budget: Int) -> Plan fails TooLittle {
+  spec points = @curve()
+
+  claim never panics
+  claim terminates
+
+  // I never pay more than my budget, and I finish as soon as any point that it can pay for.
+  claim if succeeds {
+    result.cost <= budget and result.choices.sum(choice => choice.way.cost) <= budget
+  }
+
+  claim every point in points {
+    if point.cost <= budget { succeeds and result.finish <= point.days }
+  }
+
+  // All that's claimed of a plan by deadline holds for this one too.
+  claim if succeeds {
+    any point in points {
+      point.cost <= budget
+        and (every other in points { other.days >= point.days or other.cost > budget })
+        and identical(result, @plan(point.days))
+    }
+  }
+
+  claim fails == (budget < points[0].cost)
+  claim if fails refusal {
+    refusal.budget == budget and refusal.least_cost == points[0].cost
+  }
+
+  proof table.rows_are_ordered(@solution.found())
   row = @solution.found().fastest_for(budget) else fail TooLittle {
     budget,
     least_cost: @solution.found().cheapest().cost,
@@ -30,5 +59,6 @@ pub fn Tradeoffs.plan_for_budget(self, budget: Int) -> Plan fails TooLittle {
     lower_bound: @solution.floor().cheapest().cost,
   }
 
+  prove any point in points { point.days == row.days and point.cost == row.cost }
   @plan(row.days) catch _ { never }
 }

@@ -55,6 +55,7 @@ pub fn Tradeoffs.curve(self) -> List<Point> {
   claim terminates
   claim result.size > 0 and is_soonest(@project.tasks, result[result.size - 1].days)
   claim every point in result { @offers(point.days, point.cost) }
+  claim @has_curve(result)
   claim result[0].days_saved == 0 and result[0].extra_cost == 0
   claim every n in 1..result.size {
     result[n].days_saved == result[n - 1].days - result[n].days
@@ -109,4 +110,12 @@ fn Tradeoffs.lower_bound(self, deadline: Int) -> Int {
 // The solver's table has this row.
 pub spec fn Tradeoffs.offers(self, days: Int, cost: Int) -> Bool {
   any row in @solution.rows() { row.days == days and row.cost == cost }
+}
+
+// The points are all of that table's rows, from the last to the first.
+pub spec fn Tradeoffs.has_curve(self, points: [Point]) -> Bool {
+  rows = @solution.rows()
+  points.size == rows.size and every n, point in points {
+    point.days == rows[rows.size - 1 - n].days and point.cost == rows[rows.size - 1 - n].cost
+  }
 }

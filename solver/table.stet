@@ -61,6 +61,12 @@ pub fn Table.within(self, days: Int) -> Row? { @rows[try @position_within(days)]
 
 // The fastest row that costs at most `budget`.
 pub fn Table.fastest_for(self, budget: Int) -> Row? {
+  claim if result is some(best) { @rows.has(best) and best.cost <= budget }
+  claim every row in @rows {
+    if row.cost <= budget { result is some(best) and best.days <= row.days }
+  }
+
+  proof rows_are_ordered(self)
   @rows.get(@rows.partition_point(row => row.cost > budget))
 }
 
