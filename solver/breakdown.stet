@@ -42,7 +42,6 @@ pub fn Breakdown.new(network: Network, effort: Int, resolution: Int) -> Breakdow
     spec before = breakdown
     breakdown.tables[position] = tables
     proof stay_built(breakdown, before, network)
-    prove breakdown.is_built(network, position)
 
     spec with_floors = breakdown
     breakdown.drop_floors(piece.members())

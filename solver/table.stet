@@ -194,6 +194,7 @@ pub fn share_days(a: Table, b: Table, days: Int) -> (Row, Row) {
   var j: Int = b.position_within(days - a.fastest().days) else never
   var best = (a.fastest(), b.fastest())
   for i, x in a.rows {
+    // `best` is the cheapest pair for the rows of a that have been tried.
     invariant none_is_cheaper(a.rows[..i], b.rows, days, best.0.cost + best.1.cost)
     invariant j == b.rows.size - 1 or a.rows[max(i - 1, 0)].days + b.rows[j + 1].days > days
 

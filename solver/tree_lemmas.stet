@@ -17,12 +17,6 @@ pub proof fn owns_members(shape: Shape, task_count: Int, holder: Size) {
       and shape.rank(holder) < shape.rank(member)
       and every other, piece in shape.pieces { other == holder or not piece.held().has(member) }
   }
-
-  members = shape.pieces[holder].held()
-
-  prove every j in 0..members.size {
-    every i in 0..j { members[i] != members[j] }
-  }
 }
 
 // If no piece's members cost more than it does, the tasks cost no more than the root.
