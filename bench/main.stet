@@ -124,8 +124,15 @@ fn main() -> u8 {
   point = curve[curve.size / 2]
   plan = tradeoffs.plan(point.days)
   planned = Clock.monotonic()
+  by_budget = tradeoffs.plan_for_budget(point.cost)
+  budgeted = Clock.monotonic()
   if plan.finish > point.days or plan.cost > point.cost or plan.chains().first() is none {
     Log.line("the plan doesn't match the curve")
+    return 1
+  }
+
+  if by_budget.choices != plan.choices {
+    Log.line("a point's price doesn't get the same plan as its day")
     return 1
   }
 
@@ -137,5 +144,6 @@ fn main() -> u8 {
 
   Console.print("{layout.name} of {count}: {curve.size} points, {quality}")
   Console.print("solved in {(solved - start).ms()} ms, and planned in {(planned - solved).ms()} ms")
+  Console.print("planned by budget in {(budgeted - planned).ms()} ms")
   0
 }
