@@ -40,6 +40,37 @@ set by walls > roof
 
 demo/main.stet is a fuller example. `stet build demo/main.stet -o tmp/demo && tmp/demo` runs it.
 
+## A fixed budget
+
+If it's the money that's fixed, ask how soon it can get you done. With the project above:
+
+```stet
+for budget in [135, 109] {
+  bought = tradeoffs.plan_for_budget(budget) catch refusal {
+    Console.print("{refusal}")
+    continue
+  }
+
+  Console.print("{budget} gets it done on day {bought.finish} for {bought.cost}")
+}
+```
+```text
+135 gets it done on day 9 for 120
+can't be done for 109: the least it can cost is 110
+```
+
+The budget is for the whole cost, and may be negative. You get the plan for the day of the soonest
+point of the curve that it can pay for, and the rest stays unspent. That doesn't search again. The
+plan's `lower_bound` and `is_cheapest` are about that day, so unless the curve is exact, a sooner
+plan may exist within the budget.
+
+A budget below the curve's first price fails with `TooLittle { budget, least_cost, lower_bound }`.
+`least_cost` is that price, and no plan at all costs less than `lower_bound`. The two are equal
+unless there are due days and the limits cut the search short, as the defaults may for a large
+project. Then a cheaper plan may have been missed, so the message gives a range, as in
+`found no plan for 160: the least it can cost is between 143 and 167`. Raising the limits can narrow
+it.
+
 ## Fixed dates
 
 Any task may have a `not_before` day, a `due` day or both, counted from day 0 like the deadline.
@@ -83,6 +114,7 @@ lists an `Overdue { task, due, soonest }` for each task that can't end in time, 
 | `Project(tasks)` | Checks the tasks, which may be in any order. It fails with a `Problem`, such as an unknown name, a circle of dependencies or impossible dates. |
 | `project.solve()` | Does the searching, once for all deadlines. It can take `Limits`. |
 | `tradeoffs.plan(deadline)` | Gives a `Plan`, or fails with `TooSoon`, which has the soonest possible finish. |
+| `tradeoffs.plan_for_budget(budget)` | Gives the `Plan` for the soonest point of the curve that costs at most the budget, or fails with `TooLittle`, which has the curve's first price. |
 | `tradeoffs.curve()` | Lists the points at which the cost changes, from the cheapest to the soonest. Each has the `days_saved` and `extra_cost` against the one before. |
 | `tradeoffs.is_exact()`, `plan.is_cheapest()` | Say whether it's known that nothing cheaper exists. If not, `lower_bound` says how much cheaper it could be. |
 | `plan.choices`, `plan.choice(name)` | Each task's way, start, end and slack, which is how far it can slip without delaying the finish or making any task miss its due day. |
@@ -190,12 +222,20 @@ limits. **They stop at two places:** that `solve` returns, and how low its costs
   nothing else.
 - `chains_to` does the same for the end of the named task, and is none just if the name is unknown.
 
+**A plan by budget**
+- It never costs more than the budget.
+- If any point of the curve is within the budget, there's a plan, and it finishes by that point's
+  day.
+- It's the very plan that the soonest such point's day gets, so all of the above holds for it.
+- A budget is refused just if it's below the curve's first price, and `TooLittle` has the budget and
+  that price. That nothing is cheaper is only tested.
+
 **The curve**
 - Each point is sooner and dearer than the last, by just the amounts that it gives.
 
-`Project(tasks)`, `plan`, `curve`, `chains`, `chains_to` and each step through the chains always end
-and never panic, unless memory runs out. `stet add` still counts their guards and loops, as its
-count doesn't use these claims.
+`Project(tasks)`, `plan`, `plan_for_budget`, `curve`, `chains`, `chains_to` and each step through
+the chains always end and never panic, unless memory runs out. `stet add` still counts their guards
+and loops, as its count doesn't use these claims.
 
 ### Checked on every call of `solve`
 
@@ -210,15 +250,16 @@ checks.
   costs up to the largest totals, and on projects of up to 100,000 tasks. Taking a project apart is
   proved to end, but grouping it by its dates, the tables' arithmetic and the search are not
   covered.
-- **That `lower_bound`, `is_cheapest` and `is_exact` are true,** of plans and of the curve. Under
-  limits that cut the search short too, they're compared with:
+- **That `lower_bound`, `is_cheapest` and `is_exact` are true,** of plans, of the curve and of a
+  refused budget. Under limits that cut the search short too, they're compared with:
   - trying every choice, on small random projects, with and without dates
   - a separate plain method, on narrow tangles of 40 and 60 tasks, with and without dates
   - buildings of 20 floors and 15 trades, priced so that their least costs are known
 - **That the costs are low.** The proofs would allow a curve with only its soonest point. Tests show
   that it's the true curve for small projects and narrow tangles, even with dates, a very fine unit
-  of time or one huge price. Without dates, they show that it starts at the least cost whatever
-  the limits. With due days, its first point is searched for like any other.
+  of time or one huge price. Without due days, they show that it starts at the least cost whatever
+  the limits, and that a refused budget says so. With due days, its first point is searched for like
+  any other.
 - That `effort` limits the time that a small tangle takes.
 - That a plan costs no less than the curve says, unless `resolution` made a table coarser.
 - The order of the choices, the chains and the overdue tasks, that each of those tasks is listed
