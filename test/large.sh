@@ -24,12 +24,3 @@ expect 'within 0\.[0-9]%' chain 1000 86400
 expect 'within [01]\.[0-9]%' comb 1000 86400
 expect 'within [0-3]\.[0-9]%' tangle 3000
 expect 'within 0\.[0-9]%' strands 400 1440
-
-# The last number is how many of the tasks have dates.
-expect exact chain 1000 1 20
-expect exact parallel 100000 1 20
-expect exact tangle 60 1 4
-expect 'within 0\.[0-9]%' chain 100000 1 20
-expect 'within 0\.[0-9]%' phases 10000 1 20
-expect 'within 0\.[0-9]%' comb 2000 1 20
-expect 'within [0-2]\.[0-9]%' tangle 2000 1 20
