@@ -197,13 +197,17 @@ just the first tasks that wait for it, and a shared due day to just the last.
 
 ## What's proved
 
-The claims are on the calls themselves, in the terms that rules.stet defines, and hold whatever the
-limits. **They stop at two places:** that `solve` returns, and how low its costs are.
+These rules are proved of the calls themselves, whatever the limits. rules.stet defines their terms.
+
+**Three things are only tested:** that `solve` returns, that the curve's prices are low, and that
+`lower_bound`, `is_cheapest` and `is_exact` are true. So it isn't proved that a deadline gets the
+cheapest plan, that a budget gets the soonest, or that a refused budget is really too little. If the
+limits cut the search short, a better plan may exist.
 
 **A project**
 - Tasks are refused only for a `Problem` that they really have, and accepted only if they have none.
-- A refusal for impossible dates has just the tasks that no choice of ways ends by their due days,
-  each with its true soonest end. It's only given if nothing else is wrong.
+- A refusal for impossible dates lists exactly the tasks that can't end by their due days, each with
+  its true soonest end. It's only given if nothing else is wrong.
 - A project holds exactly the tasks that it was given.
 
 **A plan,** once `solve` has returned
@@ -217,21 +221,21 @@ limits. **They stop at two places:** that `solve` returns, and how low its costs
   whichever is latest. The finish is when the last task ends.
 - Each slack is exactly how far the task can slip without delaying the finish or making any task
   miss its due day.
-- `chains` gives every run of dependent tasks that takes from day 0, or from its first task's
-  not-before day, to the finish, and has no room for another task. It gives each once, and gives
-  nothing else.
-- `chains_to` does the same for the end of the named task, and is none just if the name is unknown.
+- `chains` gives every chain that sets the finish, once each, and nothing else. A chain is a run of
+  dependent tasks with no gap and no task skipped, from day 0 or its first task's not-before day.
+- `chains_to` does the same for the end of the named task. It's none exactly if the name is unknown.
 
 **A plan by budget**
 - It never costs more than the budget.
 - If any point of the curve is within the budget, there's a plan, and it finishes by that point's
   day.
 - It's the very plan that the soonest such point's day gets, so all of the above holds for it.
-- A budget is refused just if it's below the curve's first price, and `TooLittle` has the budget and
-  that price. That nothing is cheaper is only tested.
+- A budget is refused exactly if it's below the curve's first price. `TooLittle` has the budget, and
+  that price as its `least_cost`. With due days, that may be more than the true least cost.
 
 **The curve**
-- Each point is sooner and dearer than the last, by just the amounts that it gives.
+- Each point is sooner and dearer than the one before, by exactly its `days_saved` and `extra_cost`.
+- The last point is the soonest possible finish.
 
 `Project(tasks)`, `plan`, `plan_for_budget`, `curve`, `chains`, `chains_to` and each step through
 the chains always end and never panic, unless memory runs out. `stet add` still counts their guards
@@ -239,10 +243,9 @@ and loops, as its count doesn't use these claims.
 
 ### Checked on every call of `solve`
 
-It would panic if its tables didn't reach the soonest possible finish, were out of order, or passed
-10^18, or if the groups of tasks between the dates waited for each other in a circle. Each choice
-that a search proposes is timed, and dropped if it misses a due day. The proofs above rely on those
-checks.
+The proofs above rely on `solve` checking its own work. It drops any choice of ways that misses a
+due day. It would panic rather than return a curve that's out of order, passes 10^18 or stops short
+of the soonest possible finish, or if it had grouped the tasks so that they wait in a circle.
 
 ### Only tested
 
