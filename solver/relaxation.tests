@@ -1,3 +1,5 @@
+import random
+
 import ./network { Dates }
 import ./samples
 
@@ -71,5 +73,46 @@ test "no plan beats the bound, and no cheaper plan is ruled out" (seed: u32, is_
       if outcome.days > best.days or outcome.cost >= dearest { continue }
       for task, pick in picks { expect ranges[task].fastest <= pick <= ranges[task].slowest }
     }
+  }
+}
+
+// A tangle in which every due day is the soonest that its task can end.
+fn tightly_due(edit rng: random.Rng) -> Network {
+  var network = Network { after: [], ways: [] }
+  for task in 0..rng.between(4, 8) {
+    network.after.push(List.filled_by(task, need => Size(need)).filter(_ => rng.chance(0.4)))
+    fast = Row { days: rng.between(1, 3), cost: rng.between(1, 9) }
+    network.ways.push([fast, Row { days: fast.days + rng.between(1, 3), cost: 0 }])
+    network.dates.push(Dates { not_before: if rng.chance(0.3) { rng.between(1, 5) } else { 0 } })
+  }
+
+  for task, end in network.soonest_ends() {
+    if rng.chance(0.3) { network.dates[task].due = end }
+  }
+
+  network
+}
+
+test "a bound is the same however many answers came before it" {
+  set_time_limit(120s)
+  var rng = random.new(each(0..1_000))
+  network = tightly_due(edit rng)
+  soonest = network.shortest_length()
+
+  // Finer units use up most of the spare room, so that a short run stands for a long search.
+  var used = Relaxation(network)
+  used.scale.units_per_grain *= 256
+  for task, range in all_ways(network) { used.set_range(task, range) }
+
+  for round in 1..=2_000 {
+    ranges = network.ways.map(ways => Range { fastest: 0, slowest: rng.below(ways.size) })
+    deadline = soonest + round % 2 * rng.below(8)
+    used.solve(ranges, deadline)
+    bound = used.lower_bound()
+    if round % 75 > 0 { continue }
+
+    var fresh = Relaxation(network)
+    fresh.solve(ranges, deadline)
+    expect bound == fresh.lower_bound()
   }
 }
