@@ -21,6 +21,7 @@
    asked about.
 9. A plan that I ask for by budget never costs more than that budget.
 10. If any point of the curve is within my budget, I get a plan that finishes by that point's day.
+11. Solving a project that was accepted never crashes, whatever the limits, unless memory runs out.
 
 ## Other rules
 - "Low cost" is the lowest that's found within the effort, and comes with a true lower bound.

@@ -13,12 +13,15 @@ pub data Corner { days: Int, from_flow: i128 }
 // flow away. While a move has room, its target has to be at least `gap` later than its origin.
 type Move { target: Size, gap: Int = 0, room: i128 = 0 }
 
-const unlimited = i128.max_value()
 const unreached = Int.max_value()
 
 pub type Flow {
   pub readonly times: List<Int>,
   pub readonly flows: List<i128> = [],
+
+  // No arc takes more flow than this. Flow can go round a cycle that has no slack at no cost, and
+  // would otherwise build up there from one answer to the next.
+  capacity: i128,
 
   // The work done so far, in moves that were looked at.
   pub readonly steps: Int = 0,
@@ -32,10 +35,13 @@ pub type Flow {
   reached: List<Size> = [],
 }
 
-pub fn Flow.new(take times: List<Int>) -> Flow {
+// The capacity has to be more than the sum of every arc's last `from_flow`. It then changes no
+// answer: a full arc may be shorter than its last corner, but at a price that's never worth paying.
+pub fn Flow.new(take times: List<Int>, capacity: i128) -> Flow {
   count = times.size
   Flow {
     times,
+    capacity,
     moves_from: List.filled(count, List<Size>()),
     distances: List.filled(count, unreached),
     reached_by: List<Size>.filled(count, 0),
@@ -91,13 +97,17 @@ fn Flow.slack(self, move: Size) -> Int {
   @times[@moves[move].target] - @times[@origin(move)] - @moves[move].gap
 }
 
+// Whether the move goes along an arc that has reached its last corner.
+fn Flow.is_along_shortest(self, move: Size) -> Bool {
+  move % 2 == 0 and @corners[move / 2].last()?.days == @moves[move].gap
+}
+
 fn Flow.set_flow(edit self, arc: Size, flow: i128) {
   @flows[arc] = flow
   corners = @corners[arc]
   ahead = corners.partition_point(corner => corner.from_flow <= flow) - 1
   @moves[2 * arc].gap = corners[ahead].days
-  @moves[2 * arc].room = unlimited
-  if corners.get(ahead + 1) is some(next) { @moves[2 * arc].room = next.from_flow - flow }
+  @moves[2 * arc].room = (corners.get(ahead + 1)?.from_flow else @capacity) - flow
 
   behind = corners[if ahead > 0 and corners[ahead].from_flow == flow { ahead - 1 } else { ahead }]
   @moves[2 * arc + 1].gap = -behind.days
@@ -115,12 +125,12 @@ fn Flow.mend(edit self, move: Size) {
     event = @origin(@reached_by[event])
   }
 
-  var amount = unlimited
-  for step in cycle { amount = min(amount, @moves[step].room) }
-  if amount == unlimited {
+  if cycle.all(step => @is_along_shortest(step)) {
     panic("no times are possible, though the caller checked that some are")
   }
 
+  var amount = @capacity
+  for step in cycle { amount = min(amount, @moves[step].room) }
   for step in cycle {
     @set_flow(step / 2, @flows[step / 2] + if step % 2 == 0 { amount } else { -amount })
   }

@@ -31,7 +31,8 @@ fn random_corners(edit rng: random.Rng) -> List<Corner> {
 }
 
 test "the times are the cheapest, however the arcs and the deadline change" (seed: u32) {
-  var rng = random.new(seed), flow = Flow([0, 0, 0, 0]), arcs = List<Arc>()
+  // Each of the five arcs has its last corner at 45 or less.
+  var rng = random.new(seed), flow = Flow([0, 0, 0, 0], 5 * 45 + 1), arcs = List<Arc>()
   for (tail, head) in [(0, 1), (0, 2), (1, 2), (1, 3), (2, 3)] {
     arcs.push(Arc { tail, head, corners: random_corners(edit rng) })
     arc = flow.add_arc(tail, head, 0)
@@ -57,10 +58,12 @@ test "the times are the cheapest, however the arcs and the deadline change" (see
     expect flow.times[0] == 0 and flow.times[3] <= deadline
     expect total_cost(arcs, flow.times) == costs.min()
 
-    // Every lower bound rests on this: no flow is negative, and all that reaches an event leaves
-    // it.
+    // Every lower bound rests on this: no flow is negative, all that reaches an event leaves it,
+    // and none takes an arc that has slack.
+    expect flow.flows[deadline_arc] == 0 or flow.times[3] == deadline
     var balances = [flow.flows[deadline_arc], 0, 0, -flow.flows[deadline_arc]]
     for number, arc in arcs {
+      expect flow.flows[number] == 0 or flow.length(number) <= arc.corners[0].days
       balances[arc.tail] -= flow.flows[number]
       balances[arc.head] += flow.flows[number]
     }

@@ -7,9 +7,13 @@ import ./network { Network, Row }
 // The ways that a task may still take, by their positions. Both ends are included.
 pub data Range { fastest: Size, slowest: Size }
 
-// How many units it would cost to pay every task's steepest rate for all of a tangle's days. That's
-// about as large as a charge gets, and leaves an i128 room for a thousand times more.
+// How many units it would cost to pay every task's steepest rate for all of a tangle's days. Where
+// a unit is a whole grain it may be more, but the limits on a network's totals keep it under 2^121.
 const most_units: i128 = 1 << 116
+
+// What the flow's capacity would charge for all of those days. So the capacity is well above the
+// sum of the steepest rates, and yet any charges of different tasks add up within an i128.
+const most_charged: i128 = 1 << 126
 
 pub type Relaxation {
   pub readonly ranges: List<Range>,
@@ -17,10 +21,6 @@ pub type Relaxation {
   // Each task's arc has the task's number.
   flow: Flow,
   deadline_arc: Size,
-  deadline: Int,
-
-  // The arc that holds each date, and the days that it takes.
-  date_arcs: List<(Size, Int)>,
   scale: Scale,
 
   // Each task's ways, with the grains that they cost beyond its cheapest.
@@ -42,13 +42,11 @@ pub type Snapshot { times: List<Int>, flows: List<i128> }
 // Each task's ways have to be the rows of a table.
 pub fn Relaxation.new(network: Network) -> Relaxation {
   scale = Scale.of(network)
-  (flow, deadline_arc, date_arcs) = event_network(network)
+  (flow, deadline_arc) = event_network(network)
   var relaxation = Relaxation {
     ranges: List.filled(network.ways.size, Range { fastest: 0, slowest: 0 }),
     flow,
     deadline_arc,
-    deadline: 0,
-    date_arcs,
     scale,
     ways: network.ways.map(ways => ways.map(way => {
       Row { days: way.days, cost: (way.cost - ways[ways.size - 1].cost) / scale.grain }
@@ -64,16 +62,21 @@ pub fn all_ways(network: Network) -> List<Range> {
   network.ways.map(ways => Range { fastest: 0, slowest: ways.size - 1 })
 }
 
+// No chain of the tasks ends later than this.
+fn all_days(network: Network) -> Int {
+  network.latest_not_before() + network.ways.sum(ways => ways[ways.size - 1].days)
+}
+
 fn Scale.of(network: Network) -> Scale {
-  var cheapest = 0, grain = 0, days = network.latest_not_before()
+  var cheapest = 0, grain = 0
   for ways in network.ways {
     slowest = ways[ways.size - 1]
     cheapest += slowest.cost
-    days += slowest.days
     for way in ways { grain = grain.gcd(way.cost - slowest.cost) }
   }
 
   if grain == 0 { return Scale { cheapest, grain: 1, units_per_grain: 1 } }
+  days = all_days(network)
   most_grains = network.ways.sum(ways => at_steepest_rate(ways, days)) / grain
   Scale { cheapest, grain, units_per_grain: max(1, most_units / most_grains) }
 }
@@ -96,10 +99,10 @@ fn Scale.least_cost(self, units: i128) -> Int {
   @cheapest + @grain * Int((max(units, 0) + @units_per_grain - 1) / @units_per_grain)
 }
 
-// Turns each task into an arc between events, and returns the arcs that hold the deadline and the
-// dates too. Event 0 is the start, 1 is the finish, and 2 + n is the end of task n. Tasks that wait
-// for the same tasks and the same day start at the same event.
-fn event_network(network: Network) -> (Flow, Size, List<(Size, Int)>) {
+// Turns each task into an arc between events, and returns the arc that holds the deadline too.
+// Event 0 is the start, 1 is the finish, and 2 + n is the end of task n. Tasks that wait for the
+// same tasks and the same day start at the same event.
+fn event_network(network: Network) -> (Flow, Size) {
   days = network.ways.map(ways => ways[ways.size - 1].days)
   starts = network.earliest_starts(days)
   var times: List<Int> = [0, network.length(days)]
@@ -117,17 +120,15 @@ fn event_network(network: Network) -> (Flow, Size, List<(Size, Int)>) {
     if start_events[task] == times.size { times.push(starts[task]) }
   }
 
-  var flow = Flow(times), date_arcs = List<(Size, Int)>()
+  var flow = Flow(times, most_charged / max(all_days(network), 1))
   for task, start in start_events { _ = flow.add_arc(start, 2 + task, days[task]) }
   for (needs, not_before), junction in junctions {
     for need in needs { _ = flow.add_arc(2 + need, junction, 0) }
-    if not_before > 0 {
-      date_arcs.push((flow.add_arc(0, junction, not_before), not_before))
-    }
+    if not_before > 0 { _ = flow.add_arc(0, junction, not_before) }
   }
 
   for task, dates in network.dates {
-    if dates.due is some(due) { date_arcs.push((flow.add_arc(2 + task, 0, -due), -due)) }
+    if dates.due is some(due) { _ = flow.add_arc(2 + task, 0, -due) }
   }
 
   for task, next in links.followers(network.after) {
@@ -135,7 +136,7 @@ fn event_network(network: Network) -> (Flow, Size, List<(Size, Int)>) {
   }
 
   deadline_arc = flow.add_arc(1, 0, 0)
-  (flow, deadline_arc, date_arcs)
+  (flow, deadline_arc)
 }
 
 fn Relaxation.set_range(edit self, task: Size, range: Range) {
@@ -180,7 +181,6 @@ pub fn Relaxation.solve(edit self, ranges: [Range], deadline: Int) {
     if range != @ranges[task] { @set_range(task, range) }
   }
 
-  @deadline = deadline
   @flow.set_corners(@deadline_arc, [Corner { days: -deadline, from_flow: 0 }])
   @flow.solve()
   @least_charges = List.filled_by(ranges.size, task => @least_charge(task))
@@ -200,17 +200,14 @@ pub fn Relaxation.days_for(self, task: Size) -> Int { @flow.length(task) }
 // No plan that keeps to the ranges and meets the deadline costs less than this.
 pub fn Relaxation.lower_bound(self) -> Int { @scale.least_cost(@bound_in_units()) }
 
-// The flow runs along chains from the start to the finish, and no chain may pass the deadline. So
-// charging each task its flow for every day that it takes, and refunding the whole flow for every
-// day up to the deadline, can only make a plan cheaper. Each task can then choose its way alone.
-// Chains that begin or end at a date are charged or refunded up to that day in the same way.
-fn Relaxation.bound_in_units(self) -> i128 {
-  for_dates = @date_arcs.sum(((arc, days)) => @flow.flows[arc] * days)
-  @least_charges.sum() + for_dates - @flow.flows[@deadline_arc] * @deadline
-}
+// The flow runs along chains that have no slack, from the start or a not-before day to the deadline
+// or a due day, so no plan takes longer over such a chain than the answer does. Charging each task
+// its flow for every day that it takes, and refunding it for every day that the answer allows it,
+// can therefore only make a plan cheaper. Each task can then choose its way alone.
+fn Relaxation.bound_in_units(self) -> i128 { @least_charges.sum() }
 
 fn Relaxation.charge(self, task: Size, way: Row) -> i128 {
-  @flow.flows[task] * way.days + @scale.units(way.cost)
+  @flow.flows[task] * (way.days - @days_for(task)) + @scale.units(way.cost)
 }
 
 fn Relaxation.least_charge(self, task: Size) -> i128 {
@@ -242,6 +239,5 @@ pub fn Relaxation.ranges_under(self, cost: Int) -> List<Range> {
 
 // What the answer saves on a task by mixing two ways, in units, against really fitting its days.
 pub fn Relaxation.saving_by_mixing(self, task: Size, fitting_way: Size) -> i128 {
-  fitted = Row { ..@ways[task][fitting_way], days: @days_for(task) }
-  @charge(task, fitted) - @least_charges[task]
+  @scale.units(@ways[task][fitting_way].cost) - @least_charges[task]
 }
