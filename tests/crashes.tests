@@ -1,5 +1,5 @@
 // Projects that were accepted, but that once made `solve` panic.
-import sooner { Limits, Project, Task }
+import sooner { Limits, Project, Task, max_total }
 
 import ./bounds
 import ./helpers { task }
@@ -29,4 +29,21 @@ test "a project whose due day leaves no room is solved, whatever the effort" {
   truth = Map.of_pairs([(130_000, 14_500), (120_000, 24_300)])
   _ = bounds.expect_honest(tradeoffs, truth)
   for deadline, least in truth { expect tradeoffs.plan(deadline).cost <= least + least / 1000 }
+}
+
+test "hundreds of due days on a chain of the longest tasks are kept" {
+  length = max_total / 40
+  var tasks = List.filled_by(40, n => {
+    task("{n + 1}", [(length, 0), (0, 40 - n)], if n == 0 { [] } else { ["{n}"] })
+  })
+
+  for saved in 1..=20 {
+    for n in reverse saved + 1..41 {
+      tasks.push(Task { ..task("{n} less {saved}", [(0, 0)], ["{n}"]), due: (n - saved) * length })
+    }
+  }
+
+  // Only one of the first 21 tasks can be left unhurried, and task 1 saves the most.
+  first = Project(tasks).solve().curve()[0]
+  expect (first.days, first.cost) == (20 * length, 590)
 }
