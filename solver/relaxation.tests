@@ -1,6 +1,6 @@
 import random
 
-import ./network { Dates }
+import ./network { Dates, max_total }
 import ./samples
 
 test "half of a speed-up costs half as much" {
@@ -115,4 +115,41 @@ test "a bound is the same however many answers came before it" {
     fresh.solve(ranges, deadline)
     expect bound == fresh.lower_bound()
   }
+}
+
+// A chain, and rounds of checks on its tasks that take no time. Each round is due sooner than the
+// one before, and goes along the chain in either direction.
+fn checked_chain(seed: Int, unit: Int) -> Network {
+  var rng = random.new(seed), network = Network { after: [], ways: [] }
+  count = rng.between(20, 50)
+  for task in 0..count {
+    network.after.push(if task == 0 { [] } else { [Size(task - 1)] })
+    cost = count - task + rng.below(2)
+    network.ways.push([Row { days: 0, cost }, Row { days: unit, cost: 0 }])
+    network.dates.push(Dates {})
+  }
+
+  for saved in 1..count {
+    var checked = List.filled_by(count - saved, n => Size(saved + n))
+    if rng.chance(0.8) { checked.reverse() }
+    for task in checked {
+      network.after.push([task])
+      network.ways.push([Row { days: 0, cost: 0 }])
+      network.dates.push(Dates { due: (task + 1 - saved) * unit })
+    }
+  }
+
+  network
+}
+
+test "a bound is the same in any unit of time, however many due days there are" {
+  seed = each(0..20)
+  bounds = [1, max_total / 50].map(unit => {
+    network = checked_chain(seed, unit)
+    var relaxation = Relaxation(network)
+    relaxation.solve(all_ways(network), 50 * unit)
+    relaxation.lower_bound()
+  })
+
+  expect bounds[0] == bounds[1]
 }
