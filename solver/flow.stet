@@ -15,6 +15,10 @@ type Move { target: Size, gap: Int = 0, room: i128 = 0 }
 
 const unreached = Int.max_value()
 
+// Mending only ever delays events, and each due day may delay them all again. Only the differences
+// between times matter, so they're moved back once the start is later than this.
+const latest_start = 1 << 60
+
 pub type Flow {
   pub readonly times: List<Int>,
   pub readonly flows: List<i128> = [],
@@ -83,12 +87,19 @@ pub fn Flow.restore(edit self, times: [Int], flows: [i128]) {
 pub fn Flow.solve(edit self) {
   // Mending one move never makes another worse, so one pass is enough.
   for move in 0..@moves.size {
-    while @moves[move].room > 0 and @slack(move) < 0 { @mend(move) }
+    while @moves[move].room > 0 and @slack(move) < 0 {
+      @mend(move)
+      if @times[0] > latest_start { @start_at_zero() }
+    }
   }
 
+  @start_at_zero()
+  @steps += @moves.size
+}
+
+fn Flow.start_at_zero(edit self) {
   start = @times[0]
   for edit time in @times { time -= start }
-  @steps += @moves.size
 }
 
 fn Flow.origin(self, move: Size) -> Size { @moves[move ^ 1].target }
