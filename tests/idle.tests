@@ -1,7 +1,10 @@
 // Dates that rule out no plan.
-import sooner { Overdue, Project, Task, Tradeoffs }
+import random
+
+import sooner { Limits, Overdue, Project, Task, Tradeoffs }
 
 import ./helpers { fit, shell, signs, task }
+import ./model { Flavor }
 
 fn points(tradeoffs: Tradeoffs) -> List<(Int, Int)> {
   tradeoffs.curve().map(point => (point.days, point.cost))
@@ -56,4 +59,49 @@ test "an idle due day that can't be kept is still listed in a refusal" {
     Overdue { task: "shell", due: 3, soonest: 4 },
     Overdue { task: "fit", due: 3, soonest: 7 },
   ])
+}
+
+// Gives most of the tasks idle dates of each kind, many of which are only just idle.
+fn with_idle_dates(tasks: [Task], seed: Int) -> List<Task> {
+  var rng = random.new(seed + 2), dated = copy tasks
+  soonest = model.ends(tasks, model.fastest_ways(tasks))
+  latest = model.ends(tasks, model.slowest_ways(tasks))
+  for edit given in dated {
+    ready = given.after.filter_map(need => soonest.get(need)).max() else 0
+    if given.not_before == 0 and rng.chance(0.7) { given.not_before = ready - rng.below(2) }
+    if given.due is not none or rng.chance(0.3) { continue }
+
+    implied = model.waiting_for(tasks, given.name).filter_map(other => other.due).min()
+    sure = latest.get(given.name)
+    day = if rng.chance(0.7) { implied else sure } else { sure }
+    given.due = day.map(due => due + rng.below(2))
+  }
+
+  dated
+}
+
+test "idle dates change no point, bound or plan, however tight the limits are" (
+  seed: u32,
+  flavor: Flavor,
+  has_other_dates: Bool,
+) {
+  drawn = if has_other_dates {
+    model.random_dated_tasks(seed, 16, flavor)
+  } else {
+    model.random_tasks(seed, 16, flavor)
+  }
+
+  tasks = with_idle_dates(drawn, seed)
+  limits = Limits { effort: Int(seed) % 3 * 500, resolution: Int(seed) % 7 + 1 }
+  dated = Project(tasks).solve(limits)
+  plain = Project(model.without_idle_dates(tasks)).solve(limits)
+  expect dated.curve() == plain.curve() and dated.is_exact() == plain.is_exact()
+
+  deadlines = plain.curve().flat_map(point => [point.days, point.days + 1]) + [Int.max_value()]
+  for deadline in deadlines {
+    plan = dated.plan(deadline)
+    other = plain.plan(deadline)
+    expect plan.choices.map(choice => choice.way) == other.choices.map(choice => choice.way)
+    expect plan.cost == other.cost and plan.lower_bound == other.lower_bound
+  }
 }

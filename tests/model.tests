@@ -58,6 +58,45 @@ pub fn curve(tasks: [Task]) -> List<(Int, Int)> {
   points
 }
 
+pub fn fastest_ways(tasks: [Task]) -> List<Way> {
+  tasks.filter_map(task => task.ways.min_by(way => way.days))
+}
+
+pub fn slowest_ways(tasks: [Task]) -> List<Way> {
+  tasks.filter_map(task => task.ways.max_by(way => way.days))
+}
+
+// Each date is judged by itself, with all of the others in place.
+pub fn without_idle_dates(tasks: [Task]) -> List<Task> {
+  var kept = copy tasks
+  soonest = ends(tasks, fastest_ways(tasks))
+  latest = ends(tasks, slowest_ways(tasks))
+  for index, task in tasks {
+    var freed = copy tasks
+    freed[index].not_before = 0
+    if ends(freed, fastest_ways(tasks)) == soonest { kept[index].not_before = 0 }
+
+    due = task.due else continue
+    is_sure = latest.get(task.name) is some(end) and end <= due
+    is_implied = waiting_for(tasks, task.name).any(other => other.due is some(day) and day <= due)
+    if is_sure or is_implied { kept[index].due = none }
+  }
+
+  kept
+}
+
+// The tasks that wait for this one, directly or through others.
+pub fn waiting_for(tasks: [Task], name: Str) -> List<Task> {
+  var names = Set.of(["{name}"])
+  for _ in tasks {
+    for task in tasks {
+      if task.after.any(need => names.has(need)) { names.add(task.name) }
+    }
+  }
+
+  tasks.filter(task => task.name != name and names.has(task.name))
+}
+
 // What the ways of a random project look like. Ties and tasks of no length are common in `tiny`.
 pub table Flavor | most_days: Int | most_cost: Int | unit: Int {
   tiny           | 2              | 2              | 1
