@@ -22,6 +22,7 @@
 9. A plan that I ask for by budget never costs more than that budget.
 10. If any point of the curve is within my budget, I get a plan that finishes by that point's day.
 11. Solving a project that was accepted never crashes, whatever the limits, unless memory runs out.
+12. An idle date never changes the curve, or what a plan costs.
 
 ## Other rules
 - "Low cost" is the lowest that's found within the effort, and comes with a true lower bound.
@@ -32,6 +33,8 @@
   begins at it.
 - If due days can't be kept, the refusal lists every task that can't end in time, in the order of
   the choices. A task's soonest end is with every task done its fastest way, whatever else is late.
+- Whether a date is idle is judged with all the other dates in place. A task's slowest way is the one
+  with the most days, even if it isn't the cheapest.
 - Names are compared exactly, and each task needs its own. A repeated dependency is harmless.
 - If tasks have several problems, or several circles of dependencies, just one is named. Impossible
   dates are only reported if there's no other problem.

@@ -95,7 +95,7 @@ fn Tradeoffs.picks(self, deadline: Int) -> List<Size> {
   claim @project.network.is_unhurried(result, deadline)
 
   // Tables that were rounded can leave days unused, which easing takes up.
-  var picks = @solution.picks(@project.network, deadline)
+  var picks = @solution.picks(@project.network.ways, @solved, deadline)
   @project.network.ease(edit picks, deadline)
   picks
 }

@@ -5,6 +5,7 @@ pub module
 
 part project, tradeoffs, plan, budget, chains, rules, project_lemmas, plan_lemmas, chains_lemmas
 
+import ./solver/idle
 import ./solver/links { Links }
 import ./solver/network {
   Dates, Network, Row, are_small, dearest, finish_of, largest, longest, none_finishes_sooner,

@@ -21,9 +21,13 @@ pub type Tradeoffs {
   essential: Links,
   solution: Solution,
   soonest: Int,
+
+  // The project's network without its idle dates, which is what the solution is for.
+  solved: ProofOnly<Network>,
 }
   claim links.are_essential(@essential, @project.network.after)
-  claim @solution.is_sound(@project.network) and is_soonest(@project.tasks, @soonest)
+  claim @solution.is_sound(@solved) and idle.keeps_dates_of(@solved, @project.network)
+  claim is_soonest(@project.tasks, @soonest)
   claim @solution.rows().first()?.days == @soonest
     and @solution.floor_rows().first()?.days == @soonest
 
@@ -35,9 +39,11 @@ pub fn Project.solve(self, limits: Limits = Limits {}) -> Tradeoffs {
   claim result.project.tasks == @tasks
 
   essential = links.essential(@network.after)
-  network = Network { ..@network, after: essential }
+  dates = idle.needed_dates(@network)
+  spec solved = Network { ..@network, dates }
+  network = Network { ..@network, after: essential, dates }
   solution = Solution(network, limits.effort, limits.resolution)
-  proof stays_sound(solution, network, @network)
+  proof stays_sound(solution, network, solved)
 
   // It isn't proved that the shape adds no needless links, so this is checked.
   soonest = @soonest()
@@ -45,7 +51,7 @@ pub fn Project.solve(self, limits: Limits = Limits {}) -> Tradeoffs {
     panic("the tables don't reach the soonest finish")
   }
 
-  Tradeoffs { project: self, essential, solution, soonest }
+  Tradeoffs { project: self, essential, solution, soonest, solved: proof_only(solved) }
 }
 
 // The points at which the cost changes, from the cheapest to the soonest possible finish. They all

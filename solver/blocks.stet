@@ -107,7 +107,7 @@ fn Block.picks(self, row: Size) -> List<Size> {
 
   proof table.rows_are_ordered(@breakdown.found())
   proof table.price_is_least(@breakdown.found(), @breakdown.rows()[row].days)
-  @breakdown.picks(@network, @breakdown.found().rows[row].days)
+  @breakdown.picks(@network.ways, proof_only(@network), @breakdown.found().rows[row].days)
 }
 
 // The claims above are written in terms of these definitions.

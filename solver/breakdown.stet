@@ -126,20 +126,33 @@ fn Breakdown.untangle(self, group: Group, effort: Int, resolution: Int) -> Table
 }
 
 // A way for each task, at no more than `found` charges for the deadline.
-pub fn Breakdown.picks(self, network: Network, deadline: Int) -> List<Size> {
+pub fn Breakdown.picks(
+  self,
+  ways: [List<Row>],
+  network: ProofOnly<Network>,
+  deadline: Int,
+) -> List<Size> {
+  proved require ways == network.ways
   proved require @is_sound(network), @rows().size > 0 and @rows()[0].days <= deadline
 
   claim never panics
   claim terminates
   claim network.achieves(result, deadline, table.price(@rows(), deadline))
 
-  allowed = @allowances(proof_only(network), deadline)
-  picks = List.filled_by(network.ways.size, task => @pick(network, task, allowed[task]))
+  allowed = @allowances(network, deadline)
+  picks = List.filled_by(ways.size, task => @pick(ways, network, task, allowed[task]))
   proof picks_achieve(self, network, allowed, picks)
   picks
 }
 
-fn Breakdown.pick(self, network: Network, task: Size, days: Int) -> Size {
+fn Breakdown.pick(
+  self,
+  ways: [List<Row>],
+  network: ProofOnly<Network>,
+  task: Size,
+  days: Int,
+) -> Size {
+  proved require ways == network.ways
   proved require @is_sound(network), task < network.ways.size, @has_row(task, days)
 
   claim never panics
@@ -148,7 +161,7 @@ fn Breakdown.pick(self, network: Network, task: Size, days: Int) -> Size {
     and way.cost == @price(task, days)
 
   row = @of(task).found.within(days) else never
-  network.ways[task].find(row) else never
+  ways[task].find(row) else never
 }
 
 // How many days each piece may take, working down from the whole.

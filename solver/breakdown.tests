@@ -12,7 +12,8 @@ test "the whole network's table is the true one, and each row leads back to pick
   expect breakdown.found() == samples.true_table(network)
   expect breakdown.floor() == breakdown.found()
   for row in breakdown.found().rows {
-    expect samples.outcome(network, breakdown.picks(network, row.days)) == row
+    expect samples.outcome(network, breakdown.picks(network.ways, proof_only(network), row.days))
+      == row
   }
 }
 
@@ -20,7 +21,7 @@ test "coarse tables still keep their promises" (seed: u32, effort: u8, resolutio
   network = sample(seed, 100)
   breakdown = Breakdown(network, Int(effort) * 16, Int(resolution) % 4 + 1)
   for row in breakdown.found().rows {
-    outcome = samples.outcome(network, breakdown.picks(network, row.days))
+    outcome = samples.outcome(network, breakdown.picks(network.ways, proof_only(network), row.days))
     expect outcome.days <= row.days and outcome.cost <= row.cost
   }
 

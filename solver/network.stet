@@ -343,7 +343,7 @@ pub fn Network.shortest_length(self) -> Int {
   @soonest_ends().max() else 0
 }
 
-fn fewest_days(ways: [Row]) -> Int {
+pub fn fewest_days(ways: [Row]) -> Int {
   claim every way in ways { result <= way.days }
   claim any way in ways { way.days == result }
 

@@ -36,7 +36,13 @@ pub fn Solution.floor(self) -> read Table {
 }
 
 // A way for each task, at no more than `found` charges for the deadline.
-pub fn Solution.picks(self, network: Network, deadline: Int) -> List<Size> {
+pub fn Solution.picks(
+  self,
+  ways: [List<Row>],
+  network: ProofOnly<Network>,
+  deadline: Int,
+) -> List<Size> {
+  proved require ways == network.ways
   proved require @is_sound(network), @rows().size > 0 and @rows()[0].days <= deadline
 
   claim never panics
@@ -44,8 +50,8 @@ pub fn Solution.picks(self, network: Network, deadline: Int) -> List<Size> {
   claim network.achieves(result, deadline, table.price(@rows(), deadline))
 
   match self {
-    :undated(whole) => whole.picks(network, deadline)
-    :dated(in_blocks) => in_blocks.picks(proof_only(network), deadline)
+    :undated(whole) => whole.picks(ways, network, deadline)
+    :dated(in_blocks) => in_blocks.picks(network, deadline)
   }
 }
 
