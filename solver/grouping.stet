@@ -1,5 +1,5 @@
 // Finds the tasks that can still be collapsed into one table, in a network that has dates.
-import ./network { Network }
+import ./network { Dates, Network }
 import ./partition { Partition }
 import ./shape { Piece, Shape }
 
@@ -28,18 +28,12 @@ pub fn between_dates(network: Network) -> Partition {
   Partition.by(keys[..network.after.size])
 }
 
-// How many tasks with dates each piece holds. A due day doesn't count if the whole network is sure
-// to be done by then.
+// How many tasks with dates each piece holds.
 fn dated_counts(network: Network, shape: Shape) -> List<Int> {
-  slowest = network.ways.map(ways => ways.map(way => way.days).max() else panic("a task has a way"))
-  latest_finish = network.length(slowest)
   var counts = List.filled(shape.pieces.size, 0)
   for position in reverse shape.top_down() {
     counts[position] = match shape.pieces[position] {
-      :task(task) => Int(
-        network.dates_of(task).not_before > 0
-          or network.last_day(task, latest_finish) < latest_finish
-      )
+      :task(task) => Int(network.dates_of(task) != Dates {})
       else => shape.pieces[position].members().sum(member => counts[member])
     }
   }

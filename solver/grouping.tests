@@ -1,5 +1,5 @@
 import ./links { Links }
-import ./network { Dates, Row }
+import ./network { Row }
 
 // Each task takes a day, and those that are listed are due on this one.
 fn sets(after: Links, dated: [Size], due: Int = 1) -> List<List<Size>> {
@@ -20,11 +20,6 @@ fn chain(count: Size) -> Links {
 
 test "a chain is cut at its dates and nowhere else" {
   expect sets(chain(11), [3, 9]) == [[0, 1, 2], [3], [4, 5, 6, 7, 8], [9], [10]]
-}
-
-test "a due day that even the slowest finish keeps cuts nothing" {
-  expect sets(chain(3), [1], due: 3) == [[0, 1, 2]]
-  expect sets(chain(3), [1], due: 2) == [[0], [1], [2]]
 }
 
 test "all the branches without dates go together" {
