@@ -169,3 +169,35 @@ test "with due days and tight limits, the true least cost is within a refusal's 
 
   expect missed_count > 0
 }
+
+test "a budget below the first price gets a long chain's plan that it pays for" {
+  set_time_limit(120s)
+  var tasks = List.filled_by(1_000, before => {
+    n = before + 1
+    ways = [(4_800 + 97 * n % 480, 0), (480 * (9 - n % 3) - 131 * n % 480, 20 + 37 * n % 101)]
+    task("{n}", ways, if n == 1 { [] } else { ["{before}"] })
+  })
+
+  tasks[499].due = 2_110_000
+  tradeoffs = Project(tasks).solve()
+  expect tradeoffs.plan_for_budget(12_538).cost <= 12_538
+  expect refusal(tradeoffs, 12_000).least_cost <= 12_538
+}
+
+// Two tasks side by side, of which the second has a due day, in the coarsest tables.
+fn coarse_pair(days: Int, ways: [(Int, Int)], due: Int) -> Tradeoffs {
+  Project([task("a", [(days, 0)]), Task { ..task("b", ways), due }]).solve(Limits { resolution: 1 })
+}
+
+test "a budget gets the first point's plan if that costs less than the point" {
+  tradeoffs = coarse_pair(8, [(5, 0), (3, 1), (2, 5)], due: 4)
+  expect bought(tradeoffs, each(1, 4)) == (8, 1)
+  expect refusal(tradeoffs, 0).least_cost == 1
+}
+
+test "failing that, it gets the plan for the latest deadline" {
+  tradeoffs = coarse_pair(4, [(9, 0), (7, 2), (4, 4)], due: 7)
+  expect bought(tradeoffs, 4) == (4, 4)
+  expect bought(tradeoffs, each(2, 3)) == (7, 2)
+  expect refusal(tradeoffs, 1).least_cost == 2
+}
