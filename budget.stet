@@ -45,6 +45,14 @@ pub fn Tradeoffs.plan_for_budget(self, budget: Int) -> Plan fails TooLittle {
     }
   }
 
+  // I'm not refused, or quoted too much, while I could ask for a cheaper plan by the first point's
+  // day or by the latest deadline.
+  claim if fails refusal {
+    budget < refusal.least_cost
+      and refusal.least_cost <= @plan(points[0].days).cost
+      and refusal.least_cost <= @plan(Int.max_value()).cost
+  }
+
   claim fails == (budget < points[0].cost)
   claim if fails refusal {
     refusal.budget == budget and refusal.least_cost == points[0].cost

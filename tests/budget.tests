@@ -201,3 +201,26 @@ test "failing that, it gets the plan for the latest deadline" {
   expect bought(tradeoffs, each(2, 3)) == (7, 2)
   expect refusal(tradeoffs, 1).least_cost == 2
 }
+
+test "a refusal quotes the cheaper of the plans at hand, and that budget gets it" {
+  var first_count = 0, latest_count = 0
+  for seed in 0..600 {
+    tasks = model.random_dated_tasks(seed, 3 + seed % 10, Flavor.all[seed % 4])
+    tradeoffs = Project(tasks).solve(Limits { effort: 0, resolution: seed % 3 + 1 })
+    point = tradeoffs.curve()[0]
+    first = tradeoffs.plan(point.days)
+    latest = tradeoffs.plan(Int.max_value())
+    least = min(first.cost, latest.cost)
+    expect refusal(tradeoffs, least - 1).least_cost == least
+    expect tradeoffs.plan_for_budget(least).cost == least
+    expect tradeoffs.plan_for_budget(first.cost).choices == first.choices
+    if latest.cost < first.cost {
+      expect tradeoffs.plan_for_budget(first.cost - 1).choices == latest.choices
+    }
+
+    first_count += Int(first.cost < point.cost)
+    latest_count += Int(latest.cost < first.cost)
+  }
+
+  expect first_count > 0 and latest_count > 0
+}
