@@ -1,10 +1,7 @@
 # Notes
 
 ## Open questions about the spec
-- **What should a refused budget say if the curve's first price isn't known to be the least?** It's
-  meant to call that price the least that the project can cost. But with due days the first point is
-  searched for, and a cheaper plan may be missed, so that could break rule 7. Rule 7 is taken to
-  win. Such a budget is still refused with the first price, but the message gives a range.
+None.
 
 ## Rules that must always hold
 1. My plan meets my deadline, and no task starts before those that it depends on have finished.
@@ -23,6 +20,8 @@
 10. If any point of the curve is within my budget, I get a plan that finishes by that point's day.
 11. Solving a project that was accepted never crashes, whatever the limits, unless memory runs out.
 12. An idle date never changes the curve, or what a plan costs.
+13. If my budget is refused, asking again with the least cost that I was quoted gets me a plan for
+    just that cost.
 
 ## Other rules
 - "Low cost" is the lowest that's found within the effort, and comes with a true lower bound.
@@ -54,5 +53,6 @@
   it may cost less, and so the plan for a later deadline may cost more than that for a sooner one.
 - A budget is for the whole cost, and may be any whole number. It gets the plan for the day of the
   soonest point that it can pay for, and that day is the plan's deadline in the rules above.
-- A budget below the curve's first price is refused, even if that point's plan would cost less.
+- A budget below the curve's first price gets the plan for that point's day or for day 2^63 − 1, and
+  that day is then the plan's deadline. No other deadline is tried, even if its plan costs less.
 - The same tasks and limits give the same answers on every machine.

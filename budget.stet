@@ -1,9 +1,9 @@
 // The soonest plan that a budget pays for.
 part of sooner
 
-// The budget is below `least_cost`, which is the price of the curve's first point. No plan that
-// keeps the dates costs less than `lower_bound`, however long it takes. If the two differ, the
-// search may have missed a cheaper plan, and the true least cost is only known to lie between them.
+// The budget is below `least_cost`, which is the least that gets a plan. No plan that keeps the
+// dates costs less than `lower_bound`, however long it takes. If the two differ, the search may
+// have missed a cheaper plan, and the true least cost is only known to lie between them.
 pub data TooLittle { budget: Int, least_cost: Int, lower_bound: Int }
 
 TooLittle is Shown {
@@ -20,7 +20,8 @@ TooLittle is Shown {
 }
 
 // The plan for the day of the curve's soonest point that costs at most `budget`. The budget is for
-// the whole cost, and not only the hurrying.
+// the whole cost, and not only the hurrying. If it's below every point, it gets the plan for the
+// first point's day, or else the one for the latest deadline, since those may cost less.
 pub fn Tradeoffs.plan_for_budget(self, budget: Int) -> Plan fails TooLittle {
   spec points = @curve()
 
@@ -37,12 +38,17 @@ pub fn Tradeoffs.plan_for_budget(self, budget: Int) -> Plan fails TooLittle {
   }
 
   // All that's claimed of a plan by deadline holds for this one too.
-  claim if succeeds {
-    any point in points {
+  claim if budget >= points[0].cost {
+    succeeds and any point in points {
       point.cost <= budget
         and (every other in points { other.days >= point.days or other.cost > budget })
         and identical(result, @plan(point.days))
     }
+  }
+
+  claim if succeeds and budget < points[0].cost {
+    first = @plan(points[0].days)
+    identical(result, if first.cost <= budget { first } else { @plan(Int.max_value()) })
   }
 
   // I'm not refused, or quoted too much, while I could ask for a cheaper plan by the first point's
@@ -53,20 +59,28 @@ pub fn Tradeoffs.plan_for_budget(self, budget: Int) -> Plan fails TooLittle {
       and refusal.least_cost <= @plan(Int.max_value()).cost
   }
 
-  claim fails == (budget < points[0].cost)
   claim if fails refusal {
-    refusal.budget == budget and refusal.least_cost == points[0].cost
+    refusal.budget == budget
+      and refusal.least_cost == min(@plan(points[0].days).cost, @plan(Int.max_value()).cost)
   }
 
   proof table.rows_are_ordered(@solution.found())
-  row = @solution.found().fastest_for(budget) else fail TooLittle {
-    budget,
-    least_cost: @solution.found().cheapest().cost,
-
-    // The first point's own bound won't do, since a cheaper plan may finish after that point's day.
-    lower_bound: @solution.floor().cheapest().cost,
+  if @solution.found().fastest_for(budget) is some(row) {
+    prove any point in points { point.days == row.days and point.cost == row.cost }
+    return @plan(row.days) catch _ { never }
   }
 
-  prove any point in points { point.days == row.days and point.cost == row.cost }
-  @plan(row.days) catch _ { never }
+  // No plan can beat a first price that pays for no hurrying, so then none has to be worked out.
+  first_row = @solution.found().cheapest()
+  var least_cost = first_row.cost
+  if least_cost > @unhurried_cost {
+    for deadline in [first_row.days, Int.max_value()] {
+      plan = @plan(deadline) catch _ { never }
+      if plan.cost <= budget { return plan }
+      least_cost = min(least_cost, plan.cost)
+    }
+  }
+
+  // The first point's own bound won't do, since a cheaper plan may finish after that point's day.
+  fail TooLittle { budget, least_cost, lower_bound: @solution.floor().cheapest().cost }
 }

@@ -22,12 +22,15 @@ pub type Tradeoffs {
   solution: Solution,
   soonest: Int,
 
+  // What it would cost to do every task its cheapest way, whatever is due.
+  unhurried_cost: Int,
+
   // The project's network without its idle dates, which is what the solution is for.
   solved: ProofOnly<Network>,
 }
   claim links.are_essential(@essential, @project.network.after)
   claim @solution.is_sound(@solved) and idle.keeps_dates_of(@solved, @project.network)
-  claim is_soonest(@project.tasks, @soonest)
+  claim is_soonest(@project.tasks, @soonest) and @project.network.costs_at_least(@unhurried_cost)
   claim @solution.rows().first()?.days == @soonest
     and @solution.floor_rows().first()?.days == @soonest
 
@@ -51,7 +54,14 @@ pub fn Project.solve(self, limits: Limits = Limits {}) -> Tradeoffs {
     panic("the tables don't reach the soonest finish")
   }
 
-  Tradeoffs { project: self, essential, solution, soonest, solved: proof_only(solved) }
+  Tradeoffs {
+    project: self,
+    essential,
+    solution,
+    soonest,
+    unhurried_cost: @network.unhurried_cost(),
+    solved: proof_only(solved),
+  }
 }
 
 // The points at which the cost changes, from the cheapest to the soonest possible finish. They all

@@ -343,6 +343,13 @@ pub fn Network.shortest_length(self) -> Int {
   @soonest_ends().max() else 0
 }
 
+// What the cheapest ways add up to, whatever is due.
+pub fn Network.unhurried_cost(self) -> Int {
+  claim @costs_at_least(result)
+
+  @ways.sum(ways => ways.map(way => way.cost).min() else panic("a task has a way"))
+}
+
 pub fn fewest_days(ways: [Row]) -> Int {
   claim every way in ways { result <= way.days }
   claim any way in ways { way.days == result }
@@ -471,6 +478,12 @@ pub spec fn Network.picked_costs(self, picks: [Size]) -> [Int] {
 // The picks can meet the deadline, and cost no more than this.
 pub spec fn Network.achieves(self, picks: [Size], deadline: Int, cost: Int) -> Bool {
   @can_meet(picks, deadline) and @picked_costs(picks).sum() <= cost
+}
+
+pub spec fn Network.costs_at_least(self, cost: Int) -> Bool {
+  every picks: List<Size> {
+    if @has_picks(picks) { @picked_costs(picks).sum() >= cost }
+  }
 }
 
 pub spec fn Network.can_meet(self, picks: [Size], deadline: Int) -> Bool {

@@ -122,10 +122,11 @@ test "a budget gets the same plan as its point's day, however tight the limits a
     }
   }
 
-  expect refusal(tradeoffs, curve[0].cost - 1).least_cost == curve[0].cost
+  least = min(tradeoffs.plan(curve[0].days).cost, tradeoffs.plan(Int.max_value()).cost)
+  expect refusal(tradeoffs, least - 1).least_cost == least
 }
 
-test "a refusal doesn't call the first price the least if a cheaper plan may have been missed" {
+test "a refusal gives a range if its least cost isn't known to be the least" {
   project = Project([
     Task { ..task("a", [(11, 84), (9, 91)]), not_before: 9 },
     Task { ..task("b", [(12, 52), (7, 76)], ["a"]), due: 27 },
@@ -133,15 +134,16 @@ test "a refusal doesn't call the first price the least if a cheaper plan may hav
 
   expect_refused(project.solve(), 159, 160)
 
-  // This misses the plan for 160, which ends later than the one that it finds.
+  // This curve misses the plan for 160, which ends later than its first point.
   coarse = project.solve(Limits { resolution: 1 })
   expect coarse.curve().map(point => (point.days, point.cost, point.lower_bound))
     == [(25, 167, 167)]
-  expect refusal(coarse, 160) == TooLittle { budget: 160, least_cost: 167, lower_bound: 143 }
+  expect bought(coarse, 160) == (27, 160)
+  expect refusal(coarse, 159) == TooLittle { budget: 159, least_cost: 160, lower_bound: 143 }
   expect "{refusal(coarse, 143)}"
-    == "found no plan for 143: the least it can cost is between 143 and 167"
+    == "found no plan for 143: the least it can cost is between 143 and 160"
   expect "{refusal(coarse, 142)}"
-    == "can't be done for 142: the least it can cost is between 143 and 167"
+    == "can't be done for 142: the least it can cost is between 143 and 160"
 }
 
 test "without due days, a refusal knows the least cost, however tight the limits are" (
