@@ -53,15 +53,11 @@ pub fn Tradeoffs.plan_for_budget(self, budget: Int) -> Plan fails TooLittle {
 
   // I'm not refused, or quoted too much, while I could ask for a cheaper plan by the first point's
   // day or by the latest deadline.
+  claim if fails refusal { refusal.budget == budget and budget < refusal.least_cost }
   claim if fails refusal {
-    budget < refusal.least_cost
-      and refusal.least_cost <= @plan(points[0].days).cost
-      and refusal.least_cost <= @plan(Int.max_value()).cost
-  }
-
-  claim if fails refusal {
-    refusal.budget == budget
-      and refusal.least_cost == min(@plan(points[0].days).cost, @plan(Int.max_value()).cost)
+    if @plan(points[0].days) returns first and @plan(Int.max_value()) returns last {
+      refusal.least_cost == min(first.cost, last.cost)
+    }
   }
 
   proof table.rows_are_ordered(@solution.found())
@@ -74,13 +70,20 @@ pub fn Tradeoffs.plan_for_budget(self, budget: Int) -> Plan fails TooLittle {
   first_row = @solution.found().cheapest()
   var least_cost = first_row.cost
   if least_cost > @unhurried_cost {
-    for deadline in [first_row.days, Int.max_value()] {
-      plan = @plan(deadline) catch _ { never }
-      if plan.cost <= budget { return plan }
-      least_cost = min(least_cost, plan.cost)
-    }
+    by_point = @plan(first_row.days) catch _ { never }
+    if by_point.cost <= budget { return by_point }
+    latest = @plan(Int.max_value()) catch _ { never }
+    if latest.cost <= budget { return latest }
+    least_cost = min(by_point.cost, latest.cost)
   }
 
   // The first point's own bound won't do, since a cheaper plan may finish after that point's day.
   fail TooLittle { budget, least_cost, lower_bound: @solution.floor().cheapest().cost }
+}
+
+// Asking again with the least cost that I was quoted gets me a plan for just that cost.
+pub proof fn quote_is_honored(tradeoffs: Tradeoffs, budget: Int) {
+  claim if tradeoffs.plan_for_budget(budget) fails refusal {
+    tradeoffs.plan_for_budget(refusal.least_cost) returns plan and plan.cost == refusal.least_cost
+  }
 }

@@ -58,6 +58,7 @@ pub fn Tradeoffs.plan(self, deadline: Int) -> Plan fails TooSoon {
   }
 
   claim if succeeds { result.cost == result.choices.sum(choice => choice.way.cost) }
+  claim if succeeds { result.cost >= @unhurried_cost }
   claim if succeeds { result.hurries_nothing_needlessly(tasks, deadline) }
   claim if succeeds {
     result.finishes_with_last_task() and result.never_idles(tasks)

@@ -1,5 +1,7 @@
 // Finds the dates that rule out no choice of ways, so that they needn't be solved for.
-import ./network { Dates, Network, Row, fewest_days }
+part idle_lemmas
+
+import ./network { Dates, Network, Row, fewest_days, max_total }
 
 // Each task's dates, without those that are idle. A not-before day is idle if the task couldn't
 // start sooner anyway. A due day is idle if even the slowest ways keep it, or if a task that waits
@@ -15,7 +17,7 @@ pub fn needed_dates(network: Network) -> List<Dates> {
   fastest_starts = network.earliest_starts(fastest)
   slowest_starts = network.earliest_starts(slowest)
   later_dues = dues_of_followers(network)
-  List.filled_by(network.ways.size, task => {
+  needed = List.filled_by(network.ways.size, task => {
     var dates = network.dates_of(task)
     if network.after[task].any(need => fastest_starts[need] + fastest[need] >= dates.not_before) {
       dates.not_before = 0
@@ -25,6 +27,17 @@ pub fn needed_dates(network: Network) -> List<Dates> {
     if dates.due is some(due) and due >= sure_end { dates.due = none }
     dates
   })
+
+  proof idle_dates_are_kept(
+    Network { ..network, dates: needed },
+    network,
+    fastest,
+    fastest_starts,
+    slowest,
+    slowest_starts,
+    later_dues,
+  )
+  needed
 }
 
 fn slowest_days(ways: [Row]) -> Int {
@@ -34,10 +47,19 @@ fn slowest_days(ways: [Row]) -> Int {
 // For each task, the first due day of those that wait for it, directly or through others. It's the
 // largest Int if they have none.
 fn dues_of_followers(network: Network) -> List<Int> {
+  claim are_followers_dues(network, result)
+
   var dues = List.filled(network.after.size, Int.max_value())
   for task, needs in reverse network.after {
+    invariant are_followers_dues(network, dues)
+
     due = network.last_day(task, dues[task])
-    for need in needs { dues[need] = min(dues[need], due) }
+    for need in needs {
+      invariant are_followers_dues(network, dues) and due == network.last_day(task, dues[task])
+
+      prove need < task and network.after[task].has(need)
+      dues[need] = min(dues[need], due)
+    }
   }
 
   dues
