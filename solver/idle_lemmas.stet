@@ -67,14 +67,12 @@ proof fn idle_dates_are_kept(
     }
   } by {
     days = network.picked_days(picks)
-    prove days == needed.picked_days(picks)
     none_starts_too_soon(
       needed, network, fastest, fastest_starts, days, starts, deadline, days.size,
     )
 
     // The schedule may wait for no reason, so no task is left to start later than the slowest do.
     prompt = range_list(0, days.size).map(task => min(starts[task], slowest_starts[task]))
-    prove network.waits_enough(days, prompt, deadline) and needed.keeps_due_days(days, prompt)
     none_ends_too_late(
       needed,
       network,
@@ -86,7 +84,6 @@ proof fn idle_dates_are_kept(
       deadline,
       0,
     )
-    prove network.is_schedule(days, prompt, deadline)
   }
 }
 
