@@ -64,11 +64,16 @@ point of the curve that it can pay for, and the rest stays unspent. That doesn't
 plan's `lower_bound` and `is_cheapest` are about that day, so unless the curve is exact, a sooner
 plan may exist within the budget.
 
-A budget below the curve's first price fails with `TooLittle { budget, least_cost, lower_bound }`.
-`least_cost` is that price, and no plan at all costs less than `lower_bound`. The two are equal
-unless there are due days and the limits cut the search short, as the defaults may for a large
-project. Then a cheaper plan may have been missed, so the message gives a range, as in
-`found no plan for 160: the least it can cost is between 143 and 167`. Raising the limits can narrow
+A budget below the curve's first price may still pay for a plan, since a plan can cost less than the
+curve says. You get the plan for the first point's day if the budget pays for it, and otherwise the
+one for the latest deadline, 2^63 − 1, if it pays for that.
+
+If it pays for neither, the call fails with `TooLittle { budget, least_cost, lower_bound }`.
+`least_cost` is the lower of those two plans' costs, and asking again with it gets a plan for just
+that cost. No plan at all costs less than `lower_bound`. The two are equal unless there are due days
+and the limits cut the search short, as the defaults may for a large or finely timed project. Then a
+cheaper plan may have been missed, so the message gives a range, as in
+`found no plan for 159: the least it can cost is between 143 and 160`. Raising the limits can narrow
 it.
 
 ## Fixed dates
@@ -107,6 +112,17 @@ If no choice of ways keeps the due days, `Project(tasks)` fails with `:impossibl
 lists an `Overdue { task, due, soonest }` for each task that can't end in time, and prints as
 `'signs' is due on day 1, but can't end before day 2`.
 
+You can give every task the project's start day or its handover day, since idle dates cost nothing.
+These are idle:
+- A not-before day, if the task couldn't start sooner anyway, even with every task done its fastest
+  way.
+- A due day, if the task would end by then even with every task done its slowest way.
+- A due day, if a task that waits for this one, directly or through others, is due on that day or
+  sooner.
+
+A project gets the same curve, bounds and plan costs as it would without them, in about the same
+time and memory. Slack, chains and the reasons for refusing a project still count every date.
+
 ## The calls
 
 | Call | What it does |
@@ -114,7 +130,7 @@ lists an `Overdue { task, due, soonest }` for each task that can't end in time, 
 | `Project(tasks)` | Checks the tasks, which may be in any order. It fails with a `Problem`, such as an unknown name, a circle of dependencies or impossible dates. |
 | `project.solve()` | Does the searching, once for all deadlines. It can take `Limits`. |
 | `tradeoffs.plan(deadline)` | Gives a `Plan`, or fails with `TooSoon`, which has the soonest possible finish. |
-| `tradeoffs.plan_for_budget(budget)` | Gives the `Plan` for the soonest point of the curve that costs at most the budget, or fails with `TooLittle`, which has the curve's first price. |
+| `tradeoffs.plan_for_budget(budget)` | Gives the `Plan` for the soonest point of the curve that costs at most the budget. Below the first price, it gives a cheaper plan that's at hand, or fails with `TooLittle`, which has the least budget that gets one. |
 | `tradeoffs.curve()` | Lists the points at which the cost changes, from the cheapest to the soonest. Each has the `days_saved` and `extra_cost` against the one before. |
 | `tradeoffs.is_exact()`, `plan.is_cheapest()` | Say whether it's known that nothing cheaper exists. If not, `lower_bound` says how much cheaper it could be. |
 | `plan.choices`, `plan.choice(name)` | Each task's way, start, end and slack, which is how far it can slip without delaying the finish or making any task miss its due day. |
@@ -172,8 +188,9 @@ Nothing limits the total time or memory of `solve`, and these grow whatever the 
 
 ### With dates
 
-The tasks between the dates collapse as before. If what's left is a chain, it's worked out directly.
-Otherwise each connected part of it is searched as one tangle, with one share of `effort`.
+Idle dates are dropped, and the tasks between the others collapse as before. If what's left is a
+chain, it's worked out directly. Otherwise each connected part of it is searched as one tangle, with
+one share of `effort`.
 
 The benchmark spreads twenty dates over the tasks, ten of each kind, and all within the times that
 hurrying can change. This table is from a machine two to three times faster than the last one's.
@@ -189,11 +206,12 @@ hurrying can change. This table is from a machine two to three times faster than
 | One tangle | 10,000 | 13 s | 4 s | 80 MB | 3.6% |
 | Branches nested 1,000 deep | 2,000 | 0.3 s | 1.6 s | 50 MB | 0.1% |
 
-Thousands of dates are another matter, since a task with a date can't be collapsed, even if the date
-never binds. Time and memory grow with the number of dates times the curve's length, and rounding
-adds up at each date. With a date on every task, the tangle of 2,000 has 18% doubt, and a chain of
-10,000 whose dates don't bind takes 200 s and 2.8 GB, with 60%. So give a shared not-before day to
-just the first tasks that wait for it, and a shared due day to just the last.
+Thousands of dates that aren't idle are another matter, since a task with such a date can't be
+collapsed, however little the date rules out. Time and memory grow with the number of those dates
+times the curve's length, and rounding adds up at each. With one on every task, the tangle of 2,000
+has 18% doubt. A chain of 6,000 in which each task is due a day before its slowest end takes 42 s and
+1.5 GB, with 12%. A start day and a handover day on every task of a chain of 100,000 add nothing to
+its 5 s.
 
 ## What's proved
 
@@ -214,7 +232,7 @@ limits cut the search short, a better plan may exist.
 - A deadline gets a plan if any choice of ways can meet it and keep the dates. Otherwise `TooSoon`
   has the true soonest day.
 - The plan finishes by the deadline, picks one of each task's own ways, and costs exactly their sum.
-- No task starts before its not-before day, or ends after its due day.
+- No task starts before its not-before day, or ends after its due day, even if that date is idle.
 - It costs no more than any point of the curve that's within the deadline.
 - If any one task is switched to a cheaper way, no schedule meets the deadline and every due day.
 - Each task starts on day 0, on its not-before day, or just as the last that it depends on ends,
@@ -229,9 +247,12 @@ limits cut the search short, a better plan may exist.
 - It never costs more than the budget.
 - If any point of the curve is within the budget, there's a plan, and it finishes by that point's
   day.
-- It's the very plan that the soonest such point's day gets, so all of the above holds for it.
-- A budget is refused exactly if it's below the curve's first price. `TooLittle` has the budget, and
-  that price as its `least_cost`. With due days, that may be more than the true least cost.
+- It's the very plan that the soonest such point's day gets. Below the first price, it's the plan for
+  the first point's day if the budget pays for that, and otherwise the one for the latest deadline.
+  So all of the above holds for it.
+- A budget is refused only if it pays for neither of those two. `TooLittle` has the budget, and the
+  lower of their costs as its `least_cost`. With due days, that may be more than the true least cost.
+- Asking again with that `least_cost` gets a plan for just that cost.
 
 **The curve**
 - Each point is sooner and dearer than the one before, by exactly its `days_saved` and `extra_cost`.
@@ -250,9 +271,12 @@ of the soonest possible finish, or if it had grouped the tasks so that they wait
 ### Only tested
 
 - **That `solve` ends and doesn't panic.** This is tried on random tangles with days, dates and
-  costs up to the largest totals, and on projects of up to 100,000 tasks. Taking a project apart is
+  costs up to the largest totals, on long searches with due days that leave no room, on a thousand
+  due days at the largest totals, and on projects of up to 100,000 tasks. Taking a project apart is
   proved to end, but grouping it by its dates, the tables' arithmetic and the search are not
   covered.
+- **That idle dates change no point, bound or plan cost.** Random projects that are full of them are
+  compared, under tight limits, with the same projects less the dates that a plain model calls idle.
 - **That `lower_bound`, `is_cheapest` and `is_exact` are true,** of plans, of the curve and of a
   refused budget. Under limits that cut the search short too, they're compared with:
   - trying every choice, on small random projects, with and without dates
