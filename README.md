@@ -173,12 +173,27 @@ over the whole curve.
 | One tangle | 1,000 | 4 s | | 2.6% |
 | One tangle | 10,000 | 22 s | 190 MB | 3.3% |
 | One tangle | 25,000 | 120 s | 640 MB | 3.3% |
+| A wide tangle, in ten layers | 2,000 | 1.4 s | 60 MB | 52% |
 | A tangle of four chains | 400 | 0.2 s | | none |
 | The same, timed to the minute | 400 | 5 s | | 0.1% |
 | Branches nested 1,000 deep | 2,000 | 0.6 s | 170 MB | none |
 | Branches nested 5,000 deep | 10,000 | 14 s | 1.8 GB | 29% |
 
 The last one can save far more than 10,000 days, and rounding adds up at each level of nesting.
+
+**A wide tangle can leave half of the money spent on hurrying in doubt.** The few percent above are
+for tangles in which a task waits for two or three others. The wide one is `bench layers 2000`, timed
+on the faster machine of the next table. It has ten layers of 200 tasks, each after a random half of
+the layer before. Even layers of 20 leave 15%. Some of that is really overspent: on one project of
+ten layers of 200, a day's plan spent 75,624 on hurrying, where 51,494 would do. So compare a plan's
+`cost` with its `lower_bound`, and if they're far apart, try these:
+- **More `effort`** helps, but unevenly. Ten times the default took that project from 50% doubt to
+  27%. It only took the benchmark's from 52% to 51%, and a hundred times left 45%, after 80 s.
+- **Have each task wait for the whole layer before,** if your work allows it. The layers then
+  collapse, and the benchmark's are solved exactly in 0.04 s. That plan also keeps your real
+  dependencies, so you can take the cheaper of the two. Here day 290 costs 8,583 in hurrying, and
+  not 9,750. But it rules some plans out: the soonest finish is day 282, and not 278, and its bounds
+  don't hold for the real project.
 
 Nothing limits the total time or memory of `solve`, and these grow whatever the effort:
 - A tangle's first answers take time in about the square of its size, and longer if it holds long

@@ -13,6 +13,7 @@ type Layout =
   | comb    // A chain with a loose task hanging from each link, so that branches nest deeply.
   | phases  // Tangles of 20 tasks, one after another.
   | tangle
+  | layers    // A wide tangle: ten layers, with each task after a random half of the layer before.
   | strands   // Four long chains, tangled in the shape of an N.
   | flat      // A tangle in which every day saved costs the same, so that many plans nearly tie.
   | doubling  // A narrow tangle in which every choice of ways is a point of the curve.
@@ -26,6 +27,10 @@ fn dependencies(layout: Layout, task: Int, count: Int, edit rng: random.Rng) -> 
     :phases => List.filled_by(2, _ => max(task - 1 - rng.below(8), task - task % 21 - 1))
     :tangle | :flat =>
       List.filled_by(rng.between(2, 3), _ => task - 1 - rng.below(2 * count.isqrt()))
+    :layers => {
+      width = count.ceil_div(10)
+      List.filled_by(width, n => (task / width - 1) * width + n).filter(_ => rng.chance(0.5))
+    }
     :strands => if task == count / 4 * 2 { [task - 1, task - 2] } else { [task - 2] }
     :doubling => [task - 2, task - 1 - task % 2]
   }
@@ -93,7 +98,7 @@ fn percent_in_doubt(curve: [Point], unhurried_cost: Int) -> F64 {
 
 fn usage() -> u8 {
   Log.line(
-    "usage: bench chain|parallel|comb|phases|tangle|strands|flat|doubling TASKS [UNITS [DATES]]"
+    "usage: bench chain|parallel|comb|phases|tangle|layers|strands|flat|doubling TASKS [UNITS [DATES]]"
   )
   2
 }

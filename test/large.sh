@@ -23,4 +23,5 @@ expect 'within 0\.[0-9]%' phases 10000
 expect 'within 0\.[0-9]%' chain 1000 86400
 expect 'within [01]\.[0-9]%' comb 1000 86400
 expect 'within [0-3]\.[0-9]%' tangle 3000
+expect 'within ([0-4]?[0-9]|5[01])\.[0-9]%' layers 2000
 expect 'within 0\.[0-9]%' strands 400 1440
