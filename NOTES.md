@@ -32,8 +32,8 @@ None.
   begins at it.
 - If due days can't be kept, the refusal lists every task that can't end in time, in the order of
   the choices. A task's soonest end is with every task done its fastest way, whatever else is late.
-- Whether a date is idle is judged with all the other dates in place. A task's slowest way is the one
-  with the most days, even if it isn't the cheapest.
+- Whether a date is idle is judged with all the other dates in place. A task's slowest way is the
+  one with the most days, even if it isn't the cheapest.
 - Names are compared exactly, and each task needs its own. A repeated dependency is harmless.
 - If tasks have several problems, or several circles of dependencies, just one is named. Impossible
   dates are only reported if there's no other problem.

@@ -182,11 +182,11 @@ over the whole curve.
 The last one can save far more than 10,000 days, and rounding adds up at each level of nesting.
 
 **A wide tangle can leave half of the money spent on hurrying in doubt.** The few percent above are
-for tangles in which a task waits for two or three others. The wide one is `bench layers 2000`, timed
-on the faster machine of the next table. It has ten layers of 200 tasks, each after a random half of
-the layer before. Even layers of 20 leave 15%. Some of that is really overspent: on one project of
-ten layers of 200, a day's plan spent 75,624 on hurrying, where 51,494 would do. So compare a plan's
-`cost` with its `lower_bound`, and if they're far apart, try these:
+for tangles in which a task waits for two or three others. The wide one is `bench layers 2000`,
+timed on the faster machine of the next table. It has ten layers of 200 tasks, each after a random
+half of the layer before. Even layers of 20 leave 15%. Some of that is really overspent: on one
+project of ten layers of 200, a day's plan spent 75,624 on hurrying, where 51,494 would do. So
+compare a plan's `cost` with its `lower_bound`, and if they're far apart, try these:
 - **More `effort`** helps, but unevenly. Ten times the default took that project from 50% doubt to
   27%. It only took the benchmark's from 52% to 51%, and a hundred times left 45%, after 80 s.
 - **Have each task wait for the whole layer before,** if your work allows it. The layers then
@@ -200,6 +200,24 @@ Nothing limits the total time or memory of `solve`, and these grow whatever the 
   chains. A lower `resolution` helps.
 - Nested branches take time in the square of their depth, and up to about 350 KB for each level.
 - Past some 100,000 tasks, any layout takes time in the square of their number.
+
+### More time can cost more
+
+On the curve, more time never costs more. But it can for plans, if a chain or a tangle could save
+more units of time than `resolution` has steps, as is usual for a large project that's timed in
+minutes. The curve is then rounded. A plan uses up its spare time, so it may cost less than the
+curve says, and one deadline can be luckier in that than the next. Two things follow, here seen on a
+chain of 1,000 tasks in minutes:
+- **A later deadline can get a dearer plan.** Minute 3,676,659 costs 60,640, and the next minute
+  costs 60,643.
+- **A budget can get a later plan than it could pay for,** since it goes by the curve. A budget of
+  5,249 gets a plan that ends 228 minutes later than another for 5,249.
+
+The cure for both is a `resolution` of at least the time that could be saved, which is each task's
+slowest way less its fastest, added up. Every plan then costs just what the curve says. That chain
+could save 1,437,360 minutes, so `Limits { resolution: 10_000_000 }` is ample, and takes 0.3 s. A
+tangle can take far longer, since it gives every step a first answer, and then a coarser unit of
+time is the better cure. More `effort` doesn't cure it.
 
 ### With dates
 
@@ -224,9 +242,9 @@ hurrying can change. This table is from a machine two to three times faster than
 Thousands of dates that aren't idle are another matter, since a task with such a date can't be
 collapsed, however little the date rules out. Time and memory grow with the number of those dates
 times the curve's length, and rounding adds up at each. With one on every task, the tangle of 2,000
-has 18% doubt. A chain of 6,000 in which each task is due a day before its slowest end takes 42 s and
-1.5 GB, with 12%. A start day and a handover day on every task of a chain of 100,000 add nothing to
-its 5 s.
+has 18% doubt. A chain of 6,000 in which each task is due a day before its slowest end takes 42 s
+and 1.5 GB, with 12%. A start day and a handover day on every task of a chain of 100,000 add nothing
+to its 5 s.
 
 ## What's proved
 
@@ -262,11 +280,12 @@ limits cut the search short, a better plan may exist.
 - It never costs more than the budget.
 - If any point of the curve is within the budget, there's a plan, and it finishes by that point's
   day.
-- It's the very plan that the soonest such point's day gets. Below the first price, it's the plan for
-  the first point's day if the budget pays for that, and otherwise the one for the latest deadline.
-  So all of the above holds for it.
+- It's the very plan that the soonest such point's day gets. Below the first price, it's the plan
+  for the first point's day if the budget pays for that, and otherwise the one for the latest
+  deadline. So all of the above holds for it.
 - A budget is refused only if it pays for neither of those two. `TooLittle` has the budget, and the
-  lower of their costs as its `least_cost`. With due days, that may be more than the true least cost.
+  lower of their costs as its `least_cost`. With due days, that may be more than the true least
+  cost.
 - Asking again with that `least_cost` gets a plan for just that cost.
 
 **The curve**
@@ -303,6 +322,7 @@ of the soonest possible finish, or if it had grouped the tasks so that they wait
   the limits, and that a refused budget says so. With due days, its first point is searched for like
   any other.
 - That `effort` limits the time that a small tangle takes.
-- That a plan costs no less than the curve says, unless `resolution` made a table coarser.
+- That a plan costs no less than the curve says, and so that more time never costs more, if
+  `resolution` is at least the time that could be saved.
 - The order of the choices, the chains and the overdue tasks, that each of those tasks is listed
   once, and which of two equal ways is picked.

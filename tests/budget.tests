@@ -1,6 +1,6 @@
 import sooner { Limits, Plan, Project, Task, TooLittle, Tradeoffs, max_total }
 
-import ./helpers { fit, long_dated_chain, shell, signs, task }
+import ./helpers { chain_in_minutes, fit, long_dated_chain, shell, signs, task }
 import ./model { Flavor }
 
 fn shop() -> Tradeoffs { Project([shell(), fit(), signs()]).solve() }
@@ -174,12 +174,7 @@ test "with due days and tight limits, the true least cost is within a refusal's 
 
 test "a budget below the first price gets a long chain's plan that it pays for" {
   set_time_limit(120s)
-  var tasks = List.filled_by(1_000, before => {
-    n = before + 1
-    ways = [(4_800 + 97 * n % 480, 0), (480 * (9 - n % 3) - 131 * n % 480, 20 + 37 * n % 101)]
-    task("{n}", ways, if n == 1 { [] } else { ["{before}"] })
-  })
-
+  var tasks = chain_in_minutes()
   tasks[499].due = 2_110_000
   tradeoffs = Project(tasks).solve()
   expect tradeoffs.plan_for_budget(12_538).cost <= 12_538

@@ -3,7 +3,7 @@ import random
 import sooner { Limits, Plan, Project, Task, TooSoon, Way }
 
 import ./bounds
-import ./helpers { task }
+import ./helpers { chain_in_minutes, task }
 import ./model { Flavor }
 
 fn shed() -> Project {
@@ -176,5 +176,37 @@ test "with dates too, a plan costs just what the curve says" (seed: u32) {
   for point in tradeoffs.curve() {
     expect tradeoffs.plan(point.days).finish == point.days
     expect tradeoffs.plan(point.days + max(0, point.days_saved - 1)).cost == point.cost
+  }
+}
+
+test "more time can cost more on a rounded curve, but not at a fine enough resolution" {
+  set_time_limit(120s)
+  project = Project(chain_in_minutes())
+  rounded = project.solve()
+  expect rounded.plan(3_676_659).cost == 60_640 and rounded.plan(3_676_660).cost == 60_643
+  expect rounded.plan_for_budget(5_249).finish == 4_751_620
+
+  fine = project.solve(Limits { resolution: 10_000_000 })
+  expect fine.plan(3_676_659).cost == 60_640 and fine.plan(3_676_660).cost == 60_640
+  expect fine.plan_for_budget(5_249).finish == 4_751_620 - 228
+}
+
+test "a resolution of the time that could be saved makes every plan cost what the curve says" (
+  seed: u32,
+  has_dates: Bool,
+) {
+  tasks = if has_dates {
+    model.random_dated_tasks(seed, 24, :ordinary)
+  } else {
+    model.random_tasks(seed, 24, :ordinary)
+  }
+
+  savable =
+    model.slowest_ways(tasks).sum(way => way.days) - model.fastest_ways(tasks).sum(way => way.days)
+  tradeoffs = Project(tasks).solve(Limits { effort: 0, resolution: max(savable, 1) })
+  for point in tradeoffs.curve() {
+    for spare in 0..max(point.days_saved, 1) {
+      expect tradeoffs.plan(point.days + spare).cost == point.cost
+    }
   }
 }
