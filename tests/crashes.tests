@@ -2,7 +2,7 @@
 import sooner { Limits, Project, Task, max_total }
 
 import ./bounds
-import ./helpers { task }
+import ./helpers { numbered_chain, task }
 
 // It's timed in minutes, and c only just keeps its due day if it's hurried.
 fn tightly_due(not_before: Int) -> Project {
@@ -33,10 +33,7 @@ test "a project whose due day leaves no room is solved, whatever the effort" {
 
 test "hundreds of due days on a chain of the longest tasks are kept" {
   length = max_total / 40
-  var tasks = List.filled_by(40, n => {
-    task("{n + 1}", [(length, 0), (0, 40 - n)], if n == 0 { [] } else { ["{n}"] })
-  })
-
+  var tasks = numbered_chain(40, n => [(length, 0), (0, 41 - n)])
   for saved in 1..=20 {
     for n in reverse saved + 1..41 {
       tasks.push(Task { ..task("{n} less {saved}", [(0, 0)], ["{n}"]), due: (n - saved) * length })

@@ -1,6 +1,6 @@
 import sooner { Limits, Point, Project, Task, max_total }
 
-import ./helpers { task }
+import ./helpers { numbered_chain, points, task }
 import ./model { Flavor }
 
 test "a day is only saved once every longest branch is hurried" {
@@ -16,21 +16,21 @@ test "a day is only saved once every longest branch is hurried" {
 }
 
 test "a project with no tasks is free and takes no time" {
-  expect Project([]).solve().curve().map(point => (point.days, point.cost)) == [(0, 0)]
+  expect points(Project([]).solve()) == [(0, 0)]
 }
 
 test "a tangle at the largest totals is solved exactly" {
   quarter = max_total / 4
   ways = [(quarter, -quarter), (1, 0), (0, quarter)]
   tasks = [task("a", ways), task("b", ways), task("c", ways, ["a", "b"]), task("d", ways, ["b"])]
-  expect Project(tasks).solve().curve().map(point => (point.days, point.cost)) == model.curve(tasks)
+  expect points(Project(tasks).solve()) == model.curve(tasks)
 }
 
 test "the curve is the one that trying every choice gives" (seed: u32, flavor: Flavor) {
   tasks = model.random_tasks(seed, Int(seed) % 8, flavor)
   tradeoffs = Project(tasks).solve()
   expect tradeoffs.is_exact()
-  expect tradeoffs.curve().map(point => (point.days, point.cost)) == model.curve(tasks)
+  expect points(tradeoffs) == model.curve(tasks)
 }
 
 test "under tight limits, the truth lies between the bound and the cost" (
@@ -46,9 +46,7 @@ test "under tight limits, the truth lies between the bound and the cost" (
   }
 
   expect tradeoffs.curve().last()?.days == truth.last()?.0
-  if tradeoffs.is_exact() {
-    expect tradeoffs.curve().map(point => (point.days, point.cost)) == truth
-  }
+  if tradeoffs.is_exact() { expect points(tradeoffs) == truth }
 }
 
 test "the curve starts at the least cost there is, however tight the limits are" (
@@ -62,17 +60,14 @@ test "the curve starts at the least cost there is, however tight the limits are"
 }
 
 test "a resolution of all the days that can be saved keeps close durations apart" {
-  var tasks: List<Task> = [task("t0", [(1000, 0), (0, 5000)])]
-  for n in 1..=20 { tasks.push(task("t{n}", [(2, 0), (1, n)], ["t{n - 1}"])) }
+  tasks =
+    numbered_chain(21, n => if n == 1 { [(1000, 0), (0, 5000)] } else { [(2, 0), (1, n - 1)] })
   tradeoffs = Project(tasks).solve(Limits { resolution: 1020 })
   expect tradeoffs.is_exact() and tradeoffs.curve().size == 42
 }
 
 test "a chain with 2^50 tradeoffs gets a close curve, which doesn't claim to be exact" {
-  tasks = List.filled_by(50, n => {
-    task("t{n}", [(1 << n, 0), (0, 1 << n)], if n == 0 { [] } else { ["t{n - 1}"] })
-  })
-
+  tasks = numbered_chain(50, n => [(1 << (n - 1), 0), (0, 1 << (n - 1))])
   tradeoffs = Project(tasks).solve(Limits { resolution: 200 })
   expect not tradeoffs.is_exact()
   for point in tradeoffs.curve() {
@@ -86,5 +81,5 @@ test "the widest limits don't make a few long tasks slow" (seed: u32) {
   tasks = model.random_tasks(seed, 6, :huge)
   tradeoffs = Project(tasks).solve(Limits { effort: Int.max_value(), resolution: Int.max_value() })
   expect tradeoffs.is_exact()
-  expect tradeoffs.curve().map(point => (point.days, point.cost)) == model.curve(tasks)
+  expect points(tradeoffs) == model.curve(tasks)
 }

@@ -2,12 +2,8 @@ import random
 
 import sooner { Limits, Overdue, Plan, Problem, Project, Task, TooSoon, Tradeoffs, max_total }
 
-import ./helpers { fit, long_dated_chain, shell, signs, task }
+import ./helpers { fit, long_dated_chain, points, shell, signs, task }
 import ./model { Flavor }
-
-fn points(tradeoffs: Tradeoffs) -> List<(Int, Int)> {
-  tradeoffs.curve().map(point => (point.days, point.cost))
-}
 
 // Each task's start, end and slack.
 fn times(plan: Plan) -> List<(Int, Int, Int)> {

@@ -1,4 +1,5 @@
-import sooner { Task, Way }
+// Projects that several tests share, and short ways to write tasks and to read answers.
+import sooner { Task, Tradeoffs, Way }
 
 // A task whose ways are given as (days, cost).
 pub fn task(name: Str, ways: [(Int, Int)], after: [Str] = []) -> Task {
@@ -14,25 +15,30 @@ pub fn shell() -> Task { task("shell", [(6, 60), (4, 90)]) }
 pub fn fit() -> Task { task("fit", [(5, 50), (3, 60)], ["shell"]) }
 pub fn signs() -> Task { task("signs", [(4, 10), (2, 15)]) }
 
+// Tasks named 1 to `count`, each after the one before. `ways_of` gives the ways for each number.
+pub fn numbered_chain(count: Size, ways_of: fn(Int) -> List<(Int, Int)>) -> List<Task> {
+  List.filled_by(count, before => {
+    task("{before + 1}", ways_of(before + 1), if before == 0 { [] } else { ["{before}"] })
+  })
+}
+
 // A chain of 1,000 tasks that's timed in minutes, and so is rounded by the default resolution.
 pub fn chain_in_minutes() -> List<Task> {
-  List.filled_by(1_000, before => {
-    n = before + 1
-    ways = [(4_800 + 97 * n % 480, 0), (480 * (9 - n % 3) - 131 * n % 480, 20 + 37 * n % 101)]
-    task("{n}", ways, if n == 1 { [] } else { ["{before}"] })
+  numbered_chain(1_000, n => {
+    [(4_800 + 97 * n % 480, 0), (480 * (9 - n % 3) - 131 * n % 480, 20 + 37 * n % 101)]
   })
 }
 
 // A chain of 300 tasks, with two due days and a not-before day.
 pub fn long_dated_chain() -> List<Task> {
-  var tasks = List<Task>()
-  for n in 1..=300 {
-    ways = [(10, 0), (9 - n % 3, 20 + 37 * n % 101)]
-    tasks.push(task("{n}", ways, if n == 1 { [] } else { ["{n - 1}"] }))
-  }
-
+  var tasks = numbered_chain(300, n => [(10, 0), (9 - n % 3, 20 + 37 * n % 101)])
   tasks[99].due = 900
   tasks[199].due = 1880
   tasks[150].not_before = 1420
   tasks
+}
+
+// The curve's (days, cost), from the cheapest to the soonest.
+pub fn points(tradeoffs: Tradeoffs) -> List<(Int, Int)> {
+  tradeoffs.curve().map(point => (point.days, point.cost))
 }

@@ -3,27 +3,21 @@ import random
 
 import sooner { Limits, Overdue, Project, Task, Tradeoffs }
 
-import ./helpers { fit, shell, signs, task }
+import ./helpers { fit, numbered_chain, points, shell, signs }
 import ./model { Flavor }
-
-fn points(tradeoffs: Tradeoffs) -> List<(Int, Int)> {
-  tradeoffs.curve().map(point => (point.days, point.cost))
-}
 
 type Dating = start_day | handover_day | both
 
 // A chain of 6,000 tasks. The start day is on the first `count` of them, and the handover day on
 // the last `count`.
 fn long_chain(dating: Dating, count: Int) -> Tradeoffs {
-  Project(List.filled_by(6_000, before => {
-    n = before + 1
-    ways = [(10, 0), (6 - n % 3, 20 + 37 * n % 101)]
-    Task {
-      ..task("{n}", ways, if n == 1 { [] } else { ["{before}"] }),
-      not_before: if dating is not :handover_day and n <= count { 1 } else { 0 },
-      due: if dating is not :start_day and n > 6_000 - count { 50_000 } else { none },
-    }
-  })).solve()
+  var tasks = numbered_chain(6_000, n => [(10, 0), (6 - n % 3, 20 + 37 * n % 101)])
+  for n in 0..count {
+    if dating is not :handover_day { tasks[n].not_before = 1 }
+    if dating is not :start_day { tasks[tasks.size - 1 - n].due = 50_000 }
+  }
+
+  Project(tasks).solve()
 }
 
 test "a day that every task of a long chain shares costs no more than on just one" {

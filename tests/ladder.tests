@@ -5,6 +5,7 @@ import random
 import sooner { Limits, Project, Task, Way }
 
 import ./bounds
+import ./helpers { points }
 import ./model
 
 // Two rails of tasks. Each task waits for the one before it on its rail, and may wait for the one
@@ -120,7 +121,7 @@ fn in_finer_units(rungs: [Rung], units_per_day: Int) -> List<Rung> {
 
 fn expect_true_curve(rungs: [Rung]) {
   tradeoffs = Project(tasks_of(rungs)).solve()
-  expect tradeoffs.curve().map(point => (point.days, point.cost)) == plain_curve(rungs)
+  expect points(tradeoffs) == plain_curve(rungs)
   expect tradeoffs.is_exact()
 }
 

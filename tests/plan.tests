@@ -3,7 +3,7 @@ import random
 import sooner { Limits, Plan, Project, Task, TooSoon, Way }
 
 import ./bounds
-import ./helpers { chain_in_minutes, task }
+import ./helpers { chain_in_minutes, points, task }
 import ./model { Flavor }
 
 fn shed() -> Project {
@@ -86,7 +86,7 @@ test "every deadline gets the cheapest plan that keeps the dates" (seed: u32, fl
 fn expect_cheapest_plans(tasks: [Task]) {
   tradeoffs = Project(tasks).solve()
   truth = model.curve(tasks)
-  expect tradeoffs.is_exact() and tradeoffs.curve().map(point => (point.days, point.cost)) == truth
+  expect tradeoffs.is_exact() and points(tradeoffs) == truth
   for deadline in truth.flat_map(((days, _)) => [days - 1, days, days + 1]) {
     (days, cost) = truth.first_where(best => best.0 <= deadline) else {
       expect tradeoffs.plan(deadline) fails TooSoon { .. }
