@@ -1,6 +1,8 @@
-import sooner { Limits, Plan, Project, Task, TooLittle, Tradeoffs, max_total }
+import sooner { Limits, Project, Task, TooLittle, Tradeoffs, max_total }
 
-import ./helpers { chain_in_minutes, fit, long_dated_chain, shell, signs, task }
+import ./helpers {
+  bounded_points, chain_in_minutes, days_taken, fit, long_dated_chain, shell, signs, task,
+}
 import ./model { Flavor }
 
 fn shop() -> Tradeoffs { Project([shell(), fit(), signs()]).solve() }
@@ -10,8 +12,6 @@ fn bought(tradeoffs: Tradeoffs, budget: Int) -> (Int, Int) {
   plan = tradeoffs.plan_for_budget(budget)
   (plan.finish, plan.cost)
 }
-
-fn days_taken(plan: Plan) -> List<Int> { plan.choices.map(choice => choice.way.days) }
 
 fn refusal(tradeoffs: Tradeoffs, budget: Int) -> TooLittle {
   _ = tradeoffs.plan_for_budget(budget) catch too_little { return too_little }
@@ -136,8 +136,7 @@ test "a refusal gives a range if its least cost isn't known to be the least" {
 
   // This curve misses the plan for 160, which ends later than its first point.
   coarse = project.solve(Limits { resolution: 1 })
-  expect coarse.curve().map(point => (point.days, point.cost, point.lower_bound))
-    == [(25, 167, 167)]
+  expect bounded_points(coarse) == [(25, 167, 167)]
   expect bought(coarse, 160) == (27, 160)
   expect refusal(coarse, 159) == TooLittle { budget: 159, least_cost: 160, lower_bound: 143 }
   expect "{refusal(coarse, 143)}"

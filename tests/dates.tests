@@ -2,7 +2,7 @@ import random
 
 import sooner { Limits, Overdue, Plan, Problem, Project, Task, TooSoon, Tradeoffs, max_total }
 
-import ./helpers { fit, long_dated_chain, points, shell, signs, task }
+import ./helpers { days_taken, fit, long_dated_chain, points, problem_with, shell, signs, task }
 import ./model { Flavor }
 
 // Each task's start, end and slack.
@@ -54,7 +54,7 @@ test "a task is hurried just for its due day, from the first point on" {
   tradeoffs = Project([Task { ..shell(), due: 5 }, fit(), signs()]).solve()
   expect points(tradeoffs) == [(9, 150), (7, 160)] and tradeoffs.is_exact()
   plan = tradeoffs.plan(100)
-  expect plan.choices.map(choice => choice.way.days) == [4, 5, 4]
+  expect days_taken(plan) == [4, 5, 4]
   expect plan.finish == 9 and plan.cost == 150 and plan.is_cheapest()
 }
 
@@ -74,32 +74,27 @@ test "a refusal lists every task that can't end in time, in the order of the cho
     Overdue { task: "shell", due: 3, soonest: 4 },
     Overdue { task: "fit", due: 6, soonest: 7 },
   ]
-  expect refusal(tasks) == :impossible_dates(late)
+  expect problem_with(tasks) == :impossible_dates(late)
   expect "{Problem.impossible_dates(late)}"
     == "'shell' is due on day 3, but can't end before day 4; 'fit' is due on day 6, but can't end before day 7"
 
-  expect refusal([shell(), fit(), Task { ..signs(), not_before: 4, due: 5 }])
+  expect problem_with([shell(), fit(), Task { ..signs(), not_before: 4, due: 5 }])
     == :impossible_dates([Overdue { task: "signs", due: 5, soonest: 6 }])
-}
-
-fn refusal(tasks: [Task]) -> Problem? {
-  _ = Project(tasks) catch problem { return problem }
-  none
 }
 
 test "a due day may be any whole number" {
   only = task("a", [(1, 5)])
   due = each(0, -1, Int.min_value())
-  expect refusal([Task { ..only, due }])
+  expect problem_with([Task { ..only, due }])
     == :impossible_dates([Overdue { task: "a", due, soonest: 1 }])
   expect times(Project([Task { ..only, due: Int.max_value() }]).solve().plan(1)) == [(0, 1, 0)]
 }
 
 test "any other problem is reported before impossible dates" {
   late = Task { ..shell(), due: 0 }
-  expect refusal([late, task("b", [])]) == :no_ways("b")
-  expect refusal([late, task("b", [(1, 1)], ["b"])]) == :cycle(["b"])
-  expect refusal([late, task("b", [(max_total, 1)])]) == :too_many_days
+  expect problem_with([late, task("b", [])]) == :no_ways("b")
+  expect problem_with([late, task("b", [(1, 1)], ["b"])]) == :cycle(["b"])
+  expect problem_with([late, task("b", [(max_total, 1)])]) == :too_many_days
 }
 
 test "the overdue tasks are those that no choice of ways ends in time" (seed: u32, flavor: Flavor) {
@@ -111,7 +106,8 @@ test "the overdue tasks are those that no choice of ways ends in time" (seed: u3
 
   late =
     model.overdue(tasks).sorted_by(overdue => in_order.find(overdue.task) else panic("no task"))
-  expect refusal(tasks) == if late.is_empty() { none } else { some(Problem.impossible_dates(late)) }
+  expect problem_with(tasks)
+    == if late.is_empty() { none } else { some(Problem.impossible_dates(late)) }
 }
 
 fn dated_tangle() -> Project {

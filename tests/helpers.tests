@@ -1,5 +1,5 @@
 // Projects that several tests share, and short ways to write tasks and to read answers.
-import sooner { Task, Tradeoffs, Way }
+import sooner { Plan, Problem, Project, Task, Tradeoffs, Way }
 
 // A task whose ways are given as (days, cost).
 pub fn task(name: Str, ways: [(Int, Int)], after: [Str] = []) -> Task {
@@ -41,4 +41,17 @@ pub fn long_dated_chain() -> List<Task> {
 // The curve's (days, cost), from the cheapest to the soonest.
 pub fn points(tradeoffs: Tradeoffs) -> List<(Int, Int)> {
   tradeoffs.curve().map(point => (point.days, point.cost))
+}
+
+// The same, with each point's lower bound.
+pub fn bounded_points(tradeoffs: Tradeoffs) -> List<(Int, Int, Int)> {
+  tradeoffs.curve().map(point => (point.days, point.cost, point.lower_bound))
+}
+
+pub fn days_taken(plan: Plan) -> List<Int> { plan.choices.map(choice => choice.way.days) }
+
+// Why the tasks are refused, or none if they're accepted.
+pub fn problem_with(tasks: [Task]) -> Problem? {
+  _ = Project(tasks) catch problem { return problem }
+  none
 }

@@ -1,6 +1,6 @@
-import sooner { Problem, Project, max_total }
+import sooner { Problem, Project, Task, max_total }
 
-import ./helpers { task }
+import ./helpers { points, problem_with, task }
 
 test "tasks keep their order, except that dependencies come first" {
   project = Project([
@@ -40,3 +40,25 @@ test "totals are accepted up to the limit and no further" {
 }
 
 expect "{Problem.unknown_task("roof", "wals")}" == "'roof' comes after 'wals', which isn't a task"
+
+fn message_for(tasks: [Task]) -> Text? { problem_with(tasks).map(problem => "{problem}") }
+
+test "a refused project's message says what's wrong" {
+  expect message_for([task("a", [(1, 1)]), task("a", [(1, 1)])]) == "two tasks are named 'a'"
+  expect message_for([task("a", [])]) == "there's no way to do 'a'"
+  expect message_for([task("a", [(-1, 1)])]) == "a way to do 'a' takes less than 0 days"
+  expect message_for([task("a", [(max_total + 1, 0)])])
+    == "the tasks' days could add up to more than 1000000000000000000"
+  expect message_for([task("a", [(1, -max_total - 1)])])
+    == "the tasks' costs could add up to more than 1000000000000000000"
+
+  circle = [task("a", [(1, 1)], ["b"]), task("b", [(1, 1)], ["c"]), task("c", [(1, 1)], ["a"])]
+  expect message_for(circle) == "these tasks wait for each other in a circle: a, b, c"
+}
+
+test "names that differ only in case are different names" {
+  roof = task("roof", [(2, 1)])
+  expect points(Project([roof, task("Roof", [(3, 1)], ["roof"])]).solve()) == [(5, 2)]
+  expect message_for([roof, task("Roof", [(3, 1)], ["ROOF"])])
+    == "'Roof' comes after 'ROOF', which isn't a task"
+}
