@@ -1,7 +1,8 @@
 import sooner { Limits, Project, Task, TooLittle, Tradeoffs, max_total }
 
 import ./helpers {
-  bounded_points, chain_in_minutes, days_taken, fit, long_dated_chain, shell, signs, task,
+  bounded_points, chain_in_minutes, days_taken, first_answers_only, fit, long_dated_chain, shell,
+  signs, task, tight_limits,
 }
 import ./model { Flavor }
 
@@ -80,20 +81,12 @@ test "a budget is compared exactly at the largest totals" {
   expect_refused(tradeoffs, each(-max_total - 1, Int.min_value()), -max_total)
 }
 
-fn random_tasks(seed: Int, count: Size, flavor: Flavor, has_dates: Bool) -> List<Task> {
-  if has_dates {
-    model.random_dated_tasks(seed, count, flavor)
-  } else {
-    model.random_tasks(seed, count, flavor)
-  }
-}
-
 test "a budget buys the soonest finish that trying every choice gives" (
   seed: u32,
   flavor: Flavor,
   has_dates: Bool,
 ) {
-  tasks = random_tasks(seed, 6, flavor, has_dates)
+  tasks = model.tasks_dated_or_not(seed, 6, flavor, has_dates)
   tradeoffs = Project(tasks).solve()
   truth = model.curve(tasks)
   for budget in truth.flat_map(((_, cost)) => [cost - 1, cost, cost + 1]) {
@@ -109,8 +102,8 @@ test "a budget gets the same plan as its point's day, however tight the limits a
   flavor: Flavor,
   has_dates: Bool,
 ) {
-  limits = Limits { effort: Int(seed) % 3 * 500, resolution: Int(seed) % 5 + 1 }
-  tradeoffs = Project(random_tasks(seed, 16, flavor, has_dates)).solve(limits)
+  tasks = model.tasks_dated_or_not(seed, 16, flavor, has_dates)
+  tradeoffs = Project(tasks).solve(tight_limits(seed))
   curve = tradeoffs.curve()
   for n, point in curve {
     by_day = tradeoffs.plan(point.days)
@@ -150,10 +143,10 @@ test "without due days, a refusal knows the least cost, however tight the limits
   flavor: Flavor,
   has_dates: Bool,
 ) {
-  tasks = random_tasks(seed, 16, flavor, has_dates).map(given => Task { ..given, due: none })
-  limits = Limits { effort: 0, resolution: Int(seed) % 3 + 1 }
+  tasks =
+    model.tasks_dated_or_not(seed, 16, flavor, has_dates).map(given => Task { ..given, due: none })
   least = tasks.filter_map(given => given.ways.map(way => way.cost).min()).sum()
-  expect_refused(Project(tasks).solve(limits), least - 1, least)
+  expect_refused(Project(tasks).solve(first_answers_only(seed)), least - 1, least)
 }
 
 test "with due days and tight limits, the true least cost is within a refusal's range" {
@@ -191,7 +184,7 @@ test "a budget gets the first point's plan if that costs less than the point" {
   expect refusal(tradeoffs, 0).least_cost == 1
 }
 
-test "failing that, it gets the plan for the latest deadline" {
+test "a budget too small for the first point's plan gets the one for the latest deadline" {
   tradeoffs = coarse_pair(4, [(9, 0), (7, 2), (4, 4)], due: 7)
   expect bought(tradeoffs, 4) == (4, 4)
   expect bought(tradeoffs, each(2, 3)) == (7, 2)
@@ -200,9 +193,9 @@ test "failing that, it gets the plan for the latest deadline" {
 
 test "a refusal quotes the cheaper of the plans at hand, and that budget gets it" {
   var first_count = 0, latest_count = 0
-  for seed in 0..600 {
+  for seed in 0..1_400 {
     tasks = model.random_dated_tasks(seed, 3 + seed % 10, Flavor.all[seed % 4])
-    tradeoffs = Project(tasks).solve(Limits { effort: 0, resolution: seed % 3 + 1 })
+    tradeoffs = Project(tasks).solve(first_answers_only(seed))
     point = tradeoffs.curve()[0]
     first = tradeoffs.plan(point.days)
     latest = tradeoffs.plan(Int.max_value())

@@ -53,7 +53,7 @@ test "the chains are those that trying every run of tasks gives" (seed: u32, fla
   expect_true_chains(model.random_tasks(seed, Int(seed) % 11, flavor), seed)
 }
 
-test "so are the chains of a project with dates" (seed: u32, flavor: Flavor) {
+test "with dates, the chains are those that trying every run gives" (seed: u32, flavor: Flavor) {
   expect_true_chains(model.random_dated_tasks(seed, Int(seed) % 11, flavor), seed)
 }
 

@@ -1,6 +1,6 @@
 import sooner { Limits, Point, Project, Task, max_total }
 
-import ./helpers { numbered_chain, points, task }
+import ./helpers { first_answers_only, numbered_chain, points, task, tight_limits }
 import ./model { Flavor }
 
 test "a day is only saved once every longest branch is hurried" {
@@ -38,7 +38,7 @@ test "under tight limits, the truth lies between the bound and the cost" (
   flavor: Flavor,
 ) {
   tasks = model.random_tasks(seed, 7, flavor)
-  tradeoffs = Project(tasks).solve(Limits { effort: Int(seed) % 3 * 500, resolution: 3 })
+  tradeoffs = Project(tasks).solve(tight_limits(seed))
   truth = model.curve(tasks)
   for point in tradeoffs.curve() {
     expect truth.first_where(best => best.0 <= point.days) is some(best)
@@ -54,7 +54,7 @@ test "the curve starts at the least cost there is, however tight the limits are"
   flavor: Flavor,
 ) {
   tasks = model.random_tasks(seed, 16, flavor)
-  first = Project(tasks).solve(Limits { effort: 0, resolution: Int(seed) % 3 + 1 }).curve()[0]
+  first = Project(tasks).solve(first_answers_only(seed)).curve()[0]
   least = tasks.filter_map(given => given.ways.map(way => way.cost).min()).sum()
   expect first.cost == least and first.lower_bound == least
 }

@@ -128,7 +128,7 @@ test "a tangle keeps both kinds of date" {
   expect plan.chains().list() == [["d"]] and plan.chains_to("c")?.list() == [["a", "c"]]
 }
 
-test "it keeps them under the tightest limits" {
+test "a tangle keeps its dates under the tightest limits" {
   deadline = each(7..20)
   plan = dated_tangle().solve(Limits { effort: 0, resolution: 1 }).plan(deadline)
   expect plan.finish <= deadline and plan.choices[2].end <= 6 and plan.choices[3].start >= 4

@@ -74,7 +74,7 @@ test "tangles at the largest totals are solved, with bounds that no plan beats" 
   expect_no_plan_beats_a_bound(first)
 }
 
-test "so are tangles with dates at the largest totals" (
+test "tangles with dates at the largest totals are solved, with bounds that no plan beats" (
   seed: u32,
   days: Spread,
   costs: Spread,

@@ -1,5 +1,5 @@
 // Projects that several tests share, and short ways to write tasks and to read answers.
-import sooner { Plan, Problem, Project, Task, Tradeoffs, Way }
+import sooner { Limits, Plan, Problem, Project, Task, Tradeoffs, Way }
 
 // A task whose ways are given as (days, cost).
 pub fn task(name: Str, ways: [(Int, Int)], after: [Str] = []) -> Task {
@@ -37,6 +37,15 @@ pub fn long_dated_chain() -> List<Task> {
   tasks[150].not_before = 1420
   tasks
 }
+
+// Limits that even a small project runs into. The search takes no branches or just a few, and the
+// tables are rounded to between one and seven steps. The seeds cover every pairing of the two.
+pub fn tight_limits(seed: Int) -> Limits {
+  Limits { effort: [0, 500, 1_000][seed % 3], resolution: seed % 7 + 1 }
+}
+
+// The same rounding with no branching at all, for rules that even the first answers have to keep.
+pub fn first_answers_only(seed: Int) -> Limits { Limits { ..tight_limits(seed), effort: 0 } }
 
 // The curve's (days, cost), from the cheapest to the soonest.
 pub fn points(tradeoffs: Tradeoffs) -> List<(Int, Int)> {

@@ -1,9 +1,9 @@
 // Dates that rule out no plan.
 import random
 
-import sooner { Limits, Overdue, Project, Task, Tradeoffs }
+import sooner { Overdue, Project, Task, Tradeoffs }
 
-import ./helpers { fit, numbered_chain, points, shell, signs }
+import ./helpers { fit, numbered_chain, points, shell, signs, tight_limits }
 import ./model { Flavor }
 
 type Dating = start_day | handover_day | both
@@ -79,14 +79,8 @@ test "idle dates change no point, bound or plan, however tight the limits are" (
   flavor: Flavor,
   has_other_dates: Bool,
 ) {
-  drawn = if has_other_dates {
-    model.random_dated_tasks(seed, 16, flavor)
-  } else {
-    model.random_tasks(seed, 16, flavor)
-  }
-
-  tasks = with_idle_dates(drawn, seed)
-  limits = Limits { effort: Int(seed) % 3 * 500, resolution: Int(seed) % 7 + 1 }
+  tasks = with_idle_dates(model.tasks_dated_or_not(seed, 16, flavor, has_other_dates), seed)
+  limits = tight_limits(seed)
   dated = Project(tasks).solve(limits)
   plain = Project(model.without_idle_dates(tasks)).solve(limits)
   expect dated.curve() == plain.curve() and dated.is_exact() == plain.is_exact()

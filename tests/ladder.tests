@@ -165,7 +165,7 @@ test "ladders of 60 tasks get true bounds for every deadline, wherever the searc
   expect_true_bounds(random_rungs(each(0..8), 30))
 }
 
-test "so do ladders of 60 tasks with dates" {
+test "ladders of 60 tasks with dates get true bounds, wherever the search is cut short" {
   set_time_limit(120s)
   expect_true_bounds(random_dated_rungs(each(0..8), 30))
 }

@@ -155,6 +155,14 @@ pub fn random_dated_tasks(seed: Int, count: Size, flavor: Flavor) -> List<Task> 
   tasks
 }
 
+pub fn tasks_dated_or_not(seed: Int, count: Size, flavor: Flavor, has_dates: Bool) -> List<Task> {
+  if has_dates {
+    random_dated_tasks(seed, count, flavor)
+  } else {
+    random_tasks(seed, count, flavor)
+  }
+}
+
 pub fn random_ways(tasks: [Task], edit rng: random.Rng) -> List<Way> {
   tasks.map(task => task.ways[rng.below(task.ways.size)])
 }

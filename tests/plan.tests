@@ -1,9 +1,9 @@
 import random
 
-import sooner { Limits, Plan, Project, Task, TooSoon, Way }
+import sooner { Limits, Plan, Point, Project, Task, TooSoon, Way }
 
 import ./bounds
-import ./helpers { chain_in_minutes, points, task }
+import ./helpers { chain_in_minutes, first_answers_only, points, task, tight_limits }
 import ./model { Flavor }
 
 fn shed() -> Project {
@@ -75,6 +75,9 @@ fn expect_sound(tasks: [Task], plan: Plan, deadline: Int) {
   }
 }
 
+// Each pair of tests below makes one check, without dates and with them. They're two tests because
+// the work allowed for generated inputs is per test, so one would try only half as many.
+
 test "every deadline gets the cheapest plan that there is" (seed: u32, flavor: Flavor) {
   expect_cheapest_plans(model.random_tasks(seed, Int(seed) % 7, flavor))
 }
@@ -99,28 +102,54 @@ fn expect_cheapest_plans(tasks: [Task]) {
   }
 }
 
-test "a plan is sound however tight the limits are" (seed: u32, flavor: Flavor, resolution: u8) {
-  tasks = model.random_tasks(seed, 16, flavor)
-  tradeoffs = Project(tasks).solve(Limits { effort: 0, resolution: Int(resolution) % 5 + 1 })
+test "a plan is sound however tight the limits are" (seed: u32, flavor: Flavor) {
+  expect_sound_plans(model.random_tasks(seed, 16, flavor), first_answers_only(seed))
+}
+
+test "a plan with dates is sound however tight the limits are" (seed: u32, flavor: Flavor) {
+  expect_sound_plans(model.random_dated_tasks(seed, 16, flavor), first_answers_only(seed))
+}
+
+fn expect_sound_plans(tasks: [Task], limits: Limits) {
+  tradeoffs = Project(tasks).solve(limits)
+  expect_sound(tasks, tradeoffs.plan(Int.max_value()), Int.max_value())
   for point in tradeoffs.curve() {
-    deadline = point.days + max(0, point.days_saved - 1)
+    deadline = last_deadline_of(point)
     plan = tradeoffs.plan(deadline)
     expect plan.cost <= point.cost
     expect_sound(tasks, plan, deadline)
   }
 }
 
-test "under tight limits, a plan's own bound is true" (seed: u32, flavor: Flavor, resolution: u8) {
-  tasks = model.random_tasks(seed, 7, flavor)
-  limits = Limits { effort: Int(seed) % 3 * 500, resolution: Int(resolution) % 5 + 1 }
+// The day before the next cheaper point's, which leaves a plan the most time to spare.
+fn last_deadline_of(point: Point) -> Int { point.days + max(0, point.days_saved - 1) }
+
+test "under tight limits, a plan's own bound is true" (seed: u32, flavor: Flavor) {
+  expect_true_bounds(model.random_tasks(seed, 7, flavor), tight_limits(seed))
+}
+
+test "under tight limits, a plan with dates has a true bound" (seed: u32, flavor: Flavor) {
+  expect_true_bounds(model.random_dated_tasks(seed, 7, flavor), tight_limits(seed))
+}
+
+fn expect_true_bounds(tasks: [Task], limits: Limits) {
   _ = bounds.expect_honest(Project(tasks).solve(limits), bounds.at_each_step(model.curve(tasks)))
 }
 
 test "unless days were rounded, a plan costs just what the curve says" (seed: u32) {
-  tradeoffs = Project(model.random_tasks(seed, 40, :ordinary)).solve(Limits { effort: 0 })
+  expect_plans_match_curve(model.random_tasks(seed, 40, :ordinary))
+}
+
+test "unless days were rounded, a plan with dates costs just what the curve says" (seed: u32) {
+  expect_plans_match_curve(model.random_dated_tasks(seed, 40, :ordinary))
+}
+
+fn expect_plans_match_curve(tasks: [Task]) {
+  tradeoffs = Project(tasks).solve(Limits { effort: 0 })
+  expect tradeoffs.plan(Int.max_value()).cost == tradeoffs.curve()[0].cost
   for point in tradeoffs.curve() {
     expect tradeoffs.plan(point.days).finish == point.days
-    expect tradeoffs.plan(point.days + max(0, point.days_saved - 1)).cost == point.cost
+    expect tradeoffs.plan(last_deadline_of(point)).cost == point.cost
   }
 }
 
@@ -144,41 +173,6 @@ test "tasks of wildly different sizes get sound plans" (seed: u32) {
   }
 }
 
-test "a plan keeps the dates however tight the limits are" (
-  seed: u32,
-  flavor: Flavor,
-  resolution: u8,
-) {
-  tasks = model.random_dated_tasks(seed, 16, flavor)
-  tradeoffs = Project(tasks).solve(Limits { effort: 0, resolution: Int(resolution) % 5 + 1 })
-  expect_sound(tasks, tradeoffs.plan(Int.max_value()), Int.max_value())
-  for point in tradeoffs.curve() {
-    deadline = point.days + max(0, point.days_saved - 1)
-    plan = tradeoffs.plan(deadline)
-    expect plan.cost <= point.cost
-    expect_sound(tasks, plan, deadline)
-  }
-}
-
-test "with dates and tight limits, the bounds are true" (
-  seed: u32,
-  flavor: Flavor,
-  resolution: u8,
-) {
-  tasks = model.random_dated_tasks(seed, 7, flavor)
-  limits = Limits { effort: Int(seed) % 3 * 500, resolution: Int(resolution) % 5 + 1 }
-  _ = bounds.expect_honest(Project(tasks).solve(limits), bounds.at_each_step(model.curve(tasks)))
-}
-
-test "with dates too, a plan costs just what the curve says" (seed: u32) {
-  tradeoffs = Project(model.random_dated_tasks(seed, 40, :ordinary)).solve(Limits { effort: 0 })
-  expect tradeoffs.plan(Int.max_value()).cost == tradeoffs.curve()[0].cost
-  for point in tradeoffs.curve() {
-    expect tradeoffs.plan(point.days).finish == point.days
-    expect tradeoffs.plan(point.days + max(0, point.days_saved - 1)).cost == point.cost
-  }
-}
-
 test "more time can cost more on a rounded curve, but not at a fine enough resolution" {
   set_time_limit(120s)
   project = Project(chain_in_minutes())
@@ -195,12 +189,7 @@ test "a resolution of the time that could be saved makes every plan cost what th
   seed: u32,
   has_dates: Bool,
 ) {
-  tasks = if has_dates {
-    model.random_dated_tasks(seed, 24, :ordinary)
-  } else {
-    model.random_tasks(seed, 24, :ordinary)
-  }
-
+  tasks = model.tasks_dated_or_not(seed, 24, :ordinary, has_dates)
   savable =
     model.slowest_ways(tasks).sum(way => way.days) - model.fastest_ways(tasks).sum(way => way.days)
   tradeoffs = Project(tasks).solve(Limits { effort: 0, resolution: max(savable, 1) })
