@@ -16,9 +16,13 @@ test "the table is the true one, and each row leads back to picks that keep the 
   }
 }
 
-test "coarse tables still keep their promises" (seed: u32, effort: u8, resolution: u8) {
+test "coarse blocks still give picks for each row, and a true floor" (
+  seed: u32,
+  effort: u8,
+  resolution: u8,
+) {
   network = sample(seed, 100)
-  blocks = Blocks(network, Int(effort) * 16, Int(resolution) % 4 + 1)
+  blocks = Blocks(network, samples.low_effort(effort), samples.low_resolution(resolution))
   for row in blocks.found().rows {
     picks = blocks.picks(proof_only(network), row.days)
     outcome = samples.outcome(network, picks)
@@ -26,7 +30,5 @@ test "coarse tables still keep their promises" (seed: u32, effort: u8, resolutio
     expect samples.keeps_due_days(network, picks)
   }
 
-  for row in samples.true_table(network).rows {
-    expect blocks.floor().within(row.days) is some(bound) and bound.cost <= row.cost
-  }
+  samples.expect_true_floor(blocks.floor(), samples.true_table(network))
 }

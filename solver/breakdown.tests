@@ -17,15 +17,17 @@ test "the whole network's table is the true one, and each row leads back to pick
   }
 }
 
-test "coarse tables still keep their promises" (seed: u32, effort: u8, resolution: u8) {
+test "a coarse breakdown still gives picks for each row, and a true floor" (
+  seed: u32,
+  effort: u8,
+  resolution: u8,
+) {
   network = sample(seed, 100)
-  breakdown = Breakdown(network, Int(effort) * 16, Int(resolution) % 4 + 1)
+  breakdown = Breakdown(network, samples.low_effort(effort), samples.low_resolution(resolution))
   for row in breakdown.found().rows {
     outcome = samples.outcome(network, breakdown.picks(network.ways, proof_only(network), row.days))
     expect outcome.days <= row.days and outcome.cost <= row.cost
   }
 
-  for row in samples.true_table(network).rows {
-    expect breakdown.floor().within(row.days) is some(bound) and bound.cost <= row.cost
-  }
+  samples.expect_true_floor(breakdown.floor(), samples.true_table(network))
 }

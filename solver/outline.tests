@@ -35,13 +35,11 @@ test "chains get their true table with no effort" (seed: u32) {
 test "the floor holds for rows that the found tables lack" (seed: u32, layout: Layout, coarse: u8) {
   whole = sample(seed, layout, 100)
   thinned = Network { ..whole, ways: whole.ways.map(rows => copy rows.first_items(2)) }
-  traced = trace_tradeoffs(thinned, whole, 0, Int(coarse) % 4 + 1)
+  traced = trace_tradeoffs(thinned, whole, 0, samples.low_resolution(coarse))
   exact = samples.true_table(whole)
   expect traced.found.fastest().days == exact.fastest().days
   expect traced.floor.fastest().days == exact.fastest().days
-  for row in exact.rows {
-    expect traced.floor.within(row.days) is some(bound) and bound.cost <= row.cost
-  }
+  samples.expect_true_floor(traced.floor, exact)
 }
 
 test "a task keeps its due day though the next waits for a later day" {

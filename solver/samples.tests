@@ -67,3 +67,16 @@ pub fn true_table(network: Network) -> Table {
   allowed = all_picks(network).filter(picks => keeps_due_days(network, picks))
   Table.of(allowed.map(picks => outcome(network, picks)))
 }
+
+// The floor has a bound for each row of the true table, and none is above that row's cost.
+pub fn expect_true_floor(floor: Table, truth: Table) {
+  for row in truth.rows {
+    expect floor.within(row.days) is some(bound) and bound.cost <= row.cost
+  }
+}
+
+// An effort that stops the search of a sample anywhere from its first branch to a few dozen in.
+pub fn low_effort(drawn: u8) -> Int { Int(drawn) * 16 }
+
+// A resolution from 1 to `most`.
+pub fn low_resolution(drawn: u8, most: Int = 4) -> Int { Int(drawn) % most + 1 }

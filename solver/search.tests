@@ -19,7 +19,11 @@ test "with enough effort, the search finds the true table" (seed: u32, sizes: Si
   expect traced.picks.map(picks => samples.outcome(network, picks)) == traced.found.rows
 }
 
-test "so does a search that has to go depth first" (seed: u32, sizes: Sizes, has_room: Bool) {
+test "a search that has to go depth first finds the true table" (
+  seed: u32,
+  sizes: Sizes,
+  has_room: Bool,
+) {
   network = sample(seed, sizes)
   var search = Search { ..Search(network), most_waiting: Int(has_room) }
   search.run(Int.max_value(), 20)
@@ -35,14 +39,12 @@ test "a search that's cut short has a true floor" (
 ) {
   network = sample(seed, sizes)
   var search = Search { ..Search(network), most_waiting: Int(seed) % 3 }
-  search.run(Int(effort) * 16, Int(coarse) % 20 + 1)
+  search.run(samples.low_effort(effort), samples.low_resolution(coarse, most: 20))
   floor = search.floor()
   exact = samples.true_table(network)
   expect floor.fastest().days == exact.fastest().days
     and floor.cheapest().cost == exact.cheapest().cost
-  for row in exact.rows {
-    expect floor.within(row.days) is some(bound) and bound.cost <= row.cost
-  }
+  samples.expect_true_floor(floor, exact)
 }
 
 test "with dates, the search finds the true table of the picks that keep them" (
@@ -63,13 +65,12 @@ test "with dates, a search that's cut short has a true floor" (
   coarse: u8,
 ) {
   network = samples.with_dates(sample(seed, sizes), seed)
-  traced = trace_tradeoffs(network, Int(effort) * 16, Int(coarse) % 20 + 1)
+  traced =
+    trace_tradeoffs(network, samples.low_effort(effort), samples.low_resolution(coarse, most: 20))
   exact = samples.true_table(network)
   expect traced.found.fastest().days == exact.fastest().days
   expect traced.floor.fastest().days == exact.fastest().days
-  for row in exact.rows {
-    expect traced.floor.within(row.days) is some(bound) and bound.cost <= row.cost
-  }
+  samples.expect_true_floor(traced.floor, exact)
 }
 
 test "a due day between two possible ends doesn't weaken the first bound" {

@@ -1,3 +1,5 @@
+import ./samples
+
 type Pairs = List<(u8, i8)> where it.size > 0
 
 fn table_of(pairs: [(u8, i8)], stretch: Int = 1) -> Table {
@@ -41,14 +43,12 @@ test "rounded tables lie on either side of the truth" (first: Pairs, second: Pai
   a = table_of(first)
   b = table_of(second)
   exact = every_pair(a, b)
-  above = in_turn(a, b, Int(steps) % 8 + 1, :up)
-  below = in_turn(a, b, Int(steps) % 8 + 1, :down)
+  above = in_turn(a, b, samples.low_resolution(steps, most: 8), :up)
+  below = in_turn(a, b, samples.low_resolution(steps, most: 8), :down)
   expect above.fastest() == exact.fastest() and above.cheapest().cost == exact.cheapest().cost
   for row in above.rows {
     expect exact.within(row.days) is some(best) and best.cost <= row.cost
   }
 
-  for row in exact.rows {
-    expect below.within(row.days) is some(bound) and bound.cost <= row.cost
-  }
+  samples.expect_true_floor(below, exact)
 }

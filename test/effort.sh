@@ -2,15 +2,14 @@
 # Checks that the default effort limits the time that a tangle takes.
 set -e
 
-mkdir -p tmp
-stet build bench/main.stet -o tmp/effort
+. test/helpers.sh
 
 # This tangle uses up all of its effort, so it shows how long that takes on this machine.
-usual_ms=$(tmp/effort tangle 100 | sed -n 's/^solved in \([0-9]*\) ms.*/\1/p')
+usual_ms=$("$bench" tangle 100 | sed -n 's/^solved in \([0-9]*\) ms.*/\1/p')
 most_seconds=$((usual_ms * 5 / 1000 + 2))
 
 expect_in_time() {
-  timeout "$most_seconds" tmp/effort "$@" || {
+  timeout "$most_seconds" "$bench" "$@" || {
     echo "$* wasn't solved in $most_seconds s, though the effort usually takes $usual_ms ms"
     exit 1
   }
