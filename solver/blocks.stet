@@ -34,7 +34,8 @@ pub fn Blocks.new(network: Network, effort: Int, resolution: Int) -> Blocks {
 
   partition = grouping.between_dates(network)
   blocks = List.filled_by(partition.sets.size, set => {
-    undated = Network { ..network.only(partition, set), dates: [] }
+    own = network.only(partition, set)
+    undated = Network.undated(own.after, own.ways)
     Block { breakdown: Breakdown(undated, effort, resolution), network: undated }
   })
 
@@ -68,7 +69,7 @@ fn strictest_dates(network: Network, tasks: [Size]) -> Dates {
 
   var strictest = Dates {}
   for task in tasks {
-    dates = network.dates_of(task)
+    dates = network.dates[task]
     strictest.not_before = max(strictest.not_before, dates.not_before)
     if dates.due is some(due) { strictest.due = min(due, strictest.due else due) }
   }

@@ -21,7 +21,7 @@ type Tables {
   picks: List<List<Size>> = [],
 
   // The network that those picks are for.
-  searched: ProofOnly<Network> = proof_only(Network { after: [], ways: [] }),
+  searched: ProofOnly<Network> = proof_only(Network { after: [], ways: [], dates: [] }),
 }
 
 pub type Breakdown { shape: Shape, tables: List<Tables?> }
@@ -110,7 +110,7 @@ fn Breakdown.untangle(self, group: Group, effort: Int, resolution: Int) -> Table
 
   claim result.searched.achieves_each(result.picks, result.found.rows)
 
-  found = Network { after: group.after, ways: group.members.map(member => @of(member).found.rows) }
+  found = Network.undated(group.after, group.members.map(member => @of(member).found.rows))
   traced = search.trace_tradeoffs(found, effort, resolution)
 
   // The search's floor only covers the rows that it was given. If those were rounded up, the true
@@ -119,7 +119,7 @@ fn Breakdown.untangle(self, group: Group, effort: Int, resolution: Int) -> Table
     traced.floor
   } else {
     ways = group.members.map(member => @of(member).floor().rows)
-    search.trace_tradeoffs(Network { after: group.after, ways }, effort, resolution).floor
+    search.trace_tradeoffs(Network.undated(group.after, ways), effort, resolution).floor
   }
 
   Tables { ..Tables.between(traced.found, floor), picks: traced.picks, searched: proof_only(found) }

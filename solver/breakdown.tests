@@ -3,7 +3,7 @@ import ./samples
 
 fn sample(seed: u32, most_days: Int) -> Network {
   network = samples.random_tangle(seed, most_days)
-  Network { after: links.essential(network.after), ways: network.ways }
+  Network { ..network, after: links.essential(network.after) }
 }
 
 test "the whole network's table is the true one, and each row leads back to picks" (seed: u32) {

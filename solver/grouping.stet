@@ -33,7 +33,7 @@ fn dated_counts(network: Network, shape: Shape) -> List<Int> {
   var counts = List.filled(shape.pieces.size, 0)
   for position in reverse shape.top_down() {
     counts[position] = match shape.pieces[position] {
-      :task(task) => Int(network.dates_of(task) != Dates {})
+      :task(task) => Int(network.dates[task] != Dates {})
       else => shape.pieces[position].members().sum(member => counts[member])
     }
   }

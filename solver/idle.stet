@@ -18,7 +18,7 @@ pub fn needed_dates(network: Network) -> List<Dates> {
   slowest_starts = network.earliest_starts(slowest)
   later_dues = dues_of_followers(network)
   needed = List.filled_by(network.ways.size, task => {
-    var dates = network.dates_of(task)
+    var dates = network.dates[task]
     if network.after[task].any(need => fastest_starts[need] + fastest[need] >= dates.not_before) {
       dates.not_before = 0
     }

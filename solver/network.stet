@@ -15,21 +15,23 @@ pub data Dates { not_before: Int = 0, due: Int? = none } where 0 <= not_before <
 
 // `after[task]` lists the tasks that must finish before it starts, which all have lower numbers.
 // `ways[task]` lists the ways to do it. A list of "picks" has an index into each task's ways.
-// `dates` is empty, or has an item for each task.
-pub data Network { after: List<List<Size>>, ways: List<List<Row>>, dates: List<Dates> = [] }
-  where every task, needs in after {
-    every need in needs { need < task }
-  }
+// `dates[task]` has its dates, which are blank if it has none.
+pub data Network { after: List<List<Size>>, ways: List<List<Row>>, dates: List<Dates> }
+  where dates.size == after.size,
+    every task, needs in after {
+      every need in needs { need < task }
+    }
 
-pub fn Network.dates_of(self, task: Size) -> Dates {
-  claim result.not_before == @not_before(task) and result.due == @due(task)
+pub fn Network.undated(take after: List<List<Size>>, take ways: List<List<Row>>) -> Network {
+  claim result.after == after and result.ways == ways and result.has_no_dates()
 
-  @dates.get(task) else Dates {}
+  dates = List.filled(after.size, Dates {})
+  Network { after, ways, dates }
 }
 
 // The last day on which the task may end, if the network has this deadline.
 pub fn Network.last_day(self, task: Size, deadline: Int) -> Int {
-  min(deadline, @dates_of(task).due else deadline)
+  min(deadline, @dates[task].due else deadline)
 }
 
 pub fn Network.latest_not_before(self) -> Int {
@@ -53,7 +55,7 @@ pub fn Network.only(self, partition: Partition, set: Size) -> Network {
   Network {
     after: tasks.map(task => partition.places_in(set, @after[task])),
     ways: tasks.map(task => @ways[task]),
-    dates: tasks.map(task => @dates_of(task)),
+    dates: tasks.map(task => @dates[task]),
   }
 }
 
@@ -98,7 +100,7 @@ fn Network.is_on_time(self, days: [Int], starts: [Int]) -> Bool {
   claim result == @keeps_due_days(days, starts)
 
   for task, start in starts {
-    if @dates_of(task).due is some(due) and start + days[task] > due { return false }
+    if @dates[task].due is some(due) and start + days[task] > due { return false }
   }
 
   true
@@ -118,7 +120,7 @@ pub fn Network.earliest_starts(self, days: [Int]) -> List<Int> {
       starts[done] + days[done] <= @latest_date() + days[..task].sum()
     }
 
-    var start = @dates_of(task).not_before
+    var start = @dates[task].not_before
     for need in needs { start = max(start, starts[need] + days[need]) }
 
     starts.push(start)

@@ -2,15 +2,12 @@ fn way(days: Int, cost: Int) -> Row { Row { days, cost } }
 
 // Task 0 comes first, 1 and 2 run side by side, and 3 waits for both.
 fn diamond() -> Network {
-  Network {
-    after: [[], [0], [0], [1, 2]],
-    ways: [
-      [way(2, 10)],
-      [way(3, 50), way(5, 20)],
-      [way(1, 90), way(2, 40), way(4, 30)],
-      [way(1, 9), way(2, 5)],
-    ],
-  }
+  Network.undated(after: [[], [0], [0], [1, 2]], ways: [
+    [way(2, 10)],
+    [way(3, 50), way(5, 20)],
+    [way(1, 90), way(2, 40), way(4, 30)],
+    [way(1, 9), way(2, 5)],
+  ])
 }
 
 test "a task starts when the last of its dependencies ends" {
@@ -30,14 +27,14 @@ test "easing slows only the tasks that have room" {
 }
 
 test "a way that is both cheaper and faster frees time for a later task" {
-  network = Network { after: [[], [0]], ways: [[way(5, 9), way(1, 1)], [way(1, 7), way(5, 2)]] }
+  network = Network.undated([[], [0]], [[way(5, 9), way(1, 1)], [way(1, 7), way(5, 2)]])
   var picks: List<Size> = [0, 0]
   network.ease(edit picks, 6)
   expect picks == [1, 1]
 }
 
 test "easing takes the faster of two ways at one price" {
-  network = Network { after: [[]], ways: [[way(1, 9), way(5, 2), way(3, 2)]] }
+  network = Network.undated([[]], [[way(1, 9), way(5, 2), way(3, 2)]])
   var picks: List<Size> = [0]
   network.ease(edit picks, 6)
   expect picks == [2]

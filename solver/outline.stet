@@ -57,7 +57,7 @@ fn Chain.new(network: Network, resolution: Int, rounding: Rounding) -> Chain {
   ways = network.ways.map(rows => Table.of_ordered(rows))
   var starts = List<Table>(), ends = Table.fixed(0)
   for task, own in ways {
-    starts.push(table.side_by_side(ends, Table.fixed(network.dates_of(task).not_before)))
+    starts.push(table.side_by_side(ends, Table.fixed(network.dates[task].not_before)))
     any_ends = table.in_turn(starts[task], own, resolution, rounding)
     last_day = network.last_day(task, any_ends.cheapest().days)
     ends = Table.of_ordered(any_ends.rows[..position_in(any_ends, last_day) + 1])

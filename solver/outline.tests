@@ -11,7 +11,7 @@ fn sample(seed: u32, layout: Layout, most_days: Int) -> Network {
     :two_chains => if task < 2 { [] } else { [Size(task - 2)] }
   })
 
-  samples.with_dates(Network { after, ways: drawn.ways }, seed)
+  samples.with_dates(Network { ..drawn, after }, seed)
 }
 
 test "the table is the true one of the picks that keep the dates" (

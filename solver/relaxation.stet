@@ -110,7 +110,7 @@ fn event_network(network: Network) -> (Flow, Size) {
 
   var junctions = Map<(List<Size>, Int), Size>(), start_events = List<Size>()
   for task, needs in network.after {
-    not_before = network.dates_of(task).not_before
+    not_before = network.dates[task].not_before
     start_events.push(match needs {
       [] if not_before == 0 => 0
       [need] if not_before == 0 => 2 + need

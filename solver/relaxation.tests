@@ -4,7 +4,7 @@ import ./network { Dates, max_total }
 import ./samples
 
 test "half of a speed-up costs half as much" {
-  network = Network { after: [[]], ways: [[Row { days: 2, cost: 17 }, Row { days: 6, cost: 10 }]] }
+  network = Network.undated([[]], [[Row { days: 2, cost: 17 }, Row { days: 6, cost: 10 }]])
   var relaxation = Relaxation(network)
   relaxation.solve(all_ways(network), 6)
   expect relaxation.lower_bound() == 10
@@ -78,14 +78,15 @@ test "no plan beats the bound, and no cheaper plan is ruled out" (seed: u32, is_
 
 // A tangle in which every due day is the soonest that its task can end.
 fn tightly_due(edit rng: random.Rng) -> Network {
-  var network = Network { after: [], ways: [] }
+  var after = List<List<Size>>(), ways = List<List<Row>>(), dates = List<Dates>()
   for task in 0..rng.between(4, 8) {
-    network.after.push(List.filled_by(task, need => Size(need)).filter(_ => rng.chance(0.4)))
+    after.push(List.filled_by(task, need => Size(need)).filter(_ => rng.chance(0.4)))
     fast = Row { days: rng.between(1, 3), cost: rng.between(1, 9) }
-    network.ways.push([fast, Row { days: fast.days + rng.between(1, 3), cost: 0 }])
-    network.dates.push(Dates { not_before: if rng.chance(0.3) { rng.between(1, 5) } else { 0 } })
+    ways.push([fast, Row { days: fast.days + rng.between(1, 3), cost: 0 }])
+    dates.push(Dates { not_before: if rng.chance(0.3) { rng.between(1, 5) } else { 0 } })
   }
 
+  var network = Network { after, ways, dates }
   for task, end in network.soonest_ends() {
     if rng.chance(0.3) { network.dates[task].due = end }
   }
@@ -120,26 +121,27 @@ test "a bound is the same however many answers came before it" {
 // A chain, and rounds of checks on its tasks that take no time. Each round is due sooner than the
 // one before, and goes along the chain in either direction.
 fn checked_chain(seed: Int, unit: Int) -> Network {
-  var rng = random.new(seed), network = Network { after: [], ways: [] }
+  var rng = random.new(seed)
+  var after = List<List<Size>>(), ways = List<List<Row>>(), dates = List<Dates>()
   count = rng.between(20, 50)
   for task in 0..count {
-    network.after.push(if task == 0 { [] } else { [Size(task - 1)] })
+    after.push(if task == 0 { [] } else { [Size(task - 1)] })
     cost = count - task + rng.below(2)
-    network.ways.push([Row { days: 0, cost }, Row { days: unit, cost: 0 }])
-    network.dates.push(Dates {})
+    ways.push([Row { days: 0, cost }, Row { days: unit, cost: 0 }])
+    dates.push(Dates {})
   }
 
   for saved in 1..count {
     var checked = List.filled_by(count - saved, n => Size(saved + n))
     if rng.chance(0.8) { checked.reverse() }
     for task in checked {
-      network.after.push([task])
-      network.ways.push([Row { days: 0, cost: 0 }])
-      network.dates.push(Dates { due: (task + 1 - saved) * unit })
+      after.push([task])
+      ways.push([Row { days: 0, cost: 0 }])
+      dates.push(Dates { due: (task + 1 - saved) * unit })
     }
   }
 
-  network
+  Network { after, ways, dates }
 }
 
 test "a bound is the same in any unit of time, however many due days there are" {

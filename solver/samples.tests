@@ -5,7 +5,7 @@ import ./network { Dates, Network, Row }
 import ./table { Table }
 
 pub fn random_tangle(seed: Int, most_days: Int = 9, most_cost: Int = 40) -> Network {
-  var rng = random.new(seed), network = Network { after: [], ways: [] }
+  var rng = random.new(seed), after = List<List<Size>>(), tables = List<List<Row>>()
   for task in 0..rng.between(1, 7) {
     var needs = List<Size>(), ways = List<Row>()
     for need in 0..task {
@@ -16,11 +16,11 @@ pub fn random_tangle(seed: Int, most_days: Int = 9, most_cost: Int = 40) -> Netw
       ways.push(Row { days: rng.below(most_days), cost: rng.between(-most_cost, most_cost) })
     }
 
-    network.after.push(needs)
-    network.ways.push(Table.of(ways).rows)
+    after.push(needs)
+    tables.push(Table.of(ways).rows)
   }
 
-  network
+  Network.undated(after, tables)
 }
 
 // Gives some of the tasks dates, which their fastest ways keep.
@@ -57,7 +57,7 @@ pub fn outcome(network: Network, picks: [Size]) -> Row {
 pub fn keeps_due_days(network: Network, picks: [Size]) -> Bool {
   days = network.days_of(picks)
   for task, start in network.earliest_starts(days) {
-    if network.dates_of(task).due is some(due) and start + days[task] > due { return false }
+    if network.dates[task].due is some(due) and start + days[task] > due { return false }
   }
 
   true

@@ -90,7 +90,7 @@ fn Search.new(network: Network) -> Search {
 fn tightened_dates(network: Network, grain: Int) -> (List<Dates>, Int) {
   var tightened = List<Dates>(), ends = List<Int>()
   for task, needs in network.after {
-    not_before = network.dates_of(task).not_before
+    not_before = network.dates[task].not_before
     start = max(not_before, needs.map(need => ends[need]).max() else 0)
     slowest_end = start + network.ways[task][network.ways[task].size - 1].days
     end = network.last_day(task, slowest_end) / grain * grain
