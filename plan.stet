@@ -96,7 +96,7 @@ fn Tradeoffs.picks(self, deadline: Int) -> List<Size> {
   claim @project.network.is_unhurried(result, deadline)
 
   // Tables that were rounded can leave days unused, which easing takes up.
-  var picks = @solution.picks(@project.network.ways, @solved, deadline)
+  var picks = @solution.picks(@project.network.ways, @without_idle_dates, deadline)
   @project.network.ease(edit picks, deadline)
   picks
 }

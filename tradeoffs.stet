@@ -25,11 +25,12 @@ pub type Tradeoffs {
   // What it would cost to do every task its cheapest way, whatever is due.
   unhurried_cost: Int,
 
-  // The project's network without its idle dates, which is what the solution is for.
-  solved: ProofOnly<Network>,
+  // The network that the solution is for. It has all of the project's links.
+  without_idle_dates: ProofOnly<Network>,
 }
   claim links.are_essential(@essential, @project.network.after)
-  claim @solution.is_sound(@solved) and idle.keeps_dates_of(@solved, @project.network)
+  claim @solution.is_sound(@without_idle_dates)
+    and idle.keeps_dates_of(@without_idle_dates, @project.network)
   claim is_soonest(@project.tasks, @soonest) and @project.network.costs_at_least(@unhurried_cost)
   claim @solution.rows().first()?.days == @soonest
     and @solution.floor_rows().first()?.days == @soonest
@@ -41,12 +42,13 @@ pub data Point { days: Int, cost: Int, lower_bound: Int, days_saved: Int, extra_
 pub fn Project.solve(self, limits: Limits = Limits {}) -> Tradeoffs {
   claim result.project.tasks == @tasks
 
+  // The solver is given only the dates that aren't idle, and the links that no others imply.
   essential = links.essential(@network.after)
   dates = idle.needed_dates(@network)
-  spec solved = Network { ..@network, dates }
-  network = Network { ..@network, after: essential, dates }
-  solution = Solution(network, limits.effort, limits.resolution)
-  proof stays_sound(solution, network, solved)
+  spec without_idle_dates = Network { ..@network, dates }
+  without_idle_dates_or_implied_links = Network { ..@network, after: essential, dates }
+  solution = Solution(without_idle_dates_or_implied_links, limits.effort, limits.resolution)
+  proof stays_sound(solution, without_idle_dates_or_implied_links, without_idle_dates)
 
   // It isn't proved that the shape adds no needless links, so this is checked.
   soonest = @soonest()
@@ -60,7 +62,7 @@ pub fn Project.solve(self, limits: Limits = Limits {}) -> Tradeoffs {
     solution,
     soonest,
     unhurried_cost: @network.unhurried_cost(),
-    solved: proof_only(solved),
+    without_idle_dates: proof_only(without_idle_dates),
   }
 }
 

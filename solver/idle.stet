@@ -1,18 +1,21 @@
 // Finds the dates that rule out no choice of ways, so that they needn't be solved for.
 part idle_lemmas
 
-import ./network { Dates, Network, Row, fewest_days, max_total }
+import ./network { Dates, Network, fastest_days, max_total, slowest_days }
 
 // Each task's dates, without those that are idle. A not-before day is idle if the task couldn't
 // start sooner anyway. A due day is idle if even the slowest ways keep it, or if a task that waits
 // for this one is due no later.
+//
+// This comes before the tasks are grouped, since any date that's left keeps its task from being
+// collapsed. The search's `tightened_dates` drops more due days, but too late to help with that.
 pub fn needed_dates(network: Network) -> List<Dates> {
   proved require network.is_valid()
 
   claim Network { ..network, dates: result }.is_valid()
   claim keeps_dates_of(Network { ..network, dates: result }, network)
 
-  fastest = network.ways.map(ways => fewest_days(ways))
+  fastest = network.ways.map(ways => fastest_days(ways))
   slowest = network.ways.map(ways => slowest_days(ways))
   fastest_starts = network.earliest_starts(fastest)
   slowest_starts = network.earliest_starts(slowest)
@@ -38,10 +41,6 @@ pub fn needed_dates(network: Network) -> List<Dates> {
     later_dues,
   )
   needed
-}
-
-fn slowest_days(ways: [Row]) -> Int {
-  ways.map(way => way.days).max() else panic("a task has a way")
 }
 
 // For each task, the first due day of those that wait for it, directly or through others. It's the

@@ -1,3 +1,5 @@
+import ./network { Row }
+
 // A chain of three tasks, each of which takes 1 or 2 days.
 fn needed_in_chain(dates: [Dates]) -> List<Dates> {
   ways: List<Row> = [Row { days: 1, cost: 5 }, Row { days: 2, cost: 0 }]

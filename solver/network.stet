@@ -322,7 +322,7 @@ pub fn Network.soonest_ends(self) -> List<Int> {
   claim never panics
   claim @are_soonest_ends(result)
 
-  fastest = List.filled_by(@ways.size, task => fewest_days(@ways[task]))
+  fastest = List.filled_by(@ways.size, task => fastest_days(@ways[task]))
   proof offered_days_are_small(self, fastest)
   earliest = @earliest_starts(fastest)
   List.filled_by(fastest.size, task => earliest[task] + fastest[task])
@@ -349,16 +349,26 @@ pub fn Network.shortest_length(self) -> Int {
 pub fn Network.unhurried_cost(self) -> Int {
   claim @costs_at_least(result)
 
-  @ways.sum(ways => ways.map(way => way.cost).min() else panic("a task has a way"))
+  @ways.sum(ways => cheapest_cost(ways))
 }
 
-pub fn fewest_days(ways: [Row]) -> Int {
+// The next three take a task's ways in any order, whether or not they're the rows of a table.
+
+pub fn fastest_days(ways: [Row]) -> Int {
   claim every way in ways { result <= way.days }
   claim any way in ways { way.days == result }
 
   var fewest = ways[0].days
   for way in ways { fewest = min(fewest, way.days) }
   fewest
+}
+
+pub fn slowest_days(ways: [Row]) -> Int {
+  ways.max_by(way => way.days)?.days else panic("a task has a way")
+}
+
+pub fn cheapest_cost(ways: [Row]) -> Int {
+  ways.min_by(way => way.cost)?.cost else panic("a task has a way")
 }
 
 // The claims above are written in terms of these definitions.

@@ -2,7 +2,7 @@
 // another. Its least cost is a lower bound on the real one, and its times suggest real choices.
 import ./flow { Corner, Flow }
 import ./links
-import ./network { Network, Row }
+import ./network { Network, Row, cheapest_cost, slowest_days }
 
 // The ways that a task may still take, by their positions. Both ends are included.
 pub data Range { fastest: Size, slowest: Size }
@@ -48,9 +48,7 @@ pub fn Relaxation.new(network: Network) -> Relaxation {
     flow,
     deadline_arc,
     scale,
-    ways: network.ways.map(ways => ways.map(way => {
-      Row { days: way.days, cost: (way.cost - ways[ways.size - 1].cost) / scale.grain }
-    })),
+    ways: network.ways.map(ways => scale.in_grains(ways)),
     hulls: List.filled(network.ways.size, List<Row>()),
   }
 
@@ -64,15 +62,15 @@ pub fn all_ways(network: Network) -> List<Range> {
 
 // No chain of the tasks ends later than this.
 fn all_days(network: Network) -> Int {
-  network.latest_not_before() + network.ways.sum(ways => ways[ways.size - 1].days)
+  network.latest_not_before() + network.ways.sum(ways => slowest_days(ways))
 }
 
 fn Scale.of(network: Network) -> Scale {
   var cheapest = 0, grain = 0
   for ways in network.ways {
-    slowest = ways[ways.size - 1]
-    cheapest += slowest.cost
-    for way in ways { grain = grain.gcd(way.cost - slowest.cost) }
+    least = cheapest_cost(ways)
+    cheapest += least
+    for way in ways { grain = grain.gcd(way.cost - least) }
   }
 
   if grain == 0 { return Scale { cheapest, grain: 1, units_per_grain: 1 } }
@@ -92,6 +90,11 @@ fn at_steepest_rate(ways: [Row], days: Int) -> i128 {
   most
 }
 
+fn Scale.in_grains(self, ways: [Row]) -> List<Row> {
+  least = cheapest_cost(ways)
+  ways.map(way => Row { days: way.days, cost: (way.cost - least) / @grain })
+}
+
 fn Scale.units(self, grains: Int) -> i128 { @units_per_grain * grains }
 
 // The least that a plan can cost if it costs at least this many units.
@@ -103,7 +106,7 @@ fn Scale.least_cost(self, units: i128) -> Int {
 // Event 0 is the start, 1 is the finish, and 2 + n is the end of task n. Tasks that wait for the
 // same tasks and the same day start at the same event.
 fn event_network(network: Network) -> (Flow, Size) {
-  days = network.ways.map(ways => ways[ways.size - 1].days)
+  days = network.ways.map(ways => slowest_days(ways))
   starts = network.earliest_starts(days)
   var times: List<Int> = [0, network.length(days)]
   for task, start in starts { times.push(start + days[task]) }

@@ -1,6 +1,6 @@
 // Traces a tangle's tradeoffs by branch and bound, one deadline at a time.
 import ./frontier { Frontier }
-import ./network { Dates, Network, Row }
+import ./network { Dates, Network, Row, slowest_days }
 import ./relaxation { Range, Relaxation, Snapshot }
 import ./table { Table }
 
@@ -87,12 +87,17 @@ fn Search.new(network: Network) -> Search {
 
 // Dates that allow just the same plans, and the latest that those could finish. A due day is
 // dropped if it can't be missed, and otherwise moved back to a day on which its task could end.
+//
+// `idle.needed_dates` has already dropped the due days that the caller's slowest ways keep. More of
+// them can't be missed here, since tables leave out ways that are both slow and dear, and an
+// earlier due day limits how late the tasks after it can end. Each one that goes saves the flow an
+// arc.
 fn tightened_dates(network: Network, grain: Int) -> (List<Dates>, Int) {
   var tightened = List<Dates>(), ends = List<Int>()
   for task, needs in network.after {
     not_before = network.dates[task].not_before
     start = max(not_before, needs.map(need => ends[need]).max() else 0)
-    slowest_end = start + network.ways[task][network.ways[task].size - 1].days
+    slowest_end = start + slowest_days(network.ways[task])
     end = network.last_day(task, slowest_end) / grain * grain
     tightened.push(Dates { not_before, due: if end < slowest_end { end } else { none } })
     ends.push(end)
