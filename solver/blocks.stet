@@ -39,15 +39,21 @@ pub fn Blocks.new(network: Network, effort: Int, resolution: Int) -> Blocks {
     Block { breakdown: Breakdown(undated, effort, resolution), network: undated }
   })
 
-  found = Network {
+  outlined = Network {
     after: List.filled_by(blocks.size, set => needs_of(network, partition, set)),
     ways: blocks.map(block => block.breakdown.found().rows),
     dates: partition.sets.map(tasks => strictest_dates(network, tasks)),
   }
 
-  lowest = Network { ..found, ways: blocks.map(block => block.breakdown.floor().rows) }
-  traced = outline.trace_tradeoffs(found, lowest, effort, resolution)
-  Blocks { partition, blocks, traced, outline: proof_only(found), after: proof_only(network.after) }
+  floors = blocks.map(block => block.breakdown.floor().rows)
+  traced = outline.trace_tradeoffs(outlined, floors, effort, resolution)
+  Blocks {
+    partition,
+    blocks,
+    traced,
+    outline: proof_only(outlined),
+    after: proof_only(network.after),
+  }
 }
 
 // The other sets that any task of this one waits for.

@@ -15,7 +15,7 @@ type Tables {
 
   // None if `found` is known to be the true table, and so is its own floor. To save memory, it's
   // also dropped once the piece that holds this one has its tables.
-  lower: Table? = none,
+  separate_floor: Table? = none,
 
   // For a tangle, which row of each member's table goes into each row of `found`.
   picks: List<List<Size>> = [],
@@ -73,7 +73,7 @@ fn Breakdown.drop_floors(edit self, positions: [Size]) {
   claim @extends(old self) and (old self).extends(self)
 
   for position in positions {
-    if edit @tables[position] is some(tables) { tables.lower = none }
+    if edit @tables[position] is some(tables) { tables.separate_floor = none }
   }
 }
 
@@ -84,16 +84,18 @@ fn Breakdown.of(self, position: Size) -> read Tables {
 pub fn Breakdown.found(self) -> read Table { @of(@shape.root).found }
 pub fn Breakdown.floor(self) -> read Table { @of(@shape.root).floor() }
 
-fn Tables.floor(self) -> read Table { @lower else @found }
+fn Tables.floor(self) -> read Table { @separate_floor else @found }
 
 fn Tables.between(take found: Table, take floor: Table) -> Tables {
-  lower = if floor == found { none } else { some(floor) }
-  Tables { found, lower }
+  separate_floor = if floor == found { none } else { some(floor) }
+  Tables { found, separate_floor }
 }
 
 fn in_turn(a: Tables, b: Tables, resolution: Int) -> Tables {
   found = table.in_turn(a.found, b.found, resolution, :up)
-  is_exact = a.lower is none and b.lower is none and table.fits_grid(a.found, b.found, resolution)
+  is_exact = a.separate_floor is none
+    and b.separate_floor is none
+    and table.fits_grid(a.found, b.found, resolution)
   if is_exact { return Tables { found } }
   Tables.between(found, table.in_turn(a.floor(), b.floor(), resolution, :down))
 }
@@ -110,19 +112,14 @@ fn Breakdown.untangle(self, group: Group, effort: Int, resolution: Int) -> Table
 
   claim result.searched.achieves_each(result.picks, result.found.rows)
 
-  found = Network.undated(group.after, group.members.map(member => @of(member).found.rows))
-  traced = search.trace_tradeoffs(found, effort, resolution)
-
-  // The search's floor only covers the rows that it was given. If those were rounded up, the true
-  // floor has to come from the rows that were rounded down.
-  floor = if group.members.all(member => @of(member).lower is none) {
-    traced.floor
-  } else {
-    ways = group.members.map(member => @of(member).floor().rows)
-    search.trace_tradeoffs(Network.undated(group.after, ways), effort, resolution).floor
+  tangle = Network.undated(group.after, group.members.map(member => @of(member).found.rows))
+  floors = group.members.map(member => @of(member).floor().rows)
+  traced = search.trace_with_floors(tangle, floors, effort, resolution)
+  Tables {
+    ..Tables.between(traced.found, traced.floor),
+    picks: traced.picks,
+    searched: proof_only(tangle),
   }
-
-  Tables { ..Tables.between(traced.found, floor), picks: traced.picks, searched: proof_only(found) }
 }
 
 // A way for each task, at no more than `found` charges for the deadline.
@@ -253,7 +250,11 @@ fn Breakdown.shares(self, network: ProofOnly<Network>, position: Size, days: Int
 pub spec fn Breakdown.rows(self) -> [Row] { @rows_at(@shape.root) }
 
 pub spec fn Breakdown.floor_rows(self) -> [Row] {
-  if @tables.get(@shape.root) is some(some(own)) { (own.lower else own.found).rows } else { [] }
+  if @tables.get(@shape.root) is some(some(own)) {
+    (own.separate_floor else own.found).rows
+  } else {
+    []
+  }
 }
 
 // The shape has all of the network's tasks and links, no date is ignored, and every row of every

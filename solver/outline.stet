@@ -7,13 +7,19 @@ import ./search { Traced }
 import ./table { Rounding, Table }
 
 // Each task's ways have to be the rows of a table, and the fastest have to keep the due days.
-// `lowest` is the same network, with the floors of those tables for its ways.
-pub fn trace_tradeoffs(network: Network, lowest: Network, effort: Int, resolution: Int) -> Traced {
+// `floors[task]` has the rows of that table's floor.
+pub fn trace_tradeoffs(
+  network: Network,
+  floors: [List<Row>],
+  effort: Int,
+  resolution: Int,
+) -> Traced {
   claim network.achieves_each(result.picks, result.found.rows)
 
   components = patterns.components_in(network.after)
   parts = List.filled_by(components.sets.size, set => {
-    trace_component(network.only(components, set), lowest.only(components, set), effort, resolution)
+    own_floors = components.sets[set].map(task => floors[task])
+    trace_component(network.only(components, set), own_floors, effort, resolution)
   })
 
   var found = Table.fixed(0), floor = Table.fixed(0)
@@ -37,24 +43,24 @@ pub fn trace_tradeoffs(network: Network, lowest: Network, effort: Int, resolutio
   Traced.of(frontier, floor)
 }
 
-fn trace_component(network: Network, lowest: Network, effort: Int, resolution: Int) -> Traced {
+fn trace_component(network: Network, floors: [List<Row>], effort: Int, resolution: Int) -> Traced {
   if patterns.chains_in(network.after).sets.size == 1 {
-    chain = Chain(network, resolution, :up)
+    chain = Chain(network, network.ways, resolution, :up)
     picks = chain.ends.rows.map(row => chain.picks(network, row.days))
-    return Traced { found: chain.ends, picks, floor: Chain(lowest, resolution, :down).ends }
+    floor = Chain(network, floors, resolution, :down).ends
+    return Traced { found: chain.ends, picks, floor }
   }
 
-  traced = search.trace_tradeoffs(network, effort, resolution)
-  if lowest.ways == network.ways { return traced }
-  Traced { ..traced, floor: search.trace_tradeoffs(lowest, effort, resolution).floor }
+  search.trace_with_floors(network, floors, effort, resolution)
 }
 
 // Tasks in turn need no search. `starts[task]` has the days on which a task could start, against
 // the cost of those before it, and `ends` has those on which the last could end.
 type Chain { ways: List<Table>, starts: List<Table>, ends: Table }
 
-fn Chain.new(network: Network, resolution: Int, rounding: Rounding) -> Chain {
-  ways = network.ways.map(rows => Table.of_ordered(rows))
+// The network gives the dates, and `tables` has each task's rows.
+fn Chain.new(network: Network, tables: [List<Row>], resolution: Int, rounding: Rounding) -> Chain {
+  ways = tables.map(rows => Table.of_ordered(rows))
   var starts = List<Table>(), ends = Table.fixed(0)
   for task, own in ways {
     starts.push(table.side_by_side(ends, Table.fixed(network.dates[task].not_before)))

@@ -20,7 +20,7 @@ test "the table is the true one of the picks that keep the dates" (
   is_huge: Bool,
 ) {
   network = sample(seed, layout, if is_huge { 1 << 55 } else { 9 })
-  traced = trace_tradeoffs(network, network, Int.max_value(), 10_000)
+  traced = trace_tradeoffs(network, network.ways, Int.max_value(), 10_000)
   expect traced.found == samples.true_table(network) and traced.floor == traced.found
   expect traced.picks.all(picks => samples.keeps_due_days(network, picks))
   expect traced.picks.map(picks => samples.outcome(network, picks)) == traced.found.rows
@@ -28,14 +28,14 @@ test "the table is the true one of the picks that keep the dates" (
 
 test "chains get their true table with no effort" (seed: u32) {
   network = sample(seed, :two_chains, 9)
-  traced = trace_tradeoffs(network, network, 0, 100)
+  traced = trace_tradeoffs(network, network.ways, 0, 100)
   expect traced.found == samples.true_table(network) and traced.floor == traced.found
 }
 
 test "the floor holds for rows that the found tables lack" (seed: u32, layout: Layout, coarse: u8) {
   whole = sample(seed, layout, 100)
   thinned = Network { ..whole, ways: whole.ways.map(rows => copy rows.first_items(2)) }
-  traced = trace_tradeoffs(thinned, whole, 0, samples.low_resolution(coarse))
+  traced = trace_tradeoffs(thinned, whole.ways, 0, samples.low_resolution(coarse))
   exact = samples.true_table(whole)
   expect traced.found.fastest().days == exact.fastest().days
   expect traced.floor.fastest().days == exact.fastest().days
@@ -46,5 +46,5 @@ test "a task keeps its due day though the next waits for a later day" {
   ways: List<Row> = [Row { days: 2, cost: 5 }, Row { days: 4, cost: 0 }]
   dates: List<Dates> = [Dates { due: 3 }, Dates { not_before: 10 }]
   network = Network { after: [[], [0]], ways: [ways, ways], dates }
-  expect trace_tradeoffs(network, network, 0, 100).picks == [[0, 0], [0, 1]]
+  expect trace_tradeoffs(network, network.ways, 0, 100).picks == [[0, 0], [0, 1]]
 }

@@ -44,10 +44,30 @@ const steps_per_task = 9
 // A waiting branch takes about 90 bytes for each task, so this is about 120 MB.
 const most_waiting_tasks = 1_350_000
 
-// Each task's ways have to be the rows of a table, and the fastest have to keep the due days. Up to
-// `resolution` deadlines get a first answer whatever the effort, which then limits the steps that
-// go into improving on those.
-pub fn trace_tradeoffs(network: Network, effort: Int, resolution: Int) -> Traced {
+// Each task's ways have to be the rows of a table, and the fastest have to keep the due days.
+// `floors[task]` has the rows of that table's floor.
+pub fn trace_with_floors(
+  network: Network,
+  floors: [List<Row>],
+  effort: Int,
+  resolution: Int,
+) -> Traced {
+  claim network.achieves_each(result.picks, result.found.rows)
+
+  traced = trace_tradeoffs(network, effort, resolution)
+  if floors == network.ways { return traced }
+
+  // A search's floor only covers the rows that it was given. Those were rounded up, or may have
+  // missed cheaper plans, so a true floor takes a second search, of the tasks' own floors.
+  Traced {
+    ..traced,
+    floor: trace_tradeoffs(Network { ..network, ways: floors }, effort, resolution).floor,
+  }
+}
+
+// Up to `resolution` deadlines get a first answer whatever the effort, which then limits the steps
+// that go into improving on those.
+fn trace_tradeoffs(network: Network, effort: Int, resolution: Int) -> Traced {
   claim network.achieves_each(result.picks, result.found.rows)
 
   var search = Search(network)
