@@ -19,6 +19,11 @@ TooLittle is Shown {
   }
 }
 
+const latest_deadline = Int.max_value()
+
+// The claims below share this name with the code, so this one keeps it true.
+claim every deadline: Int { deadline <= latest_deadline }
+
 // The plan for the day of the curve's soonest point that costs at most `budget`. The budget is for
 // the whole cost, and not only the hurrying. If it's below every point, it gets the plan for the
 // first point's day, or else the one for the latest deadline, since those may cost less.
@@ -48,14 +53,14 @@ pub fn Tradeoffs.plan_for_budget(self, budget: Int) -> Plan fails TooLittle {
 
   claim if succeeds and budget < points[0].cost {
     first = @plan(points[0].days)
-    identical(result, if first.cost <= budget { first } else { @plan(Int.max_value()) })
+    identical(result, if first.cost <= budget { first } else { @plan(latest_deadline) })
   }
 
   // I'm not refused, or quoted too much, while I could ask for a cheaper plan by the first point's
   // day or by the latest deadline.
   claim if fails refusal { refusal.budget == budget and budget < refusal.least_cost }
   claim if fails refusal {
-    if @plan(points[0].days) returns first and @plan(Int.max_value()) returns last {
+    if @plan(points[0].days) returns first and @plan(latest_deadline) returns last {
       refusal.least_cost == min(first.cost, last.cost)
     }
   }
@@ -66,19 +71,28 @@ pub fn Tradeoffs.plan_for_budget(self, budget: Int) -> Plan fails TooLittle {
     return @plan(row.days) catch _ { never }
   }
 
+  @plan_below_first_price(budget)
+}
+
+// A plan can cost less than a rounded curve says, so two plans are tried before a budget is
+// refused.
+fn Tradeoffs.plan_below_first_price(self, budget: Int) -> Plan fails TooLittle {
   // No plan can beat a first price that pays for no hurrying, so then none has to be worked out.
   first_row = @solution.found().cheapest()
-  var least_cost = first_row.cost
-  if least_cost > @unhurried_cost {
-    by_point = @plan(first_row.days) catch _ { never }
-    if by_point.cost <= budget { return by_point }
-    latest = @plan(Int.max_value()) catch _ { never }
-    if latest.cost <= budget { return latest }
-    least_cost = min(by_point.cost, latest.cost)
-  }
+  if first_row.cost <= @cost_of_cheapest_ways { fail @too_little(budget, first_row.cost) }
 
+  first = @plan(first_row.days) catch _ { never }
+  if first.cost <= budget { return first }
+
+  latest = @plan(latest_deadline) catch _ { never }
+  if latest.cost <= budget { return latest }
+
+  fail @too_little(budget, min(first.cost, latest.cost))
+}
+
+fn Tradeoffs.too_little(self, budget: Int, least_cost: Int) -> TooLittle {
   // The first point's own bound won't do, since a cheaper plan may finish after that point's day.
-  fail TooLittle { budget, least_cost, lower_bound: @solution.floor().cheapest().cost }
+  TooLittle { budget, least_cost, lower_bound: @solution.floor().cheapest().cost }
 }
 
 // Asking again with the least cost that I was quoted gets me a plan for just that cost.

@@ -58,7 +58,7 @@ pub fn Tradeoffs.plan(self, deadline: Int) -> Plan fails TooSoon {
   }
 
   claim if succeeds { result.cost == result.choices.sum(choice => choice.way.cost) }
-  claim if succeeds { result.cost >= @unhurried_cost }
+  claim if succeeds { result.cost >= @cost_of_cheapest_ways }
   claim if succeeds { result.hurries_nothing_needlessly(tasks, deadline) }
   claim if succeeds {
     result.finishes_with_last_task() and result.never_idles(tasks)
@@ -66,12 +66,6 @@ pub fn Tradeoffs.plan(self, deadline: Int) -> Plan fails TooSoon {
 
   claim if succeeds { result.has_true_slacks(tasks) }
   claim if succeeds { result.has_true_chains(tasks) }
-
-  claim if fails {
-    every days: List<Int>, starts: List<Int> {
-      if are_offered(tasks, days) { not meets_deadline(tasks, days, starts, deadline) }
-    }
-  }
 
   claim if fails refusal {
     refusal.deadline == deadline and is_soonest(tasks, refusal.soonest)

@@ -23,7 +23,7 @@ pub type Tradeoffs {
   soonest: Int,
 
   // What it would cost to do every task its cheapest way, whatever is due.
-  unhurried_cost: Int,
+  cost_of_cheapest_ways: Int,
 
   // The network that the solution is for. It has all of the project's links.
   without_idle_dates: ProofOnly<Network>,
@@ -31,7 +31,8 @@ pub type Tradeoffs {
   claim links.are_essential(@essential, @project.network.after)
   claim @solution.is_sound(@without_idle_dates)
     and idle.keeps_dates_of(@without_idle_dates, @project.network)
-  claim is_soonest(@project.tasks, @soonest) and @project.network.costs_at_least(@unhurried_cost)
+  claim is_soonest(@project.tasks, @soonest)
+    and @project.network.costs_at_least(@cost_of_cheapest_ways)
   claim @solution.rows().first()?.days == @soonest
     and @solution.floor_rows().first()?.days == @soonest
 
@@ -61,7 +62,7 @@ pub fn Project.solve(self, limits: Limits = Limits {}) -> Tradeoffs {
     essential,
     solution,
     soonest,
-    unhurried_cost: @network.unhurried_cost(),
+    cost_of_cheapest_ways: @network.cost_of_cheapest_ways(),
     without_idle_dates: proof_only(without_idle_dates),
   }
 }

@@ -346,7 +346,7 @@ pub fn Network.shortest_length(self) -> Int {
 }
 
 // What the cheapest ways add up to, whatever is due.
-pub fn Network.unhurried_cost(self) -> Int {
+pub fn Network.cost_of_cheapest_ways(self) -> Int {
   claim @costs_at_least(result)
 
   @ways.sum(ways => cheapest_cost(ways))
