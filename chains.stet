@@ -63,12 +63,12 @@ fn Plan.leading_to(self, is_last: [Bool]) -> List<Bool> {
   proved require is_last.size == @choices.size
 
   claim never panics
-  claim @leads_to(result, is_last, 0)
+  claim @marks_leading_to(result, is_last, 0)
 
   var marks = copy is_last
   for task, choice in reverse @choices {
     // A task's followers all come later, so its mark is settled by the time that it's reached.
-    invariant @leads_to(marks, is_last, task)
+    invariant @marks_leading_to(marks, is_last, task)
 
     if not marks[task] { continue }
     spec before = marks
@@ -211,7 +211,7 @@ pub spec fn Chains.task_names(self) -> [Text] { @names }
 pub spec fn Chains.latest(self) -> [Size] { @path }
 
 pub spec fn Chains.is_to_come(self, chain: [Size]) -> Bool {
-  any step in @pending { @leads_to(step.0, step.1, chain) }
+  any step in @pending { @branches_off(step.0, step.1, chain) }
 }
 
 // `Tradeoffs.plan` claims that these are just the chains that set the finish.

@@ -33,7 +33,7 @@ spec fn are_descending(tasks: [Size]) -> Bool {
 }
 
 // The next three cover the tasks from `first` on.
-spec fn Plan.leads_to(self, marks: [Bool], is_last: [Bool], first: Int) -> Bool {
+spec fn Plan.marks_leading_to(self, marks: [Bool], is_last: [Bool], first: Int) -> Bool {
   marks.size == @choices.size and is_last.size == marks.size and every need, is_marked in marks {
     is_marked
       == (is_last[need] or any task in first..marks.size { @holds_up(need, task) and marks[task] })
@@ -74,7 +74,7 @@ spec fn is_walk(path: [Size], pending: [(Size, Size)], task_count: Int) -> Bool 
 }
 
 // The chain leaves the path by this step, and then goes as far as it can.
-spec fn Chains.leads_to(self, task: Size, place: Size, chain: [Size]) -> Bool {
+spec fn Chains.branches_off(self, task: Size, place: Size, chain: [Size]) -> Bool {
   place < chain.size
     and place <= @path.size
     and (every k in 0..place { chain[k] == @path[k] })
@@ -94,11 +94,11 @@ proof fn all_are_to_come(plan: Plan, marks: [Bool], chains: Chains, chain: [Size
     plan.lists_first_steps(marks, chains.pending, 0)
   claim chains.is_to_come(chain) == plan.has_chain_through(marks, chain)
 
-  if plan.has_chain_through(marks, chain) { prove chains.leads_to(chain[0], 0, chain) }
+  if plan.has_chain_through(marks, chain) { prove chains.branches_off(chain[0], 0, chain) }
 }
 
 proof fn chains_reach_finish(plan: Plan, is_last: [Bool], marks: [Bool]) {
-  require plan.leads_to(marks, is_last, 0)
+  require plan.marks_leading_to(marks, is_last, 0)
   require every task, choice in plan.choices { is_last[task] == (choice.end == plan.finish) }
   claim every chain: List<Size> {
     plan.has_chain_through(marks, chain) == plan.has_chain(chain)
@@ -108,7 +108,7 @@ proof fn chains_reach_finish(plan: Plan, is_last: [Bool], marks: [Bool]) {
 }
 
 proof fn chains_reach_task(plan: Plan, last: Size, is_last: [Bool], marks: [Bool]) {
-  require plan.leads_to(marks, is_last, 0), last < marks.size
+  require plan.marks_leading_to(marks, is_last, 0), last < marks.size
   require every task in 0..marks.size { is_last[task] == (task == last) }
   claim every chain: List<Size> {
     plan.has_chain_through(marks, chain) == plan.has_chain_to(last, chain)
@@ -119,7 +119,9 @@ proof fn chains_reach_task(plan: Plan, last: Size, is_last: [Bool], marks: [Bool
 }
 
 proof fn run_is_marked(plan: Plan, is_last: [Bool], marks: [Bool], chain: [Size], from: Int) {
-  require plan.leads_to(marks, is_last, 0), plan.has_run(chain), is_last[chain[chain.size - 1]]
+  require plan.marks_leading_to(marks, is_last, 0),
+    plan.has_run(chain),
+    is_last[chain[chain.size - 1]]
   require 0 <= from < chain.size
   claim every place in from..chain.size { marks[chain[place]] }
   decreases chain.size - from
@@ -128,7 +130,7 @@ proof fn run_is_marked(plan: Plan, is_last: [Bool], marks: [Bool], chain: [Size]
 }
 
 proof fn none_later_is_marked(plan: Plan, is_last: [Bool], marks: [Bool], from: Int) {
-  require plan.leads_to(marks, is_last, 0), 0 <= from <= marks.size
+  require plan.marks_leading_to(marks, is_last, 0), 0 <= from <= marks.size
   require every task in from..marks.size { not is_last[task] }
   claim every task in from..marks.size { not marks[task] }
   decreases marks.size - from

@@ -17,7 +17,7 @@ const unreached = Int.max_value()
 
 // Mending only ever delays events, and each due day may delay them all again. Only the differences
 // between times matter, so they're moved back once the start is later than this.
-const latest_start = 1 << 60
+const most_drift = 1 << 60
 
 pub type Flow {
   pub readonly times: List<Int>,
@@ -89,7 +89,7 @@ pub fn Flow.solve(edit self) {
   for move in 0..@moves.size {
     while @moves[move].room > 0 and @slack(move) < 0 {
       @mend(move)
-      if @times[0] > latest_start { @start_at_zero() }
+      if @times[0] > most_drift { @start_at_zero() }
     }
   }
 

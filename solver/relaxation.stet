@@ -8,7 +8,7 @@ import ./network { Network, Row, cheapest_cost, slowest_days }
 pub data Range { fastest: Size, slowest: Size }
 
 // How many units it would cost to pay every task's steepest rate for all of a tangle's days. Where
-// a unit is a whole grain it may be more, but the limits on a network's totals keep it under 2^121.
+// a unit is a whole coin it may be more, but the limits on a network's totals keep it under 2^121.
 const most_units: i128 = 1 << 116
 
 // What the flow's capacity would charge for all of those days. So the capacity is well above the
@@ -23,7 +23,7 @@ pub type Relaxation {
   deadline_arc: Size,
   scale: Scale,
 
-  // Each task's ways, with the grains that they cost beyond its cheapest.
+  // Each task's ways, with the coins that they cost beyond its cheapest.
   ways: List<List<Row>>,
 
   // The convex hull of each task's range, and the least that the answer charges for any way in it.
@@ -31,10 +31,11 @@ pub type Relaxation {
   least_charges: List<i128> = [],
 }
 
-// Every plan costs `cheapest` and a whole number of grains. Flows are costs per day, and have to be
-// whole numbers, so a grain is split into as many units as there's room for. A rate is rounded down
+// A coin is the largest amount that divides every difference in cost between a task's ways, so
+// every plan costs `cheapest` and a whole number of coins. Flows are costs per day, and have to be
+// whole numbers, so a coin is split into as many units as there's room for. A rate is rounded down
 // to whole units, which can weaken a bound but never make it wrong.
-type Scale { cheapest: Int, grain: Int, units_per_grain: i128 }
+type Scale { cheapest: Int, coin: Int, units_per_coin: i128 }
 
 // An answer to go back to.
 pub type Snapshot { times: List<Int>, flows: List<i128> }
@@ -48,7 +49,7 @@ pub fn Relaxation.new(network: Network) -> Relaxation {
     flow,
     deadline_arc,
     scale,
-    ways: network.ways.map(ways => scale.in_grains(ways)),
+    ways: network.ways.map(ways => scale.in_coins(ways)),
     hulls: List.filled(network.ways.size, List<Row>()),
   }
 
@@ -66,17 +67,17 @@ fn all_days(network: Network) -> Int {
 }
 
 fn Scale.of(network: Network) -> Scale {
-  var cheapest = 0, grain = 0
+  var cheapest = 0, coin = 0
   for ways in network.ways {
     least = cheapest_cost(ways)
     cheapest += least
-    for way in ways { grain = grain.gcd(way.cost - least) }
+    for way in ways { coin = coin.gcd(way.cost - least) }
   }
 
-  if grain == 0 { return Scale { cheapest, grain: 1, units_per_grain: 1 } }
+  if coin == 0 { return Scale { cheapest, coin: 1, units_per_coin: 1 } }
   days = all_days(network)
-  most_grains = network.ways.sum(ways => at_steepest_rate(ways, days)) / grain
-  Scale { cheapest, grain, units_per_grain: max(1, most_units / most_grains) }
+  most_coins = network.ways.sum(ways => at_steepest_rate(ways, days)) / coin
+  Scale { cheapest, coin, units_per_coin: max(1, most_units / most_coins) }
 }
 
 // What these days would cost at the most that any of the ways asks for each day that it saves.
@@ -90,16 +91,16 @@ fn at_steepest_rate(ways: [Row], days: Int) -> i128 {
   most
 }
 
-fn Scale.in_grains(self, ways: [Row]) -> List<Row> {
+fn Scale.in_coins(self, ways: [Row]) -> List<Row> {
   least = cheapest_cost(ways)
-  ways.map(way => Row { days: way.days, cost: (way.cost - least) / @grain })
+  ways.map(way => Row { days: way.days, cost: (way.cost - least) / @coin })
 }
 
-fn Scale.units(self, grains: Int) -> i128 { @units_per_grain * grains }
+fn Scale.units(self, coins: Int) -> i128 { @units_per_coin * coins }
 
 // The least that a plan can cost if it costs at least this many units.
 fn Scale.least_cost(self, units: i128) -> Int {
-  @cheapest + @grain * Int((max(units, 0) + @units_per_grain - 1) / @units_per_grain)
+  @cheapest + @coin * Int((max(units, 0) + @units_per_coin - 1) / @units_per_coin)
 }
 
 // Turns each task into an arc between events, and returns the arc that holds the deadline too.
@@ -230,7 +231,7 @@ fn Relaxation.least_charge(self, task: Size) -> i128 {
 // The ranges without the ways at their ends that no plan cheaper than `cost` can take. The lower
 // bound has to be less than `cost`.
 pub fn Relaxation.ranges_under(self, cost: Int) -> List<Range> {
-  margin = @scale.units((cost - @scale.cheapest) / @scale.grain - 1) - @bound_in_units()
+  margin = @scale.units((cost - @scale.cheapest) / @scale.coin - 1) - @bound_in_units()
   List.filled_by(@ranges.size, task => {
     most = @least_charges[task] + margin
     var range = @ranges[task]

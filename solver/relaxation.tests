@@ -10,7 +10,7 @@ test "half of a speed-up costs half as much" {
   expect relaxation.lower_bound() == 10
   relaxation.solve(all_ways(network), 4)
   expect relaxation.days_for(0) == 4
-  expect relaxation.saving_by_mixing(0, 0) == relaxation.scale.units_per_grain / 2
+  expect relaxation.saving_by_mixing(0, 0) == relaxation.scale.units_per_coin / 2
 
   // No plan costs 13.5, since plans differ by multiples of 7.
   expect relaxation.lower_bound() == 17
@@ -29,14 +29,14 @@ test "a bound counts the hurrying that dates call for" {
 
 test "a way that lies above the line between two others isn't a corner" {
   ways = [(1, 20), (2, 19), (3, 4), (5, 0)].map(((days, cost)) => Row { days, cost })
-  scale = Scale { cheapest: 0, grain: 1, units_per_grain: 1 }
+  scale = Scale { cheapest: 0, coin: 1, units_per_coin: 1 }
   expect scale.corners(convex_hull(ways)).map(corner => (corner.days, corner.from_flow))
     == [(5, 0), (3, 2), (1, 8)]
 }
 
 test "rates that round to the same number share a corner" {
   hull = [(30, 0), (20, 5), (10, 17), (0, 35)].map(((days, cost)) => Row { days, cost })
-  scale = Scale { cheapest: 0, grain: 1, units_per_grain: 1 }
+  scale = Scale { cheapest: 0, coin: 1, units_per_coin: 1 }
   expect scale.corners(hull).map(corner => (corner.days, corner.from_flow)) == [(20, 0), (0, 1)]
 }
 
@@ -102,7 +102,7 @@ test "a bound is the same however many answers came before it" {
 
   // Finer units use up most of the spare room, so that a short run stands for a long search.
   var used = Relaxation(network)
-  used.scale.units_per_grain *= 256
+  used.scale.units_per_coin *= 256
   for task, range in all_ways(network) { used.set_range(task, range) }
 
   for round in 1..=2_000 {
