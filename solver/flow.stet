@@ -13,6 +13,9 @@ pub data Corner { days: Int, from_flow: i128 }
 // flow away. While a move has room, its target has to be at least `gap` later than its origin.
 type Move { target: Size, gap: Int = 0, room: i128 = 0 }
 
+// Times are counted from this event.
+pub const start_event = 0
+
 const unreached = Int.max_value()
 
 // Mending only ever delays events, and each due day may delay them all again. Only the differences
@@ -89,7 +92,7 @@ pub fn Flow.solve(edit self) {
   for move in 0..@moves.size {
     while @moves[move].room > 0 and @slack(move) < 0 {
       @mend(move)
-      if @times[0] > most_drift { @start_at_zero() }
+      if @times[start_event] > most_drift { @start_at_zero() }
     }
   }
 
@@ -98,7 +101,7 @@ pub fn Flow.solve(edit self) {
 }
 
 fn Flow.start_at_zero(edit self) {
-  start = @times[0]
+  start = @times[start_event]
   for edit time in @times { time -= start }
 }
 

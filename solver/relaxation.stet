@@ -1,7 +1,7 @@
 // An easier version of a tangle, in which a task may be done partly in one way and partly in
 // another. Its least cost is a lower bound on the real one, and its times suggest real choices.
+import ./events
 import ./flow { Corner, Flow }
-import ./links
 import ./network { Network, Row, cheapest_cost, slowest_days }
 
 // The ways that a task may still take, by their positions. Both ends are included.
@@ -43,7 +43,7 @@ pub type Snapshot { times: List<Int>, flows: List<i128> }
 // Each task's ways have to be the rows of a table.
 pub fn Relaxation.new(network: Network) -> Relaxation {
   scale = Scale.of(network)
-  (flow, deadline_arc) = event_network(network)
+  (flow, deadline_arc) = events.flow_for(network, most_charged / max(all_days(network), 1))
   var relaxation = Relaxation {
     ranges: List.filled(network.ways.size, Range { fastest: 0, slowest: 0 }),
     flow,
@@ -101,46 +101,6 @@ fn Scale.units(self, coins: Int) -> i128 { @units_per_coin * coins }
 // The least that a plan can cost if it costs at least this many units.
 fn Scale.least_cost(self, units: i128) -> Int {
   @cheapest + @coin * Int((max(units, 0) + @units_per_coin - 1) / @units_per_coin)
-}
-
-// Turns each task into an arc between events, and returns the arc that holds the deadline too.
-// Event 0 is the start, 1 is the finish, and 2 + n is the end of task n. Tasks that wait for the
-// same tasks and the same day start at the same event.
-fn event_network(network: Network) -> (Flow, Size) {
-  days = network.ways.map(ways => slowest_days(ways))
-  starts = network.earliest_starts(days)
-  var times: List<Int> = [0, network.length(days)]
-  for task, start in starts { times.push(start + days[task]) }
-
-  var junctions = Map<(List<Size>, Int), Size>(), start_events = List<Size>()
-  for task, needs in network.after {
-    not_before = network.dates[task].not_before
-    start_events.push(match needs {
-      [] if not_before == 0 => 0
-      [need] if not_before == 0 => 2 + need
-      else => junctions.get_or_insert((needs, not_before), times.size)
-    })
-
-    if start_events[task] == times.size { times.push(starts[task]) }
-  }
-
-  var flow = Flow(times, most_charged / max(all_days(network), 1))
-  for task, start in start_events { _ = flow.add_arc(start, 2 + task, days[task]) }
-  for (needs, not_before), junction in junctions {
-    for need in needs { _ = flow.add_arc(2 + need, junction, 0) }
-    if not_before > 0 { _ = flow.add_arc(0, junction, not_before) }
-  }
-
-  for task, dates in network.dates {
-    if dates.due is some(due) { _ = flow.add_arc(2 + task, 0, -due) }
-  }
-
-  for task, next in links.followers(network.after) {
-    if next.is_empty() { _ = flow.add_arc(2 + task, 1, 0) }
-  }
-
-  deadline_arc = flow.add_arc(1, 0, 0)
-  (flow, deadline_arc)
 }
 
 fn Relaxation.set_range(edit self, task: Size, range: Range) {
