@@ -4,6 +4,9 @@
 // This is the dual of a minimum-cost flow, and is solved by the out-of-kilter method. The flow on
 // an arc is what a day saved there is worth. After a few arcs change, the old answer is a good
 // start, which is what makes tracing a curve and branching affordable.
+//
+// headroom.stet says why the times and flows stay in range.
+import ./headroom
 
 // An arc's corners run from its longest to its shortest. It takes `days` once its flow passes
 // `from_flow`, which is 0 for the first corner and then rises.
@@ -18,16 +21,11 @@ pub const start_event = 0
 
 const unreached = Int.max_value()
 
-// Mending only ever delays events, and each due day may delay them all again. Only the differences
-// between times matter, so they're moved back once the start is later than this.
-const most_drift = 1 << 60
-
 pub type Flow {
   pub readonly times: List<Int>,
   pub readonly flows: List<i128> = [],
 
-  // No arc takes more flow than this. Flow can go round a cycle that has no slack at no cost, and
-  // would otherwise build up there from one answer to the next.
+  // No arc takes more flow than this.
   capacity: i128,
 
   // The work done so far, in moves that were looked at.
@@ -92,7 +90,7 @@ pub fn Flow.solve(edit self) {
   for move in 0..@moves.size {
     while @moves[move].room > 0 and @slack(move) < 0 {
       @mend(move)
-      if @times[start_event] > most_drift { @start_at_zero() }
+      if @times[start_event] > headroom.most_drift { @start_at_zero() }
     }
   }
 

@@ -2,18 +2,11 @@
 // another. Its least cost is a lower bound on the real one, and its times suggest real choices.
 import ./events
 import ./flow { Corner, Flow }
-import ./network { Network, Row, cheapest_cost, slowest_days }
+import ./headroom
+import ./network { Network, Row, cheapest_cost }
 
 // The ways that a task may still take, by their positions. Both ends are included.
 pub data Range { fastest: Size, slowest: Size }
-
-// How many units it would cost to pay every task's steepest rate for all of a tangle's days. Where
-// a unit is a whole coin it may be more, but the limits on a network's totals keep it under 2^121.
-const most_units: i128 = 1 << 116
-
-// What the flow's capacity would charge for all of those days. So the capacity is well above the
-// sum of the steepest rates, and yet any charges of different tasks add up within an i128.
-const most_charged: i128 = 1 << 126
 
 pub type Relaxation {
   pub readonly ranges: List<Range>,
@@ -43,7 +36,7 @@ pub type Snapshot { times: List<Int>, flows: List<i128> }
 // Each task's ways have to be the rows of a table.
 pub fn Relaxation.new(network: Network) -> Relaxation {
   scale = Scale.of(network)
-  (flow, deadline_arc) = events.flow_for(network, most_charged / max(all_days(network), 1))
+  (flow, deadline_arc) = events.flow_for(network, headroom.capacity(network))
   var relaxation = Relaxation {
     ranges: List.filled(network.ways.size, Range { fastest: 0, slowest: 0 }),
     flow,
@@ -61,11 +54,6 @@ pub fn all_ways(network: Network) -> List<Range> {
   network.ways.map(ways => Range { fastest: 0, slowest: ways.size - 1 })
 }
 
-// No chain of the tasks ends later than this.
-fn all_days(network: Network) -> Int {
-  network.latest_not_before() + network.ways.sum(ways => slowest_days(ways))
-}
-
 fn Scale.of(network: Network) -> Scale {
   var cheapest = 0, coin = 0
   for ways in network.ways {
@@ -75,20 +63,7 @@ fn Scale.of(network: Network) -> Scale {
   }
 
   if coin == 0 { return Scale { cheapest, coin: 1, units_per_coin: 1 } }
-  days = all_days(network)
-  most_coins = network.ways.sum(ways => at_steepest_rate(ways, days)) / coin
-  Scale { cheapest, coin, units_per_coin: max(1, most_units / most_coins) }
-}
-
-// What these days would cost at the most that any of the ways asks for each day that it saves.
-fn at_steepest_rate(ways: [Row], days: Int) -> i128 {
-  var most: i128 = 0
-  for n in 1..ways.size {
-    extra_cost = ways[n - 1].cost - ways[n].cost
-    most = max(most, i128(extra_cost) * days / (ways[n].days - ways[n - 1].days))
-  }
-
-  most
+  Scale { cheapest, coin, units_per_coin: headroom.units_per_coin(network, coin) }
 }
 
 fn Scale.in_coins(self, ways: [Row]) -> List<Row> {
