@@ -6,8 +6,8 @@
 // hurrying costs under 2^61. A rate is the units that a day saved costs, and a flow is a rate too.
 //
 // 1. Rates. Paying every task's steepest rate for all the days comes to about `most_units`, since
-//    `units_per_coin` is chosen for that. If even whole coins come to more, it's still under 2^61 *
-//    2^60 = 2^121. No plan's hurrying costs more units than that.
+//    `units_per_coin` is chosen for that. If even whole coins come to more, it's still under
+//    2^61 * 2^60 = 2^121. No plan's hurrying costs more units than that.
 // 2. Flows. Flow can go round a cycle that has no slack at no cost, and so build up from one answer
 //    to the next. That was the first crash, and `capacity` stops it. By step 1, the capacity is
 //    over 2^5 times the sum of the steepest rates, so it changes no answer (see `Flow.new`).
