@@ -1,9 +1,15 @@
 # sooner
 
-Chooses a speed for each of many dependent tasks so that a deadline is met at low cost, and traces
+Most tasks in a project can be hurried for a price, but hurrying the wrong one saves nothing. This
+Stet package works out which ones to hurry. You give it your tasks, what each one waits for, and a
+few ways of doing each, with a duration and a cost. It chooses a way for each task so that your
+deadline is met at low cost, shows the chains of tasks that set the finish, and traces a curve of
 what each further day saved would cost.
 
-Add it to your project with `stet add PATH/TO/THIS/FOLDER plans/sooner`, and then:
+## Meeting a deadline
+
+Add the package to your program with `stet add PATH/TO/THIS/FOLDER plans/sooner`. Then put this in
+src/main.stet, and run it with `stet run src/main.stet`.
 
 ```stet
 import plans/sooner { Project, Task, Way }
@@ -38,7 +44,29 @@ set by walls > roof
 7 days cost 171
 ```
 
-demo/main.stet is a fuller example. `stet build demo/main.stet -o tmp/demo && tmp/demo` runs it.
+Days and costs are whole numbers in any unit, such as hours and cents. Any number of tasks can run
+at once, and each starts as soon as those in its `after` have ended and its `not_before` day has
+come.
+
+A plan's cost is the lowest that the search found within [its limits](#large-projects), and no plan
+for that deadline costs less than its `lower_bound`. Here the two are equal, so this plan is the
+cheapest.
+
+demo/main.stet is a fuller example. In this folder, `stet run demo/main.stet` runs it.
+
+## The calls
+
+| Call | What it does |
+|-|-|
+| `Project(tasks)` | Checks the tasks, which may be in any order. It fails with a `Problem`, such as an unknown name, a circle of dependencies or impossible dates. A later version may add cases. |
+| `project.solve()` | Does the searching, once for all deadlines. It can take `Limits`. |
+| `tradeoffs.plan(deadline)` | Gives a `Plan`, or fails with `TooSoon`, which has the soonest possible finish. |
+| `tradeoffs.plan_for_budget(budget)` | Gives a `Plan` that costs at most the budget, or fails with `TooLittle`, which has the least budget that gets one. |
+| `tradeoffs.curve()` | Lists the points at which the cost changes, from the cheapest to the soonest. Each has the `days_saved` and `extra_cost` against the one before. |
+| `tradeoffs.is_exact()`, `plan.is_cheapest()` | Say whether it's known that nothing cheaper exists. If not, `lower_bound` says how much cheaper it could be. |
+| `plan.choices`, `plan.choice(name)` | Give each task's way, start, end and slack, which is how far it can slip without delaying the plan's finish or making any task miss its due day. The finish may be before the deadline. |
+| `plan.chains()` | Yields the chains that set the finish, one at a time, since there can be exponentially many. The tasks on them have no slack. |
+| `plan.chains_to(name)` | Does the same for the chains that set that task's end. It's none if there's no such task. |
 
 ## A fixed budget
 
@@ -59,22 +87,18 @@ for budget in [135, 109] {
 can't be done for 109: the least it can cost is 110
 ```
 
-The budget is for the whole cost, and may be negative. You get the plan for the day of the soonest
-point of the curve that it can pay for, and the rest stays unspent. That doesn't search again. The
-plan's `lower_bound` and `is_cheapest` are about that day, so unless the curve is exact, a sooner
-plan may exist within the budget.
+The budget is for the whole cost, and may be any whole number. You get the plan whose deadline is
+the day of the soonest point of the curve that you can pay for, and the rest stays unspent. The
+plan's `lower_bound` and `is_cheapest` are about that deadline, so unless the curve is exact, a
+sooner plan may exist within the budget.
 
 A budget below the curve's first price may still pay for a plan, since a plan can cost less than the
 curve says. You get the plan for the first point's day if the budget pays for it, and otherwise the
-one for the latest deadline, 2^63 − 1, if it pays for that.
+one for the latest deadline, 2^63 − 1, if it pays for that. No other deadline is tried.
 
 If it pays for neither, the call fails with `TooLittle { budget, least_cost, lower_bound }`.
 `least_cost` is the lower of those two plans' costs, and asking again with it gets a plan for just
-that cost. No plan at all costs less than `lower_bound`. The two are equal unless there are due days
-and the limits cut the search short, as the defaults may for a large or finely timed project. Then a
-cheaper plan may have been missed, so the message gives a range, as in
-`found no plan for 159: the least it can cost is between 143 and 160`. Raising the limits can narrow
-it.
+that cost. No plan at all costs less than `lower_bound`.
 
 ## Fixed dates
 
@@ -123,137 +147,15 @@ These are idle:
 A project gets the same curve, bounds and plan costs as it would without them, in about the same
 time and memory. Slack, chains and the reasons for refusing a project still count every date.
 
-## The calls
+## What's proved, and what's only tested
 
-| Call | What it does |
-|-|-|
-| `Project(tasks)` | Checks the tasks, which may be in any order. It fails with a `Problem`, such as an unknown name, a circle of dependencies or impossible dates. |
-| `project.solve()` | Does the searching, once for all deadlines. It can take `Limits`. |
-| `tradeoffs.plan(deadline)` | Gives a `Plan`, or fails with `TooSoon`, which has the soonest possible finish. |
-| `tradeoffs.plan_for_budget(budget)` | Gives the `Plan` for the soonest point of the curve that costs at most the budget. Below the first price, it gives a cheaper plan that's at hand, or fails with `TooLittle`, which has the least budget that gets one. |
-| `tradeoffs.curve()` | Lists the points at which the cost changes, from the cheapest to the soonest. Each has the `days_saved` and `extra_cost` against the one before. |
-| `tradeoffs.is_exact()`, `plan.is_cheapest()` | Say whether it's known that nothing cheaper exists. If not, `lower_bound` says how much cheaper it could be. |
-| `plan.choices`, `plan.choice(name)` | Each task's way, start, end and slack, which is how far it can slip without delaying the finish or making any task miss its due day. |
-| `plan.chains()` | Yields the chains that set the finish, one at a time, since there can be exponentially many. The tasks on them have no slack. |
-| `plan.chains_to(name)` | The same for the chains that set that task's end. It's none if there's no such task. |
+It's proved that a plan keeps your deadline and your dates, and costs what it says. It isn't proved
+that a deadline gets the cheapest plan, that a budget gets the soonest, or that a refused budget is
+really too little. If the limits cut the search short, a better plan may exist.
 
-Days and costs are whole numbers in any unit, such as hours and cents. Any number of tasks can run
-at once, and each starts as soon as those in its `after` have ended and its `not_before` day has
-come.
-
-## How it works, and how large it goes
-
-Chains and parallel branches collapse into tables of days against cost. What's left is split into
-tangles that can be solved apart, and each is searched by branch and bound, with bounds from a
-minimum-cost flow. The problem is NP-hard, so `solve` has two limits that you can raise, as in
-`project.solve(Limits { effort: 2_000_000_000 })`:
-
-- `effort` is how many steps of branching each tangle gets. The default is a few seconds' worth.
-  A tangle's first answers don't count against it.
-- `resolution` is how many even steps a chain or a tangle makes of the time that it could save by
-  itself, 10,000 by default. It only matters if that's more units of time than there are steps.
-  Then durations that are less than a step or two apart may be merged, however few there are.
-
-Use the coarsest unit of time that will do. A tangle is much easier to solve exactly if all of its
-durations are whole days than if even one of them isn't.
-
-These are generated projects from bench/main.stet, with two to five ways for each task, on one core
-and with the default limits. The doubt is how much of the money spent on hurrying might be needless,
-over the whole curve.
-
-| Layout | Tasks | Time | Memory | Doubt |
-|-|-:|-:|-:|-:|
-| One chain | 1,000 | 0.1 s | | none |
-| One chain | 100,000 | 24 s | 280 MB | 0.2% |
-| All in parallel | 100,000 | 0.8 s | 110 MB | none |
-| All in parallel | 1,000,000 | 66 s | 1.1 GB | none |
-| Tangles of 20, in turn | 10,000 | 2 s | 24 MB | 0.1% |
-| One tangle | 80 | 0.2 s | | none |
-| One tangle | 100 | 3 s | | 0.8% |
-| One tangle | 1,000 | 4 s | | 2.6% |
-| One tangle | 10,000 | 22 s | 190 MB | 3.3% |
-| One tangle | 25,000 | 120 s | 640 MB | 3.3% |
-| A wide tangle, in ten layers | 2,000 | 1.4 s | 60 MB | 52% |
-| A tangle of four chains | 400 | 0.2 s | | none |
-| The same, timed to the minute | 400 | 5 s | | 0.1% |
-| Branches nested 1,000 deep | 2,000 | 0.6 s | 170 MB | none |
-| Branches nested 5,000 deep | 10,000 | 14 s | 1.8 GB | 29% |
-
-The last one can save far more than 10,000 days, and rounding adds up at each level of nesting.
-
-**A wide tangle can leave half of the money spent on hurrying in doubt.** The few percent above are
-for tangles in which a task waits for two or three others. The wide one is `bench layers 2000`,
-timed on the faster machine of the next table. It has ten layers of 200 tasks, each after a random
-half of the layer before. Even layers of 20 leave 15%. Some of that is really overspent: on one
-project of ten layers of 200, a day's plan spent 75,624 on hurrying, where 51,494 would do. So
-compare a plan's `cost` with its `lower_bound`, and if they're far apart, try these:
-- **More `effort`** helps, but unevenly. Ten times the default took that project from 50% doubt to
-  27%. It only took the benchmark's from 52% to 51%, and a hundred times left 45%, after 80 s.
-- **Have each task wait for the whole layer before,** if your work allows it. The layers then
-  collapse, and the benchmark's are solved exactly in 0.04 s. That plan also keeps your real
-  dependencies, so you can take the cheaper of the two. Here day 290 costs 8,583 in hurrying, and
-  not 9,750. But it rules some plans out: the soonest finish is day 282, and not 278, and its bounds
-  don't hold for the real project.
-
-Nothing limits the total time or memory of `solve`, and these grow whatever the effort:
-- A tangle's first answers take time in about the square of its size, and longer if it holds long
-  chains. A lower `resolution` helps.
-- Nested branches take time in the square of their depth, and up to about 350 KB for each level.
-- Past some 100,000 tasks, any layout takes time in the square of their number.
-
-### More time can cost more
-
-On the curve, more time never costs more. But it can for plans, if a chain or a tangle could save
-more units of time than `resolution` has steps, as is usual for a large project that's timed in
-minutes. The curve is then rounded. A plan uses up its spare time, so it may cost less than the
-curve says, and one deadline can be luckier in that than the next. Two things follow, here seen on a
-chain of 1,000 tasks in minutes:
-- **A later deadline can get a dearer plan.** Minute 3,676,659 costs 60,640, and the next minute
-  costs 60,643.
-- **A budget can get a later plan than it could pay for,** since it goes by the curve. A budget of
-  5,249 gets a plan that ends 228 minutes later than another for 5,249.
-
-The cure for both is a `resolution` of at least the time that could be saved, which is each task's
-slowest way less its fastest, added up. Every plan then costs just what the curve says. That chain
-could save 1,437,360 minutes, so `Limits { resolution: 10_000_000 }` is ample, and takes 0.3 s. A
-tangle can take far longer, since it gives every step a first answer, and then a coarser unit of
-time is the better cure. More `effort` doesn't cure it.
-
-### With dates
-
-Idle dates are dropped, and the tasks between the others collapse as before. If what's left is a
-chain, it's worked out directly. Otherwise each connected part of it is searched as one tangle, with
-one share of `effort`.
-
-The benchmark spreads twenty dates over the tasks, ten of each kind, and all within the times that
-hurrying can change. This table is from a machine two to three times faster than the last one's.
-
-| Layout | Tasks | Time without dates | Time | Memory | Doubt |
-|-|-:|-:|-:|-:|-:|
-| One chain | 1,000 | 0.04 s | 0.04 s | | none |
-| One chain | 100,000 | 9 s | 13 s | 300 MB | 0.8% |
-| All in parallel | 100,000 | 0.3 s | 0.3 s | 130 MB | none |
-| Tangles of 20, in turn | 10,000 | 0.8 s | 1.5 s | 50 MB | 0.2% |
-| One tangle | 80 | 0.1 s | 0.02 s | | none |
-| One tangle | 2,000 | 1.7 s | 1.5 s | | 1.9% |
-| One tangle | 10,000 | 13 s | 4 s | 80 MB | 3.6% |
-| Branches nested 1,000 deep | 2,000 | 0.3 s | 1.6 s | 50 MB | 0.1% |
-
-Thousands of dates that aren't idle are another matter, since a task with such a date can't be
-collapsed, however little the date rules out. Time and memory grow with the number of those dates
-times the curve's length, and rounding adds up at each. With one on every task, the tangle of 2,000
-has 18% doubt. A chain of 6,000 in which each task is due a day before its slowest end takes 42 s
-and 1.5 GB, with 12%. A start day and a handover day on every task of a chain of 100,000 add nothing
-to its 5 s.
-
-## What's proved
+### Proved
 
 These rules are proved of the calls themselves, whatever the limits. rules.stet defines their terms.
-
-**Three things are only tested:** that `solve` returns, that the curve's prices are low, and that
-`lower_bound`, `is_cheapest` and `is_exact` are true. So it isn't proved that a deadline gets the
-cheapest plan, that a budget gets the soonest, or that a refused budget is really too little. If the
-limits cut the search short, a better plan may exist.
 
 **A project**
 - Tasks are refused only for a `Problem` that they really have, and accepted only if they have none.
@@ -304,25 +206,117 @@ of the soonest possible finish, or if it had grouped the tasks so that they wait
 
 ### Only tested
 
-- **That `solve` ends and doesn't panic.** This is tried on random tangles with days, dates and
-  costs up to the largest totals, on long searches with due days that leave no room, on a thousand
-  due days at the largest totals, and on projects of up to 100,000 tasks. Taking a project apart is
-  proved to end, but grouping it by its dates, the tables' arithmetic and the search are not
-  covered.
-- **That idle dates change no point, bound or plan cost.** Random projects that are full of them are
-  compared, under tight limits, with the same projects less the dates that a plain model calls idle.
-- **That `lower_bound`, `is_cheapest` and `is_exact` are true,** of plans, of the curve and of a
-  refused budget. Under limits that cut the search short too, they're compared with:
-  - trying every choice, on small random projects, with and without dates
-  - a separate plain method, on narrow tangles of 40 and 60 tasks, with and without dates
-  - buildings of 20 floors and 15 trades, priced so that their least costs are known
-- **That the costs are low.** The proofs would allow a curve with only its soonest point. Tests show
-  that it's the true curve for small projects and narrow tangles, even with dates, a very fine unit
-  of time or one huge price. Without due days, they show that it starts at the least cost whatever
-  the limits, and that a refused budget says so. With due days, its first point is searched for like
-  any other.
-- That `effort` limits the time that a small tangle takes.
-- That a plan costs no less than the curve says, and so that more time never costs more, if
-  `resolution` is at least the time that could be saved.
-- The order of the choices, the chains and the overdue tasks, that each of those tasks is listed
-  once, and which of two equal ways is picked.
+- **`solve` ends and doesn't panic.** This is tried on random tangles with days, dates and costs up
+  to the largest totals, on long searches with due days that leave no room, and on projects of up to
+  100,000 tasks. solver/headroom.stet argues why the search's numbers don't overflow.
+- **`lower_bound`, `is_cheapest` and `is_exact` are true,** of plans, of the curve and of a refused
+  budget. They're compared with trying every choice on small projects, with a separate method on
+  narrow tangles of up to 60 tasks, and with projects of 300 tasks whose least costs are known.
+- **The costs are low.** The proofs would allow a curve with only its soonest point. Tests show that
+  it's the true curve for small projects and narrow tangles. Without due days, they show that it
+  starts at the least cost whatever the limits, and that a refused budget says so.
+- **Idle dates change no point, bound or plan cost.** Random projects that are full of them are
+  compared with the same projects without them.
+- **`effort` limits the time that a small tangle takes.**
+- **A plan costs no less than the curve says,** and so more time never costs more, if `resolution`
+  is at least the time that could be saved.
+- **Answers come in a fixed order.** That covers the choices, the chains and the overdue tasks, that
+  each overdue task is listed once, and which of two equal ways is picked.
+
+## Large projects
+
+Chains and parallel branches collapse into tables of days against cost. What's left is split into
+tangles, which are groups of tasks whose dependencies cross, and each tangle is searched by branch
+and bound. Finding the very cheapest plans can take exponential time, so `solve` has two limits. You
+can raise them, as in `project.solve(Limits { effort: 2_000_000_000 })`.
+
+- `effort` is how many steps of branching each tangle gets. The default is a few seconds' worth.
+  A tangle's first answers don't count against it.
+- `resolution` is how many even steps a chain or a tangle makes of the time that it could save by
+  itself, 10,000 by default. It only matters if that's more units of time than there are steps.
+  Then durations that are less than a step or two apart may be merged, however few there are.
+
+Use the coarsest unit of time that will do. A tangle is much easier to solve exactly if all of its
+durations are whole days than if even one of them isn't.
+
+### A wide tangle leaves a lot of doubt
+
+The doubt is how much of the money spent on hurrying might be needless, over the whole curve. It's a
+few percent if each task waits for two or three others, but can be half if each waits for a hundred.
+Some of that is really overspent. So compare a plan's `cost` with its `lower_bound`, and if they're
+far apart, try these:
+- **More `effort`** helps, but unevenly. Ten times the default took one user's project from 50%
+  doubt to 27%, but the benchmark's only from 52% to 51%.
+- **Have each task wait for the whole layer before it,** if your work comes in layers. They then
+  collapse, and need no search. That plan also keeps your real dependencies, so you can take the
+  cheaper of the two. But it rules some plans out, so its soonest finish may be later, and its
+  bounds don't hold for the real project.
+
+### More time can cost more
+
+On the curve, more time never costs more, and a plan costs just what the curve says unless the curve
+was rounded. That happens if a chain or a tangle could save more units of time than `resolution` has
+steps, as is usual for a large project that's timed in minutes. A plan may then cost less than the
+curve says, and one deadline can be luckier in that than the next. So a later deadline can get a
+dearer plan, and a budget can get a later plan than it could pay for. On one chain of 1,000 tasks,
+an extra minute raises the cost from 60,640 to 60,643.
+
+The cure is a `resolution` of at least the time that could be saved, which is each task's slowest
+way less its fastest, added up. That's quick for such a chain. A tangle can take far longer, and
+then a coarser unit of time is the better cure. More `effort` doesn't help.
+
+### A refused budget may get a range
+
+If there are due days and the limits cut the search short, a refusal's `least_cost` and
+`lower_bound` may differ. The defaults can do that to a large or finely timed project. A cheaper
+plan may then have been missed, so the message gives a range, as in
+`found no plan for 159: the least it can cost is between 143 and 160`. Raising the limits can narrow
+it.
+
+### Thousands of dates are slow
+
+A task can't be collapsed if it has a date that isn't idle, however little that date rules out. Time
+and memory grow with the number of those dates times the curve's length, and rounding adds up at
+each. A chain of 6,000 tasks with such a due day on every one can take over a minute and gigabytes
+of memory, and leave a third of its hurrying in doubt. So give dates only to the tasks that need
+them. A few dozen cost little, and idle ones cost nothing.
+
+### Nothing limits the total time or memory
+
+Each tangle gets the whole `effort`, so lower it if you have many tangles. These grow whatever the
+effort:
+- A tangle's first answers take time in about the square of its size, and longer if it holds long
+  chains. A lower `resolution` helps.
+- Nested branches take time in the square of their depth, and up to about 370 KB for each level.
+- Past some 100,000 tasks, any layout takes time in the square of their number.
+
+### Measurements
+
+bench/main.stet generates a project with two to five ways for each task, and solves it with the
+default limits. It takes a layout and a number of tasks, and optionally how many units make a day
+and how many tasks have dates. Build and run it in this folder:
+
+```sh
+stet build bench/main.stet -o tmp/bench
+tmp/bench layers 2000
+```
+
+These were all measured on one core of the same machine.
+
+| Project | Arguments | Time | Memory | Doubt |
+|-|-|-:|-:|-:|
+| A chain | `chain 1000` | 0.07 s | under 20 MB | none |
+| A long chain | `chain 100000` | 13 s | 300 MB | 0.2% |
+| The same, with 20 dates | `chain 100000 1 20` | 19 s | 320 MB | 0.8% |
+| Tasks in parallel | `parallel 100000` | 0.4 s | 130 MB | none |
+| A million in parallel | `parallel 1000000` | 38 s | 1.2 GB | none |
+| Tangles of 20, in turn | `phases 10000` | 1.1 s | 26 MB | 0.1% |
+| A small tangle | `tangle 80` | 0.15 s | under 20 MB | none |
+| A large tangle | `tangle 2000` | 2.6 s | 20 MB | 3.0% |
+| The same, with a date on every task | `tangle 2000 1 2000` | 2.3 s | 21 MB | 18% |
+| A very large tangle | `tangle 25000` | 62 s | 660 MB | 3.3% |
+| A wide tangle, in ten layers | `layers 2000` | 1.9 s | 60 MB | 52% |
+| Branches nested 1,000 deep | `comb 2000` | 0.4 s | 180 MB | none |
+| Branches nested 5,000 deep | `comb 10000` | 12 s | 1.9 GB | 29% |
+
+The last one can save far more than 10,000 days, and rounding adds up at each level of nesting.
